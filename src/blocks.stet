@@ -17,6 +17,15 @@ pub spec fn covers(spans: [Span], block: Block) -> Bool {
   any span in spans { span.has(block) }
 }
 
+pub fn Span.overlaps(self, other: Span) -> Bool {
+  claim result == any block: Block { @has(block) and other.has(block) }
+
+  spec meeting = Block { run: @run, number: max(@first, other.first) }
+  is_shared = @run == other.run and @first <= other.last and other.first <= @last
+  prove if is_shared { @has(meeting) and other.has(meeting) }
+  is_shared
+}
+
 // True if `later` comes after this span, and the two can't be written as one.
 fn Span.is_well_before(self, later: Span) -> Bool {
   @run < later.run or (@run == later.run and @last < later.first - 1)
@@ -139,7 +148,5 @@ fn BlockSet.has_any_of(self, span: Span) -> Bool {
   claim result == any block: Block { span.has(block) and @has(block) }
 
   near = @spans.get(@position_of(span.start())) else return false
-  spec meeting = Block { run: span.run, number: max(near.first, span.first) }
-  prove if near.run == span.run and near.first <= span.last { span.has(meeting) and @has(meeting) }
-  near.run == span.run and near.first <= span.last
+  near.overlaps(span)
 }
