@@ -103,3 +103,9 @@ fn Coverage.add_span(edit self, file: Size, span: Span) {
   _ = @pieces.put(key_of(span), Piece { span, file })
   prove every entry in (old self).pieces.entries() { @pieces.entries().has(entry) }
 }
+
+pub fn Coverage.blocks(self) -> BlockSet {
+  claim every block: Block { result.has(block) == @has(block) }
+
+  BlockSet.of(@pieces.values().map(piece => piece.span))
+}

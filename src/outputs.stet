@@ -1,0 +1,27 @@
+// What's known about an output file: the job history's side, and the catalog's.
+import ./blocks { Block, BlockSet }
+
+// Names are written one to a line, so a line break in one would add a file that nobody selected.
+pub type Name = Text where is_one_line(it), "must be one line of text"
+
+fn is_one_line(text: Str) -> Bool {
+  not text.is_blank() and not text.chars.any(char => char.is_unsafe_to_print())
+}
+
+pub type State = queued | running | succeeded | failed | killed
+
+// One try at a job. A retry has a higher `number`, and each part of a split job is a new job.
+pub data Attempt { job: Name, number: Int, submitted: Moment, state: State }
+
+// The newer of two attempts has the greater recency.
+pub fn Attempt.recency(self) -> (Moment, Int) { (@submitted, @number) }
+
+// What the catalog says of a file.
+pub type Listing = unknown | unavailable | available(BlockSet)
+
+pub data Output { name: Name, attempt: Attempt, listing: Listing }
+
+// A file only has a block if the catalog says so.
+pub spec fn Output.has(self, block: Block) -> Bool {
+  @listing is :available(contents) and contents.has(block)
+}

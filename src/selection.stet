@@ -1,0 +1,144 @@
+// Chooses outputs that don't overlap, and works out which approved blocks are left to run again.
+import ./blocks { Block, BlockSet, Span }
+import ./coverage { Coverage }
+import ./outputs { Name, Output }
+
+pub data Approval {
+  blocks: BlockSet,
+  allows_others: Bool = false,  // whether a selected file may have unapproved blocks too
+}
+
+// Why a file wasn't selected.
+pub type Reason =
+  | job_not_successful
+  | not_in_catalog
+  | unavailable
+  | no_approved_blocks
+  | unapproved_blocks
+  | overlaps(Name)
+
+pub data Skipped { output: Output, reason: Reason }
+
+pub data Selection { selected: List<Output>, skipped: List<Skipped>, rerun: BlockSet }
+
+// Takes the outputs from newest to oldest, and keeps each usable one that overlaps none kept so
+// far.
+pub fn select(outputs: [Output], approval: Approval) -> Selection {
+  // No block is in two selected files.
+  claim are_disjoint(result.selected)
+
+  // An approved block is covered or is to be run again, and never both. No other block is rerun.
+  claim every block: Block {
+    result.rerun.has(block)
+      == (approval.blocks.has(block) and not is_covered(result.selected, block))
+  }
+
+  // Each selected file is one of the outputs, and is fit to use.
+  claim every file in result.selected { outputs.has(file) and is_usable(file, approval) }
+
+  // A usable file only gives way to one that overlaps it and is at least as new.
+  claim every output in outputs {
+    if is_usable(output, approval) { is_represented(output, result.selected) }
+  }
+
+  var selected = List<Output>(), skipped = List<Skipped>(), coverage = Coverage.new()
+  candidates = newest_first(outputs)
+  for at, output in candidates {
+    invariant are_disjoint(selected)
+    invariant every block: Block { coverage.has(block) == is_covered(selected, block) }
+    invariant every file: Size {
+      every block: Block {
+        if coverage.gives(file, block) { file < selected.size and selected[file].has(block) }
+      }
+    }
+
+    invariant every file in selected { outputs.has(file) and is_usable(file, approval) }
+    invariant every file in selected {
+      every later in candidates[at..] { is_at_least_as_new(file, later) }
+    }
+
+    invariant every done in candidates[..at] {
+      if is_usable(done, approval) { is_represented(done, selected) }
+    }
+
+    match assess(output, approval) {
+      :unusable(reason) => skipped.push(Skipped { output, reason })
+      :usable(contents) => if coverage.find_overlap(contents) is some(winner) {
+        skipped.push(Skipped { output, reason: :overlaps(selected[winner].name) })
+      } else {
+        coverage.add(selected.size, contents)
+        selected.push(output)
+      }
+    }
+  }
+
+  Selection { selected, skipped, rerun: approval.blocks.without(coverage.blocks()) }
+}
+
+// Ties go by name, so that the order of the history's pages doesn't matter.
+fn newest_first(outputs: [Output]) -> List<Output> {
+  claim is_permutation(result, outputs)
+  claim every i in 0..result.size {
+    every j in i..result.size { is_at_least_as_new(result[i], result[j]) }
+  }
+
+  var in_order = outputs.sorted_by(output => output.name[..])
+  in_order.sort_with((a, b) => a.attempt.recency() > b.attempt.recency())
+  in_order
+}
+
+type Assessment = usable(BlockSet) | unusable(Reason)
+
+// Decides whether a file could be selected, if no other file were in its way.
+fn assess(output: Output, approval: Approval) -> Assessment {
+  claim (result is :usable(_)) == is_usable(output, approval)
+  claim if result is :usable(contents) { output.listing == :available(contents) }
+
+  if output.attempt.state != :succeeded { return :unusable(:job_not_successful) }
+  match output.listing {
+    :unknown => :unusable(:not_in_catalog)
+    :unavailable => :unusable(:unavailable)
+    :available(contents) => {
+      if not approval.blocks.has_any(contents) { return :unusable(:no_approved_blocks) }
+      if approval.allows_others or approval.blocks.has_all(contents) { return :usable(contents) }
+      :unusable(:unapproved_blocks)
+    }
+  }
+}
+
+// ## The terms of the claims
+
+spec fn is_usable(output: Output, approval: Approval) -> Bool {
+  output.attempt.state == :succeeded
+    and output.listing is :available(_)
+    and (any block: Block { output.has(block) and approval.blocks.has(block) })
+    and (approval.allows_others or every block: Block {
+      if output.has(block) { approval.blocks.has(block) }
+    })
+}
+
+spec fn share_a_block(a: Output, b: Output) -> Bool {
+  any block: Block { a.has(block) and b.has(block) }
+}
+
+spec fn are_disjoint(files: [Output]) -> Bool {
+  every i in 0..files.size {
+    every j in 0..i { not share_a_block(files[i], files[j]) }
+  }
+}
+
+spec fn is_covered(files: [Output], block: Block) -> Bool {
+  any file in files { file.has(block) }
+}
+
+spec fn is_at_least_as_new(a: Output, b: Output) -> Bool {
+  a.attempt.submitted > b.attempt.submitted
+    or (a.attempt.submitted == b.attempt.submitted and a.attempt.number >= b.attempt.number)
+}
+
+// True if the output is among the files, or gave way to one of them.
+spec fn is_represented(output: Output, files: [Output]) -> Bool {
+  any file in files {
+    share_a_block(file, output) and is_at_least_as_new(file, output)
+  }
+}
