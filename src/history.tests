@@ -1,0 +1,73 @@
+fn record(job: Str, attempt: Int, state: State, outputs: List<Name>) -> Record {
+  Record { job, attempt, submitted: Moment.epoch(), state, outputs }
+}
+
+fn page(records: List<Record>, next: Text? = none) -> web.SendResult {
+  web.reply(200, json.encode(Page { jobs: records, next }))
+}
+
+fn read_task() -> List<Record> { at("https://jobs.example").records("z peak") }
+
+test "pages are followed to the last, past an empty one and a passing failure" {
+  (first, second) = (record("1", 0, :failed, []), record("1", 1, :succeeded, ["a"]))
+  var http = web.FakeHttp {
+    replies: [page([first], "a&b"), page([], "c"), web.reply(500), page([second])],
+  }
+
+  with Http = edit http { expect read_task() == [first, second] }
+
+  jobs = "https://jobs.example/tasks/z%20peak/jobs"
+  expect http.sent.map(sent => "{sent.url}")
+    == [jobs, "{jobs}?cursor=a%26b", "{jobs}?cursor=c", "{jobs}?cursor=c"]
+}
+
+test "pages that go round in a circle are refused" {
+  with Http = web.FakeHttp { replies: [page([], "a"), page([], "b"), page([], "a")] } {
+    expect read_task() fails error.Error { status: 502, .. }
+  }
+}
+
+test "a page that's missing doesn't pass for the end of the history" {
+  with Http = web.FakeHttp { replies: [page([], "a"), web.reply(404)] } {
+    expect read_task() fails error.Error { cause: :missing, .. }
+  }
+}
+
+test "a malformed page is refused" {
+  good = `{"jobs":[{"job":"1","attempt":0,"submitted":"2027-01-05T10:00:00Z","state":"failed","outputs":["a"]}]}`
+  (from, to): (Str, Str) = each(
+    (`"jobs"`, `"error"`),
+    (`"failed"`, `"done"`),
+    (`:0,`, `:-1,`),
+    (`2027-01-05T`, ""),
+    (`"a"`, `"a\nb"`),
+    (`"a"`, `"a\u2028b"`),
+    (`"a"`, `""`),
+    (`]}]}`, `]}`),
+  )
+  with Http = web.FakeHttp {
+    replies: [web.reply(200, good), web.reply(200, good.replace(from, to))],
+  } {
+    expect read_task().size == 1
+    expect read_task() fails _
+  }
+}
+
+test "a file belongs to the newest attempt that names it, and a tie goes to a failure" {
+  var records: List<Record> = [
+    record("1", 0, :failed, ["retried"]),
+    record("1", 1, :succeeded, ["retried"]),
+    record("2", 0, :succeeded, ["overwritten", "kept"]),
+    record("2", 1, :killed, ["overwritten"]),
+    record("3", 0, :failed, ["tied"]),
+    record("4", 0, :succeeded, ["tied"]),
+  ]
+  if each(false, true) { records.reverse() }
+  expect Map.of_pairs(writers(records).map((name, attempt) => (name, attempt.state)))
+    == Map.of_pairs([
+      ("retried", State.succeeded),
+      ("overwritten", State.killed),
+      ("kept", State.succeeded),
+      ("tied", State.failed),
+    ])
+}
