@@ -1,0 +1,46 @@
+import error
+import ./helpers { in_run_1 }
+
+fn answer(files: [Str]) -> web.SendResult { web.reply(200, "\{\"files\": [{files.join(",")}]}") }
+
+fn ask(names: [Name]) -> List<Listing> { at("https://catalog.example").look_up(names) }
+
+const lost_a = `{"name": "a", "status": "unavailable", "blocks": {"1": [[1, 9]]}}`
+
+test "answers are matched by name, in whatever order they come" {
+  reply = answer([
+    `{"name": "c", "status": "unknown"}`,
+    lost_a,
+    `{"name": "b", "status": "available", "blocks": {"1": [[3, 4]]}}`,
+  ])
+  var http = web.FakeHttp { replies: [web.reply(503), reply] }
+  with Http = edit http {
+    expect ask(["a", "b", "c"]) == [:unavailable, :available(in_run_1([(3, 4)])), :unknown]
+  }
+
+  expect http.sent.size == 2
+}
+
+test "with no names, the catalog isn't called" {
+  var http = web.FakeHttp {}
+  with Http = edit http { expect ask([]).is_empty() }
+  expect http.sent.is_empty()
+}
+
+test "an answer that isn't clear about every file is refused" {
+  other: Str = each(
+    `{"name": "c", "status": "unknown"}`,
+    `{"name": "b", "status": "unknown"}, {"name": "b", "status": "available", "blocks": {}}`,
+    `{"name": "b"}`,
+    `{"name": "b", "status": "staging"}`,
+    `{"name": "b", "status": "available"}`,
+    `{"name": "b", "status": "available", "blocks": {"1": [[2, 1]]}}`,
+  )
+  with Http = web.FakeHttp { replies: [answer([lost_a, other])] } {
+    expect ask(["a", "b"]) fails json.Error { .. }
+  }
+}
+
+test "a 404, as from a wrong address, doesn't mean that the files are gone" {
+  with Http = web.FakeHttp {} { expect ask(["a"]) fails error.Error { cause: :missing, .. } }
+}
