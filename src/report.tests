@@ -1,0 +1,44 @@
+import ./helpers { in_run_1 }
+import ./outputs { Attempt, Output }
+import ./selection { Reason }
+
+fn file(name: Str) -> Output {
+  attempt = Attempt { job: "7", number: 2, submitted: Moment.epoch(), state: :killed }
+  Output { name, attempt, listing: :unknown }
+}
+
+fn skip(name: Str, take reason: Reason) -> Skipped { Skipped { output: file(name), reason } }
+
+test "files are listed by name, and each skipped one has its reason" {
+  selection = Selection {
+    selected: [file("z"), file("y")],
+    skipped: [
+      skip("f", :overlaps("z")),
+      skip("a", :job_not_successful),
+      skip("b", :not_in_catalog),
+      skip("c", :unavailable),
+      skip("d", :no_approved_blocks),
+      skip("e", :unapproved_blocks),
+    ],
+    rerun: in_run_1([(3, 5)]),
+  }
+
+  report = of(selection)
+  expect report.file_list == "y\nz\n"
+  expect report.rerun_list == "\{\n  \"1\": [[3, 5]]\n}\n"
+  expect report.skipped_list.lines() == [
+    "a\tjob 7, attempt 2\tits attempt's state is killed",
+    "b\tjob 7, attempt 2\tthe catalog doesn't know it",
+    "c\tjob 7, attempt 2\tthe catalog says it's unavailable",
+    "d\tjob 7, attempt 2\tit has no approved blocks",
+    "e\tjob 7, attempt 2\tit has unapproved blocks",
+    "f\tjob 7, attempt 2\tit overlaps z",
+  ]
+  expect summary(selection, in_run_1([(1, 10)]))
+    == "Files: 8 named by jobs, 2 selected\nBlocks: 10 approved, 7 covered, 3 to run again"
+}
+
+test "an empty file list has no blank line" {
+  expect of(Selection { selected: [], skipped: [], rerun: in_run_1([]) })
+    == Report { file_list: "", rerun_list: "\{}\n", skipped_list: "" }
+}
