@@ -1,0 +1,54 @@
+// A job history and a file catalog, as they behave on a good day.
+import json
+import server/scenarios { FakeResponse, PeerRequest, Peers }
+import ./history { Record }
+import ./outputs { State }
+
+const page_size = 2
+
+// `files` has the blocks of each file that the catalog knows, as JSON, or none if it's unavailable.
+pub shared data Grid { tasks: Map<Text, List<Record>> = Map(), files: Map<Text, Text?> = Map() }
+
+pub fn record(job: Str, minute: Int, state: State, output: Str) -> Record {
+  Record { job, attempt: 0, submitted: Moment.epoch() + 1m * minute, state, outputs: [output] }
+}
+
+pub Grid is Peers {
+  fn respond(edit self, request: PeerRequest) -> FakeResponse {
+    match request.route {
+      ["GET", "tasks", task, "jobs"] if request.peer == "jobs" => {
+        records = @tasks.get(task) else return FakeResponse { status: 404 }
+        start = (request.query.get("cursor") else "0").to_int()
+          else return FakeResponse { status: 400 }
+        FakeResponse { body: page(records, start) }
+      }
+      ["POST", "files", "lookup"] if request.peer == "catalog" => {
+        names = json.parse(request.body).at("names").list(f: name => name.text()) catch _ {
+          return FakeResponse { status: 400 }
+        }
+
+        expect names.size <= 100
+        FakeResponse {
+          body: json.object().raw_list("files", names.map(name => listing(@files, name))).finish(),
+        }
+      }
+      else => FakeResponse { status: 404 }
+    }
+  }
+}
+
+fn page(records: [Record], start: Int) -> Text {
+  end = min(start + page_size, records.size)
+  next = if end < records.size { json.quote("{end}") } else { "null" }
+  "\{\"jobs\": {json.encode(copy records[start..end])}, \"next\": {next}}"
+}
+
+fn listing(files: Map<Text, Text?>, name: Str) -> Text {
+  rest = match files.get(name) {
+    none => `"status": "unknown"`
+    some(none) => `"status": "unavailable"`
+    some(some(blocks)) => `"status": "available", "blocks": ` + blocks
+  }
+
+  "\{\"name\": {json.quote(name)}, {rest}}"
+}

@@ -1,0 +1,50 @@
+#!/usr/bin/env python3
+"""Runs the built program, $PROGRAM, on README.md's example, over a real socket."""
+import os
+import pathlib
+import subprocess
+
+import grid
+
+
+def record(job, submitted, state, output):
+    return {"job": job, "attempt": 0, "submitted": submitted, "state": state, "outputs": [output]}
+
+
+tasks = {
+    "zpeak": [
+        record("1", "2027-01-05T10:00:00Z", "succeeded", "/store/out_1.root"),
+        record("2", "2027-01-05T10:00:00Z", "succeeded", "/store/out_2.root"),
+        record("1a", "2027-01-05T16:00:00+01:00", "succeeded", "/store/out_1a.root"),
+    ]
+}
+files = {
+    "/store/out_1.root": {"7": [[1, 40]]},
+    "/store/out_2.root": None,
+    "/store/out_1a.root": {"7": [[1, 20]]},
+}
+settings = {**os.environ, **grid.serve(int(os.environ["PORT"]), tasks, files)}
+pathlib.Path("approved.json").write_text('{"7": [[1, 40]], "8": [[1, 10], [15, 24]]}')
+
+
+def run(task):
+    command = [os.environ["PROGRAM"], "--approved", "approved.json", "--out", "lists", task]
+    return subprocess.run(command, env=settings, capture_output=True, text=True, timeout=60)
+
+
+def check_lists():
+    assert pathlib.Path("lists/files.txt").read_text() == "/store/out_1a.root\n"
+    rerun = pathlib.Path("lists/rerun.json").read_text()
+    assert rerun == '{\n  "7": [[21, 40]],\n  "8": [[1, 10], [15, 24]]\n}\n', rerun
+    assert sorted(os.listdir(".")) == ["approved.json", "lists"], os.listdir(".")
+
+
+summary = "Files: 3 named by jobs, 1 selected\nBlocks: 60 approved, 20 covered, 40 to run again\n"
+for _ in ["creates the folder", "replaces it"]:
+    result = run("zpeak")
+    assert (result.returncode, result.stdout, result.stderr) == (0, summary, ""), result
+    check_lists()
+
+result = run("mistyped")
+assert (result.returncode, result.stdout) == (1, ""), result
+check_lists()
