@@ -1,4 +1,5 @@
 // The file catalog, which says which files still exist and which blocks they contain.
+import error
 import json { Json }
 import tasks
 import web
@@ -34,17 +35,14 @@ fn Catalog.look_up_batch(self, names: [Name]) -> List<Listing> {
 // The catalog has to answer for every name, even one that it doesn't know. If silence meant
 // "unknown", an answer that was cut short would send finished blocks to be run again.
 fn read_answer(answer: json.Node, names: [Name]) -> List<Listing> {
-  files = answer.at("files")
   var listings = Map<Text, Listing>()
-  for file in files.items() {
-    earlier = listings.put(file.at("name").text(), read_listing(file))
-    if earlier is not none { fail file.error("repeats an earlier file's name") }
+  for file in answer.at("files").items() {
+    name = file.at("name").text()
+    listing = read_listing(file) catch e { fail error.other("its entry for {name} is wrong: {e}") }
+    if listings.put(name, listing) is not none { fail error.other("it lists {name} twice") }
   }
 
-  names.map(
-    name => listings.swap_remove(name)
-      else fail files.error("leaves out a file that was asked about")
-  )
+  names.map(name => listings.get(name) else fail error.other("it didn't answer for {name}"))
 }
 
 fn read_listing(file: json.Node) -> Listing {

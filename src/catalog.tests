@@ -1,9 +1,13 @@
-import error
 import ./helpers { in_run_1 }
 
 fn answer(files: [Str]) -> web.SendResult { web.reply(200, "\{\"files\": [{files.join(",")}]}") }
 
 fn ask(names: [Name]) -> List<Listing> { at("https://catalog.example").look_up(names) }
+
+fn complaint(names: [Name]) -> Text {
+  _ = ask(names) catch e { return "{e}" }
+  ""
+}
 
 const lost_a = `{"name": "a", "status": "unavailable", "blocks": {"1": [[1, 9]]}}`
 
@@ -27,7 +31,7 @@ test "with no names, the catalog isn't called" {
   expect http.sent.is_empty()
 }
 
-test "an answer that isn't clear about every file is refused" {
+test "an answer that isn't clear about every file is refused, and the file is named" {
   other: Str = each(
     `{"name": "c", "status": "unknown"}`,
     `{"name": "b", "status": "unknown"}, {"name": "b", "status": "available", "blocks": {}}`,
@@ -37,7 +41,7 @@ test "an answer that isn't clear about every file is refused" {
     `{"name": "b", "status": "available", "blocks": {"1": [[2, 1]]}}`,
   )
   with Http = web.FakeHttp { replies: [answer([lost_a, other])] } {
-    expect ask(["a", "b"]) fails json.Error { .. }
+    expect complaint(["a", "b"]).words().has("b")
   }
 }
 

@@ -23,7 +23,8 @@ data Options {
   tasks: Tasks,
 }
 
-type Tasks = List<Text> where it.size > 0
+type Tasks = List<Task> where it.size > 0
+type Task = Text where it is not "" | "." | "..", "isn't a task's name"
 
 Options is cli.Cli {
   approved as "--approved FILE", out as "--out FOLDER", tasks as "TASK"
@@ -50,12 +51,12 @@ fn read_approval(options: Options) -> Approval {
 
 fn check_out_folder(options: Options) {
   out_folder.check_replaceable(options.out.path())
-  if io.is_within(options.approved.path(), options.out.path()) {
+  if out_folder.is_own_list(options.out.path(), options.approved.path()) {
     fail error.other("the folder would be replaced, and it holds the approved list")
   }
 }
 
-fn read_history(jobs: History, tasks: [Text]) -> List<Record> {
+fn read_history(jobs: History, tasks: [Task]) -> List<Record> {
   tasks.flat_map(task => jobs.records(task) catch e {
     fail Failure { problem: :server, message: "can't read the job history of {task}: {e}" }
   })

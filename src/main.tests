@@ -1,5 +1,7 @@
 // These tests run the real main on a simulated machine, against a fake grid.
-import server/scenarios { CommandResult, Peers, peer_address, read_file, run_command, write_file }
+import server/scenarios {
+  CommandResult, Peers, checkpoint, peer_address, read_file, run_command, write_file,
+}
 import ./fake_grid { Grid, record }
 
 with scenarios
@@ -99,5 +101,18 @@ test "nothing but older lists is ever replaced" {
     expect run_command(command) == refusal(2, "{holds} thesis.tex")
     expect run_command("--approved approved.json --out approved.json zpeak").exit_code == 2
     expect read_file("lists/thesis.tex") == "draft" and read_file("approved.json") == approved
+  })
+}
+
+test "a wrong command line or approved list is refused before any server is called" {
+  with_grid(() => {
+    since = checkpoint()
+    expect run_command("--approved approved.json --out lists").exit_code == 2
+    expect run_command("{command} ..").exit_code == 2
+    expect run_command("--approved other.json --out lists zpeak")
+      == refusal(2, `can't read the approved list: "other.json": no such file or folder`)
+    write_file("approved.json", `{"7": [[9, 1]]}`)
+    expect run_command(command).exit_code == 2
+    expect since.outgoing_calls("GET").is_empty() and read_file("lists/files.txt") is none
   })
 }

@@ -31,6 +31,10 @@ pub fn check_replaceable(folder: Path) {
   }
 }
 
+pub fn is_own_list(folder: Path, path: Path) -> Bool {
+  ListFile.all.any(file => io.is_same_file(path, "{folder}/{file.file_name}"))
+}
+
 pub fn save(folder: Path, report: Report) {
   options = system.TreeOptions {
     max_total_bytes: Size.largest(),

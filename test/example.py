@@ -27,8 +27,9 @@ settings = {**os.environ, **grid.serve(int(os.environ["PORT"]), tasks, files)}
 pathlib.Path("approved.json").write_text('{"7": [[1, 40]], "8": [[1, 10], [15, 24]]}')
 
 
-def run(task):
-    command = [os.environ["PROGRAM"], "--approved", "approved.json", "--out", "lists", task]
+def run(task, approved="approved.json"):
+    # The shell is for `<(…)`, which passes the approved list through a pipe.
+    command = ["bash", "-c", f'"$PROGRAM" --approved {approved} --out lists {task}']
     return subprocess.run(command, env=settings, capture_output=True, text=True, timeout=60)
 
 
@@ -40,8 +41,8 @@ def check_lists():
 
 
 summary = "Files: 3 named by jobs, 1 selected\nBlocks: 60 approved, 20 covered, 40 to run again\n"
-for _ in ["creates the folder", "replaces it"]:
-    result = run("zpeak")
+for approved in ["approved.json", "<(cat approved.json)"]:
+    result = run("zpeak", approved)
     assert (result.returncode, result.stdout, result.stderr) == (0, summary, ""), result
     check_lists()
 
