@@ -6,6 +6,7 @@ import cli
 import error
 import io
 import settings
+import web
 import ./block_lists
 import ./catalog { Catalog }
 import ./history { History, Record }
@@ -15,7 +16,8 @@ import ./report
 import ./selection { Approval }
 
 // Selects job outputs that cover the approved blocks once each, and lists the blocks to run again.
-// Set JOBS_URL and CATALOG_URL to the addresses of the job history and the file catalog.
+// Set JOBS_URL and CATALOG_URL to the addresses of the job history and the file catalog, and
+// JOBS_TOKEN and CATALOG_TOKEN to their bearer tokens if they need any.
 data Options {
   approved: cli.File,      // the blocks approved for analysis, as JSON ranges
   out: cli.File,           // the folder for files.txt, rerun.json and skipped.txt
@@ -41,7 +43,13 @@ data Failure { problem: Problem, message: LogLine }
 fn connect() -> (History, Catalog) {
   jobs_url = settings.url("JOBS_URL") else fail error.other("JOBS_URL isn't set")
   catalog_url = settings.url("CATALOG_URL") else fail error.other("CATALOG_URL isn't set")
-  (history.at(jobs_url), catalog.at(catalog_url))
+  var jobs_auth: web.Auth? = none, catalog_auth: web.Auth? = none
+  if settings.has("JOBS_TOKEN") { jobs_auth = web.bearer_from_env("JOBS_TOKEN", jobs_url) }
+  if settings.has("CATALOG_TOKEN") {
+    catalog_auth = web.bearer_from_env("CATALOG_TOKEN", catalog_url)
+  }
+
+  (history.at(jobs_url, jobs_auth), catalog.at(catalog_url, catalog_auth))
 }
 
 fn read_approval(options: Options) -> Approval {

@@ -36,12 +36,12 @@ fn example_grid() -> Grid {
   }
 }
 
-fn with_grid(story: fn()) {
+fn with_grid(tokens: [Str] = [], story: fn()) {
   variables: [Str] = ["JOBS_URL={peer_address("jobs")}", "CATALOG_URL={peer_address("catalog")}"]
   scenarios.run(
     main,
     autostart: false,
-    settings: variables,
+    settings: variables + tokens,
     files: [("approved.json", approved)],
     story,
   )
@@ -114,5 +114,21 @@ test "a wrong command line or approved list is refused before any server is call
     write_file("approved.json", `{"7": [[9, 1]]}`)
     expect run_command(command).exit_code == 2
     expect since.outgoing_calls("GET").is_empty() and read_file("lists/files.txt") is none
+  })
+}
+
+test "each token goes to its own server, and is never printed" {
+  with_grid(["JOBS_TOKEN=placeholder-jobs", "CATALOG_TOKEN=placeholder-catalog"], () => {
+    since = checkpoint()
+    expect run_command(command).exit_code == 0
+    (pages, lookups) = (since.outgoing_calls("GET /tasks"), since.outgoing_calls("POST /files"))
+    expect pages.size == 4 and lookups.size == 1
+    expect pages.all(
+      call => call.contains("Bearer placeholder-jobs") and not call.contains("placeholder-catalog")
+    )
+    expect lookups.all(
+      call => call.contains("Bearer placeholder-catalog") and not call.contains("placeholder-jobs")
+    )
+    expect not since.was_logged("placeholder")
   })
 }
