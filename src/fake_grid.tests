@@ -13,6 +13,10 @@ pub fn record(job: Str, minute: Int, state: State, output: Str) -> Record {
   Record { job, attempt: 0, submitted: Moment.epoch() + 1m * minute, state, outputs: [output] }
 }
 
+pub fn Grid.add_record(edit self, task: Str, take record: Record) {
+  @tasks.get_or_insert(task, []).push(record)
+}
+
 pub Grid is Peers {
   fn respond(edit self, request: PeerRequest) -> FakeResponse {
     match request.route {

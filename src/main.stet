@@ -101,6 +101,9 @@ fn run(options: Options) {
   }
 
   Console.print(report.summary(chosen, approval.blocks))
+  if not chosen.rerun.is_empty() and records.any(record => record.state is :queued | :running) {
+    Log.line("collisions: some jobs haven't finished, so the rerun list may have their blocks too")
+  }
 }
 
 fn main() -> u8 {

@@ -3,6 +3,7 @@ import server/scenarios {
   CommandResult, Peers, checkpoint, peer_address, read_file, run_command, write_file,
 }
 import ./fake_grid { Grid, record }
+import ./outputs { State }
 
 with scenarios
 with Peers = example_grid()
@@ -130,5 +131,15 @@ test "each token goes to its own server, and is never printed" {
       call => call.contains("Bearer placeholder-catalog") and not call.contains("placeholder-jobs")
     )
     expect not since.was_logged("placeholder")
+  })
+}
+
+test "an unfinished job's output isn't used, and there's a warning if anything is left to run" {
+  with_grid(() => {
+    Peers.add_record("zpeak", record("6", 30, each(State.queued, State.running), "recovered"))
+    expect run_command(command).stderr
+      == "collisions: some jobs haven't finished, so the rerun list may have their blocks too\n"
+    expect rerun_ranges() == `{"7":[[21,80]],"8":[[11,20]]}`
+    expect run_command("{command} recovery").stderr == ""
   })
 }
