@@ -1,6 +1,7 @@
 // These tests run the real main on a simulated machine, against a fake grid.
 import server/scenarios {
-  CommandResult, Peers, checkpoint, peer_address, read_file, run_command, write_file,
+  Behavior, CommandResult, Peers, check_all_or_nothing, check_concurrent, set_peer,
+  set_peer_behavior, checkpoint, peer_address, read_file, run_command, write_file,
 }
 import ./fake_grid { Grid, record }
 import ./outputs { State }
@@ -142,4 +143,62 @@ test "an unfinished job's output isn't used, and there's a warning if anything i
     expect rerun_ranges() == `{"7":[[21,80]],"8":[[11,20]]}`
     expect run_command("{command} recovery").stderr == ""
   })
+}
+
+// ## Failures
+
+fn saved_lists() -> List<Text?> {
+  [read_file("lists/files.txt"), read_file("lists/rerun.json"), read_file("lists/skipped.txt")]
+}
+
+test "a server that fails is an error, and the old lists stay" {
+  with_grid(() => {
+    expect run_command(command).exit_code == 0
+    before = saved_lists()
+    behavior = each(
+      Behavior { response: :status(401) },
+      Behavior { response: :status(404) },
+      Behavior { response: :status(503) },
+      Behavior { response: :drop },
+      Behavior { delay: 10m },
+      Behavior { body: "<html>" },
+      Behavior { body: `{"files": []}` },
+    )
+    set_peer_behavior(each("jobs", "catalog"), behavior)
+    run = run_command("{command} recovery")
+    expect run.exit_code == 1 and run.stdout == ""
+    expect saved_lists() == before
+  })
+}
+
+test "a folder that can't be made is an error" {
+  with_grid(() => {
+    expect run_command("--approved approved.json --out no/lists zpeak")
+      == refusal(3, `can't save the lists: "no/lists": no such file or folder`)
+  })
+}
+
+test "whatever fails, the lists are all old or all new" {
+  with_grid(() => {
+    expect run_command("{command} recovery").exit_code == 0
+    newer = saved_lists()
+    expect run_command(command).exit_code == 0
+    older = saved_lists()
+
+    run = simulate(() => run_command("{command} recovery"))
+    expect saved_lists() == newer or (run.exit_code != 0 and saved_lists() == older)
+    expect run_command("{command} recovery").exit_code == 0
+    expect saved_lists() == newer
+  })
+}
+
+test "a kill, a power cut or a failing disk at any step of the save leaves the lists whole" {
+  with_grid(() => {
+    if each(false, true) { expect run_command(command).exit_code == 0 }
+    check_all_or_nothing("{command} recovery")
+  })
+}
+
+test "two commands at once act as if one ran after the other" {
+  with_grid(() => check_concurrent(command, "{command} recovery", busy: ["busy"]))
 }
