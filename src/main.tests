@@ -4,6 +4,7 @@ import server/scenarios {
   set_peer_behavior, checkpoint, peer_address, read_file, run_command, write_file,
 }
 import ./fake_grid { Grid, record }
+import ./model { World }
 import ./outputs { State }
 
 with scenarios
@@ -142,6 +143,17 @@ test "an unfinished job's output isn't used, and there's a warning if anything i
       == "collisions: some jobs haven't finished, so the rerun list may have their blocks too\n"
     expect rerun_ranges() == `{"7":[[21,80]],"8":[[11,20]]}`
     expect run_command("{command} recovery").stderr == ""
+  })
+}
+
+test "the lists match a plain model's" (world: World) with Peers = world.grid() {
+  with_grid(() => {
+    write_file("approved.json", model.ranges(world.approved))
+    flag = if world.allows_unapproved { " --allow-unapproved" } else { "" }
+    expect run_command("{command}{flag}").exit_code == 0
+    (file_list, rerun) = world.expected()
+    expect read_file("lists/files.txt") == file_list
+    expect rerun_ranges() == model.ranges(rerun)
   })
 }
 
