@@ -1,0 +1,76 @@
+#!/usr/bin/env python3
+"""Runs the built program, $PROGRAM, on a large history, and checks its lists a block at a time.
+
+All of the blocks are in one run, and each file's are scattered, which is the costliest case.
+"""
+import datetime
+import json
+import os
+import pathlib
+import random
+import subprocess
+import time
+
+import grid
+
+JOBS = int(os.environ.get("JOBS", 50_000))
+BLOCKS_PER_JOB = 10
+START = datetime.datetime(2027, 1, 1, tzinfo=datetime.timezone.utc)
+
+rng = random.Random(1)
+blocks = list(range(1, JOBS * BLOCKS_PER_JOB + 1))
+approved = {block for block in blocks if rng.random() < 0.995}
+rng.shuffle(blocks)
+records, files, usable = [], {}, []
+
+
+def as_ranges(numbers):
+    ranges = []
+    for number in sorted(numbers):
+        if ranges and ranges[-1][1] == number - 1:
+            ranges[-1][1] = number
+        else:
+            ranges.append([number, number])
+    return {"1": ranges}
+
+
+def add_attempt(job, attempt, contents):
+    name = f"/store/user/zpeak/out_{job}_{attempt}.root"
+    state = "succeeded" if rng.random() < 0.9 else "failed"
+    submitted = (START + datetime.timedelta(seconds=len(records))).isoformat()
+    records.append({"job": job, "attempt": attempt, "submitted": submitted, "state": state, "outputs": [name]})
+    fate = rng.random()
+    if fate < 0.9:
+        files[name] = as_ranges(contents)
+        if state == "succeeded" and approved.issuperset(contents):
+            usable.append((name, contents))
+    elif fate < 0.95:
+        files[name] = None
+
+
+for job in range(JOBS):
+    contents = blocks[job * BLOCKS_PER_JOB : (job + 1) * BLOCKS_PER_JOB]
+    for attempt in range(rng.choice([1, 1, 2, 3])):
+        add_attempt(str(job), attempt, contents)
+    if rng.random() < 0.2:
+        add_attempt(f"{job}a", 0, contents[:5])
+        add_attempt(f"{job}b", 0, contents[5:])
+
+selected, covered = [], set()
+for name, contents in reversed(usable):
+    if covered.isdisjoint(contents):
+        selected.append(name)
+        covered.update(contents)
+
+rng.shuffle(records)
+settings = {**os.environ, **grid.serve(int(os.environ["PORT"]), {"zpeak": records}, files)}
+pathlib.Path("approved.json").write_text(json.dumps(as_ranges(approved)))
+
+began = time.monotonic()
+command = [os.environ["PROGRAM"], "--approved", "approved.json", "--out", "lists", "zpeak"]
+subprocess.run(command, env=settings, check=True, timeout=120)
+print(f"{len(records)} attempts over {len(blocks)} blocks took {time.monotonic() - began:.1f} s")
+
+assert pathlib.Path("lists/files.txt").read_text().splitlines() == sorted(selected)
+assert json.loads(pathlib.Path("lists/rerun.json").read_text()) == as_ranges(approved - covered)
+assert len(pathlib.Path("lists/skipped.txt").read_text().splitlines()) == len(records) - len(selected)
