@@ -21,3 +21,23 @@
 6. A server that fails or answers only in part never passes for missing data: I get an error, and
    keep the lists that I had.
 7. The file list and the rerun list that I find together come from the same run of the command.
+
+## Other rules
+- The newer attempt is the one submitted later, and then the one with the higher attempt number.
+  Between files that still tie, the name that sorts first wins.
+- A file that several attempts name belongs to the newest, which may have written over it. So it's
+  skipped if that attempt didn't succeed, or if one of several equally new ones didn't.
+- Two outputs of one job with the same blocks overlap like any others, so only one is selected.
+- Even with `--allow-unapproved`, two selected files never share an unapproved block, and a file with
+  no approved block is skipped.
+- A queued or running job covers nothing. If there's one and the rerun list isn't empty, a warning on
+  standard error says so.
+- Run and block numbers are whole numbers from 0 to 2^63 - 1. Ranges that are read may overlap and
+  come in any order. Those that are written are sorted and merged, and files are listed by name.
+- One malformed record or catalog entry fails the whole command. That includes an unknown state or
+  status, and a job or file name that's blank or has a control character.
+- A task that the history doesn't know is an error. A task with no jobs isn't.
+- A call is tried up to five times, for up to 60 s each, and four catalog calls run at once.
+- `--out` is refused if it holds anything but the three lists, or if one of them is the approved list.
+  Its parent has to exist, and it can't be a link or `.`.
+- If two commands save to one folder at the same moment, one may exit with 3.
