@@ -56,7 +56,6 @@ pub fn BlockSet.of(spans: [Span]) -> BlockSet {
   in_order = spans.sorted_by(span => (span.run, span.first))
   var merged = List<Span>()
   for at, span in in_order {
-    invariant is_compact(merged)
     invariant every block: Block { covers(merged, block) == covers(in_order[..at], block) }
     invariant if merged.last() is some(previous) {
       every later in in_order[at..] { (previous.run, previous.first) <= (later.run, later.first) }

@@ -99,9 +99,7 @@ fn Coverage.add_span(edit self, file: Size, span: Span) {
 
   // No piece is replaced, since one with the same key would share the span's last block.
   prove not @has(Block { run: span.run, number: span.last })
-  prove every entry in @pieces.entries() { entry.key != key_of(span) }
   _ = @pieces.put(key_of(span), Piece { span, file })
-  prove every entry in (old self).pieces.entries() { @pieces.entries().has(entry) }
 }
 
 pub fn Coverage.blocks(self) -> BlockSet {

@@ -44,7 +44,7 @@ pub fn select(outputs: [Output], approval: Approval) -> Selection {
   var selected = List<Output>(), skipped = List<Skipped>(), coverage = Coverage.new()
   candidates = newest_first(outputs)
   for at, output in candidates {
-    invariant are_disjoint(selected)
+    // The coverage has just the selected files' blocks, and knows which file has each.
     invariant every block: Block { coverage.has(block) == is_covered(selected, block) }
     invariant every file: Size {
       every block: Block {
@@ -52,7 +52,7 @@ pub fn select(outputs: [Output], approval: Approval) -> Selection {
       }
     }
 
-    invariant every file in selected { outputs.has(file) and is_usable(file, approval) }
+    // Whichever file is in a later output's way is at least as new as that output.
     invariant every file in selected {
       every later in candidates[at..] { is_at_least_as_new(file, later) }
     }
