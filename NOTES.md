@@ -8,6 +8,8 @@
   for an analysis that filters by the approved list itself.
 - **Does a failed job's output count if the catalog has it?** No, since it may be half written. It
   takes both the job's success and the catalog's word. The cost of being wrong is a needless rerun.
+- **May a record leave out `outputs`?** Only if it didn't succeed, since such a job may not know them.
+  It then names no file, so if it wrote over an older attempt's file, only the catalog can tell us.
 - **Does a newer attempt win even if an older one covers more?** Yes. If a job was split and only one
   half succeeded, that half is selected and the other is run again, though the old file has both.
 

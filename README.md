@@ -37,7 +37,8 @@ and creates or replaces the folder lists/:
 ## What it asks the servers
 **The job history** gets `GET /tasks/TASK/jobs`, and then the same with `?cursor=` and each page's
 `next`, until that's null or absent. It has a record for each attempt at a job, whose `state` is
-`queued`, `running`, `succeeded`, `failed` or `killed`.
+`queued`, `running`, `succeeded`, `failed` or `killed`. One that succeeded has to have `outputs`, even
+if that's `[]`. In the other states it may be null or absent.
 
     {"jobs": [{"job": "1a", "attempt": 0, "submitted": "2027-01-05T15:00:00Z",
                "state": "succeeded", "outputs": ["/store/out_1a.root"]}],

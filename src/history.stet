@@ -9,13 +9,14 @@ pub type History { api: web.Client }
 
 type AttemptNumber = Int where it >= 0
 
+// If silence about a success's outputs meant "none", its blocks would be run again.
 pub data Record is Json {
   job: Name,
   attempt: AttemptNumber,
   submitted: Moment,
   state: State,
-  outputs: List<Name> = [],
-}
+  outputs: List<Name>?,
+} where state != :succeeded or outputs is not none, "succeeded, so it has to list its outputs"
 
 data Page is Json { jobs: List<Record>, next: Text? }
 
@@ -56,7 +57,7 @@ pub fn writers(records: [Record]) -> Map<Name, Attempt> {
   var by_file = Map<Name, Attempt>()
   for record in records {
     attempt = record.as_attempt()
-    for name in record.outputs {
+    for name in record.outputs else [] {
       edit writer = by_file.get_or_insert(name, attempt)
       if precedence(attempt) > precedence(writer) { writer = attempt }
     }

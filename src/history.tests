@@ -53,6 +53,20 @@ test "a malformed page is refused" {
   }
 }
 
+test "a job that succeeded has to say what it wrote, even if that's nothing" {
+  state = each(State.all)
+  outputs: Str = each("", `,"outputs":null`, `,"outputs":[]`)
+  fields = `"job":"1","attempt":0,"submitted":"2027-01-05T10:00:00Z"`
+  body = "\{\"jobs\":[\{{fields},\"state\":\"{state}\"{outputs}}]}"
+  with Http = web.FakeHttp { replies: [web.reply(200, body)] } {
+    if state == :succeeded and not outputs.ends_with("[]") {
+      expect read_task() fails _
+    } else {
+      expect writers(read_task()).is_empty()
+    }
+  }
+}
+
 test "a file belongs to the newest attempt that names it, and a tie goes to a failure" {
   var records: List<Record> = [
     record("1", 0, :failed, ["retried"]),

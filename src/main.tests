@@ -183,6 +183,20 @@ test "a server that fails is an error, and the old lists stay" {
   })
 }
 
+test "a success with no word on its outputs is an error, and the old lists stay" {
+  with_grid(() => {
+    expect run_command(command).exit_code == 0
+    before = saved_lists()
+    fields = `"job": "1", "attempt": 0, "submitted": "2027-01-05T10:00:00Z", "state": "succeeded"`
+    outputs: Str = each("", `, "outputs": null`)
+    set_peer_behavior("jobs", Behavior { body: "\{\"jobs\": [\{{fields}{outputs}}]}" })
+    run = run_command(command)
+    expect run.exit_code == 1 and run.stdout == ""
+    expect run.stderr.contains("succeeded, so it has to list its outputs")
+    expect saved_lists() == before
+  })
+}
+
 test "a folder that can't be made is an error" {
   with_grid(() => {
     expect run_command("--approved approved.json --out no/lists zpeak")
