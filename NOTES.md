@@ -10,6 +10,10 @@
   takes both the job's success and the catalog's word. The cost of being wrong is a needless rerun.
 - **May a record leave out `outputs`?** Only if it didn't succeed, since such a job may not know them.
   It then names no file, so if it wrote over an older attempt's file, only the catalog can tell us.
+- **Can an attempt start again after it has finished?** We take it that it can't, since a retry has a
+  new number. So if the history changes while it's paged, and lists an attempt as finished and as
+  unfinished, in either order, it has finished. We also take it that such a change never makes the
+  pages leave a record out, which the command has no way to notice.
 - **Does a newer attempt win even if an older one covers more?** Yes. If a job was split and only one
   half succeeded, that half is selected and the other is run again, though the old file has both.
 
@@ -29,6 +33,9 @@
   Between files that still tie, the name that sorts first wins.
 - A file that several attempts name belongs to the newest, which may have written over it. So it's
   skipped if that attempt didn't succeed, or if one of several equally new ones didn't.
+- Two records are of one attempt if they have the same task, job, number and time of submission. One
+  that's listed as a success and also as failed or killed didn't succeed. A file that it only names
+  while it's unfinished is skipped as an unfinished job's.
 - Two outputs of one job with the same blocks overlap like any others, so only one is selected.
 - Even with `--allow-unapproved`, two selected files never share an unapproved block, and a file with
   no approved block is skipped.

@@ -2,6 +2,7 @@
 import error
 import json { Json }
 import web
+import ./attempts { Entry }
 import ./outputs { Attempt, Name, State }
 import ./services
 
@@ -24,13 +25,14 @@ pub fn at(url: Url, auth: web.Auth? = none) -> History {
   History { api: services.client(url, auth) }
 }
 
-// Returns all of a task's records, or fails. A page may be empty without being the last.
-pub fn History.records(self, task: Str) -> List<Record> {
-  var records = List<Record>(), cursors = Set<Text>(), cursor: Text? = none
+// Returns an entry for each of a task's records, or fails. A page may be empty without being the
+// last.
+pub fn History.entries(self, task: Str) -> List<Entry> {
+  var entries = List<Entry>(), cursors = Set<Text>(), cursor: Text? = none
   loop {
     page = @page(task, cursor)
-    records.extend(page.jobs)
-    next = page.next else return records
+    entries.append(page.jobs.map(record => record.as_entry(task)))
+    next = page.next else return entries
     if cursors.has(next) { fail error.new(502, "its pages go round in a circle") }
     cursors.add(next)
     cursor = next
@@ -47,27 +49,9 @@ fn History.page(self, task: Str, cursor: Text?) -> Page {
   @api.request(path, services.read_request()).parse_json<Page>()
 }
 
-fn Record.as_attempt(self) -> Attempt {
-  Attempt { job: @job, number: @attempt, submitted: @submitted, state: @state }
-}
-
-// A retry may write over an earlier attempt's file, so a file belongs to the newest attempt that
-// names it.
-pub fn writers(records: [Record]) -> Map<Name, Attempt> {
-  var by_file = Map<Name, Attempt>()
-  for record in records {
-    attempt = record.as_attempt()
-    for name in record.outputs else [] {
-      edit writer = by_file.get_or_insert(name, attempt)
-      if precedence(attempt) > precedence(writer) { writer = attempt }
-    }
+fn Record.as_entry(self, task: Str) -> Entry {
+  Entry {
+    attempt: Attempt { task, job: @job, number: @attempt, submitted: @submitted, state: @state },
+    outputs: @outputs else [],
   }
-
-  by_file
-}
-
-// Of two equally new attempts, either could have written last, so one that didn't succeed decides.
-// The rest only makes the choice independent of the records' order.
-fn precedence(attempt: Attempt) -> ((Moment, Int), Bool, Str, Int) {
-  (attempt.recency(), attempt.state != :succeeded, attempt.job, Int(attempt.state))
 }

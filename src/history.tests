@@ -6,7 +6,7 @@ fn page(records: List<Record>, next: Text? = none) -> web.SendResult {
   web.reply(200, json.encode(Page { jobs: records, next }))
 }
 
-fn read_task() -> List<Record> { at("https://jobs.example").records("z peak") }
+fn read_task() -> List<Entry> { at("https://jobs.example").entries("z peak") }
 
 test "pages are followed to the last, past an empty one and a passing failure" {
   (first, second) = (record("1", 0, :failed, []), record("1", 1, :succeeded, ["a"]))
@@ -14,7 +14,9 @@ test "pages are followed to the last, past an empty one and a passing failure" {
     replies: [page([first], "a&b"), page([], "c"), web.reply(500), page([second])],
   }
 
-  with Http = edit http { expect read_task() == [first, second] }
+  with Http = edit http {
+    expect read_task() == [first.as_entry("z peak"), second.as_entry("z peak")]
+  }
 
   jobs = "https://jobs.example/tasks/z%20peak/jobs"
   expect http.sent.map(sent => "{sent.url}")
@@ -62,26 +64,7 @@ test "a job that succeeded has to say what it wrote, even if that's nothing" {
     if state == :succeeded and not outputs.ends_with("[]") {
       expect read_task() fails _
     } else {
-      expect writers(read_task()).is_empty()
+      expect read_task().map(entry => entry.outputs.size) == [0]
     }
   }
-}
-
-test "a file belongs to the newest attempt that names it, and a tie goes to a failure" {
-  var records: List<Record> = [
-    record("1", 0, :failed, ["retried"]),
-    record("1", 1, :succeeded, ["retried"]),
-    record("2", 0, :succeeded, ["overwritten", "kept"]),
-    record("2", 1, :killed, ["overwritten"]),
-    record("3", 0, :failed, ["tied"]),
-    record("4", 0, :succeeded, ["tied"]),
-  ]
-  if each(false, true) { records.reverse() }
-  expect Map.of_pairs(writers(records).map((name, attempt) => (name, attempt.state)))
-    == Map.of_pairs([
-      ("retried", State.succeeded),
-      ("overwritten", State.killed),
-      ("kept", State.succeeded),
-      ("tied", State.failed),
-    ])
 }

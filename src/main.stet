@@ -7,9 +7,10 @@ import error
 import io
 import settings
 import web
+import ./attempts { Entry }
 import ./block_lists
 import ./catalog { Catalog }
-import ./history { History, Record }
+import ./history { History }
 import ./out_folder
 import ./outputs { Output }
 import ./report
@@ -64,14 +65,14 @@ fn check_out_folder(options: Options) {
   }
 }
 
-fn read_history(jobs: History, tasks: [Task]) -> List<Record> {
-  tasks.flat_map(task => jobs.records(task) catch e {
+fn read_history(jobs: History, tasks: [Task]) -> List<Entry> {
+  tasks.flat_map(task => jobs.entries(task) catch e {
     fail Failure { problem: :server, message: "can't read the job history of {task}: {e}" }
   })
 }
 
-fn look_up_outputs(files: Catalog, records: [Record]) -> List<Output> {
-  writers = history.writers(records)
+fn look_up_outputs(files: Catalog, entries: [Entry]) -> List<Output> {
+  writers = attempts.writers(entries)
   names = writers.keys()
   listings = files.look_up(names) catch e {
     fail Failure { problem: :server, message: "can't read the file catalog: {e}" }
@@ -94,14 +95,14 @@ fn run(options: Options) {
     fail Failure { problem: :bad_input, message: "can't use --out: {e}" }
   }
 
-  records = read_history(jobs, options.tasks)
-  chosen = selection.select(look_up_outputs(files, records), approval)
+  entries = read_history(jobs, options.tasks)
+  chosen = selection.select(look_up_outputs(files, entries), approval)
   out_folder.save(options.out.path(), report.of(chosen)) catch e {
     fail Failure { problem: :not_saved, message: "can't save the lists: {e}" }
   }
 
   Console.print(report.summary(chosen, approval.blocks))
-  if not chosen.rerun.is_empty() and records.any(record => record.state is :queued | :running) {
+  if not chosen.rerun.is_empty() and attempts.is_any_unfinished(entries) {
     Log.line("collisions: some jobs haven't finished, so the rerun list may have their blocks too")
   }
 }

@@ -4,6 +4,7 @@ import server/scenarios {
   set_peer_behavior, checkpoint, peer_address, read_file, run_command, write_file,
 }
 import ./fake_grid { Grid, record }
+import ./history { Record }
 import ./model { World }
 import ./outputs { State }
 
@@ -143,6 +144,23 @@ test "an unfinished job's output isn't used, and there's a warning if anything i
       == "collisions: some jobs haven't finished, so the rerun list may have their blocks too\n"
     expect rerun_ranges() == `{"7":[[21,80]],"8":[[11,20]]}`
     expect run_command("{command} recovery").stderr == ""
+  })
+}
+
+test "a job that finishes while the history is paged is used, and there's no warning" {
+  with_grid(() => {
+    listed: [State] = each([State.running, :succeeded], [State.succeeded, :running])
+    for state in listed {
+      Peers.add_record("zpeak", record("6", 30, state, "recovered"))
+    }
+
+    Peers.add_record("zpeak", record("7", 40, :failed, "plain"))
+    expect run_command(command) == CommandResult {
+      stdout: "Files: 8 named by jobs, 2 selected\nBlocks: 120 approved, 90 covered, 30 to run again\n",
+    }
+
+    expect read_file("lists/files.txt") == "first-half\nrecovered\n"
+    expect rerun_ranges() == `{"7":[[81,100]],"8":[[1,10]]}`
   })
 }
 

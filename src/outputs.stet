@@ -11,7 +11,16 @@ fn is_one_line(text: Str) -> Bool {
 pub type State = queued | running | succeeded | failed | killed
 
 // One try at a job. A retry has a higher `number`, and each part of a split job is a new job.
-pub data Attempt { job: Name, number: Int, submitted: Moment, state: State }
+pub data Attempt { task: Text, job: Name, number: Int, submitted: Moment, state: State }
+
+// What tells one attempt from another. Two tasks may give their jobs the same names.
+pub data AttemptId { task: Text, job: Name, number: Int, submitted: Moment }
+
+pub fn Attempt.id(self) -> AttemptId {
+  AttemptId { task: @task, job: @job, number: @number, submitted: @submitted }
+}
+
+pub fn Attempt.is_finished(self) -> Bool { @state is :succeeded | :failed | :killed }
 
 // The newer of two attempts has the greater recency.
 pub fn Attempt.recency(self) -> (Moment, Int) { (@submitted, @number) }

@@ -3,7 +3,7 @@ import ./outputs { Attempt, Output }
 import ./selection { Reason }
 
 fn file(name: Str) -> Output {
-  attempt = Attempt { job: "7", number: 2, submitted: Moment.epoch(), state: :killed }
+  attempt = Attempt { task: "t", job: "7", number: 2, submitted: Moment.epoch(), state: :killed }
   Output { name, attempt, listing: :unknown }
 }
 

@@ -9,7 +9,7 @@ fn output(
   number: Int = 0,
 ) -> Output {
   submitted = Moment.epoch() + 1m * minute
-  Output { name, attempt: Attempt { job: "job", number, submitted, state }, listing }
+  Output { name, attempt: Attempt { task: "t", job: "job", number, submitted, state }, listing }
 }
 
 fn holding(first: Int, last: Int) -> Listing { :available(in_run_1([(first, last)])) }

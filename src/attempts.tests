@@ -1,0 +1,65 @@
+import ./outputs { State }
+
+fn entry(job: Str, number: Int, state: State, outputs: List<Name>, task: Str = "zpeak") -> Entry {
+  Entry { attempt: Attempt { task, job, number, submitted: Moment.epoch(), state }, outputs }
+}
+
+// Each file's writer's state, with the entries read both forward and backward.
+fn states(take entries: List<Entry>) -> Map<Name, State> {
+  if each(false, true) { entries.reverse() }
+  Map.of_pairs(writers(entries).map((name, attempt) => (name, attempt.state)))
+}
+
+test "a file belongs to the newest attempt that names it, and a tie goes to a failure" {
+  entries: List<Entry> = [
+    entry("1", 0, :failed, ["retried"]),
+    entry("1", 1, :succeeded, ["retried"]),
+    entry("2", 0, :succeeded, ["overwritten", "kept"]),
+    entry("2", 1, :killed, ["overwritten"]),
+    entry("3", 0, :failed, ["tied"]),
+    entry("4", 0, :succeeded, ["tied"]),
+  ]
+  expect states(entries) == Map.of_pairs([
+    ("retried", State.succeeded),
+    ("overwritten", State.killed),
+    ("kept", State.succeeded),
+    ("tied", State.failed),
+  ])
+}
+
+test "an attempt that's listed as unfinished and as finished has finished" {
+  ending = each(State.succeeded, State.failed, State.killed)
+  entries: List<Entry> = [
+    entry("1", 0, each(State.queued, State.running), ["a"]),
+    entry("1", 0, ending, ["a"]),
+  ]
+  expect states(entries)["a"] == ending
+  expect not is_any_unfinished(entries) and not is_any_unfinished(entries.reversed())
+}
+
+test "an attempt that's listed as a success and as a failure hasn't succeeded" {
+  ending = each(State.failed, State.killed)
+  expect states([entry("1", 0, :succeeded, ["a"]), entry("1", 0, ending, ["a"])])["a"] == ending
+}
+
+test "a success doesn't finish another job, another attempt or another task's job" {
+  running = entry("1", 1, :running, ["a"])
+  resubmitted = Attempt { ..running.attempt, submitted: Moment.epoch() - 1m, state: :succeeded }
+  other = each(
+    entry("2", 1, :succeeded, ["a"]),
+    entry("1", 0, :succeeded, ["a"]),
+    entry("1", 1, :succeeded, ["a"], task: "recovery"),
+    Entry { attempt: resubmitted, outputs: ["a"] },
+  )
+  expect states([running, other])["a"] == :running
+  expect is_any_unfinished([running, other])
+}
+
+test "a file that a retry only named while it ran doesn't go back to the older attempt" {
+  entries: List<Entry> = [
+    entry("1", 0, :succeeded, ["a"]),
+    entry("1", 1, :running, ["a"]),
+    entry("1", 1, each(State.succeeded, State.failed), []),
+  ]
+  expect states(entries)["a"] == :running
+}
