@@ -168,10 +168,25 @@ test "the lists match a plain model's" (world: World) with Peers = world.grid() 
   with_grid(() => {
     write_file("approved.json", model.ranges(world.approved))
     flag = if world.allows_unapproved { " --allow-unapproved" } else { "" }
-    expect run_command("{command}{flag}").exit_code == 0
-    (file_list, rerun) = world.expected()
-    expect read_file("lists/files.txt") == file_list
-    expect rerun_ranges() == model.ranges(rerun)
+    run = run_command("{command} recovery{flag}")
+    expected = world.expected()
+    expect run.exit_code == 0 and run.stderr.is_empty() != expected.has_warning
+    expect read_file("lists/files.txt") == expected.selected.map(file => "f{file}\n").join("")
+    expect rerun_ranges() == model.ranges(expected.rerun)
+
+    skipped_list = read_file("lists/skipped.txt") else panic("it was saved")
+    expect skipped_list.lines().size == expected.skipped.size
+    for at, file in expected.skipped.keys().sorted() {
+      fields = skipped_list.lines()[at].split('\t').list()
+      expect fields[0] == "f{file}" and fields[2].starts_with(expected.skipped[file])
+    }
+
+    (approved_count, left) = (world.approved.count_ones(), expected.rerun.count_ones())
+    selected = expected.selected.size
+    expect run.stdout.lines() == [
+      "Files: {selected + expected.skipped.size} named by jobs, {selected} selected",
+      "Blocks: {approved_count} approved, {approved_count - left} covered, {left} to run again",
+    ]
   })
 }
 

@@ -2,43 +2,93 @@
 // with the real one.
 import ./fake_grid { Grid }
 import ./history { Record }
-import ./outputs { State }
+import ./outputs { Name, State }
 
 // Few values of each, so that generated jobs often tie, overlap and name the same file.
 type Small = Int where 0 <= it <= 2
 type FileNumber = Int where 0 <= it <= 5
+pub type Task = zpeak | recovery
+pub type JobName = a | b
+
+pub table Ending | state: State {
+  succeeded      | :succeeded
+  failed         | :failed
+  killed         | :killed
+}
 
 // Bit b is block b % 4 of run b / 4.
 type Bits = u8
 
-pub data Job { minute: Small, attempt: Small, has_failed: Bool, file: FileNumber }
+// How the history shows an attempt, which may finish while it's paged.
+pub type Seen = finished(Ending) | queued | running | running_then(Ending) | stale_after(Ending)
+
+pub data Job {
+  task: Task,
+  name: JobName,
+  minute: Small,
+  attempt: Small,
+  seen: Seen,
+  file: FileNumber,
+  other_file: FileNumber?,
+}
+
 pub type Stored = kept(Bits) | unavailable | unknown
 pub data World { jobs: List<Job>, files: [Stored; 6], approved: Bits, allows_unapproved: Bool }
 
-// Returns the file list, and the blocks to run again.
-pub fn World.expected(self) -> (Text, Bits) {
-  var selected = List<Int>(), covered: Bits = 0
+// `skipped` has how each skipped file's reason begins.
+pub data Expected { selected: List<Int>, skipped: Map<Int, Text>, rerun: Bits, has_warning: Bool }
+
+pub fn World.expected(self) -> Expected {
+  var selected = List<Int>(), skipped = Map<Int, Text>(), covered: Bits = 0
   for minute in reverse 0..3 {
     for attempt in reverse 0..3 {
       for file in 0..6 {
-        :kept(contents) = @files[file] else continue
-        if not @was_last_written(file, minute, attempt) { continue }
-        if (contents & @approved) == 0 or (contents & covered) != 0 { continue }
-        if (contents & ~@approved) != 0 and not @allows_unapproved { continue }
-        selected.push(file)
-        covered = covered | contents
+        since =
+          @jobs.filter(job => job.names(file) and (job.minute, job.attempt) >= (minute, attempt))
+        if since.is_empty() or selected.has(file) or skipped.has(file) { continue }
+        if @objection(file, since, covered) is some(why) {
+          skipped[file] = why
+        } else if @files[file] is :kept(contents) {
+          selected.push(file)
+          covered = covered | contents
+        }
       }
     }
   }
 
-  (selected.sorted().map(file => "f{file}\n").join(""), @approved & ~covered)
+  rerun = @approved & ~covered
+  is_waiting = @jobs.any(job => not @jobs.any(other => other.finishes(job)))
+  Expected { selected: selected.sorted(), skipped, rerun, has_warning: is_waiting and rerun != 0 }
 }
 
-// True if the newest jobs to name the file were submitted then, and all of them succeeded.
-fn World.was_last_written(self, file: Int, minute: Int, attempt: Int) -> Bool {
-  since = @jobs.filter(job => job.file == file and (job.minute, job.attempt) >= (minute, attempt))
-  not since.is_empty()
-    and since.all(job => job.minute == minute and job.attempt == attempt and not job.has_failed)
+// `newest` has the newest jobs that name the file.
+fn World.objection(self, file: Int, newest: [Job], covered: Bits) -> Text? {
+  has_succeeded = newest.all(job => newest.any(other => other.finishes(job)))
+    and newest.all(job => job.ending() is none | some(:succeeded))
+  if not has_succeeded { return "its attempt's state is " }
+  match @files[file] {
+    :unknown => "the catalog doesn't know it"
+    :unavailable => "the catalog says it's unavailable"
+    :kept(bits) if (bits & @approved) == 0 => "it has no approved blocks"
+    :kept(bits) if (bits & ~@approved) != 0 and not @allows_unapproved => "it has unapproved blocks"
+    :kept(bits) if (bits & covered) != 0 => "it overlaps f"
+    :kept(_) => none
+  }
+}
+
+fn Job.names(self, file: Int) -> Bool { @file == file or @other_file == file }
+
+fn Job.ending(self) -> Ending? {
+  match @seen {
+    :queued | :running => none
+    :finished(ending) | :running_then(ending) | :stale_after(ending) => ending
+  }
+}
+
+// True if this is the same attempt as `job`, and shows how it ended.
+fn Job.finishes(self, job: Job) -> Bool {
+  (@task, @name, @minute, @attempt) == (job.task, job.name, job.minute, job.attempt)
+    and @ending() is not none
 }
 
 // Writes the blocks as JSON with no spaces, in as few ranges as possible.
@@ -65,13 +115,26 @@ pub fn World.grid(self) -> Grid {
     }
   }
 
-  records = @jobs.map(job => Record {
-    job: "job",
-    attempt: job.attempt,
-    submitted: Moment.epoch() + 1m * job.minute,
-    state: if job.has_failed { State.failed } else { State.succeeded },
-    outputs: ["f{job.file}"],
-  })
+  var grid = Grid { tasks: Map.of_pairs([("zpeak", []), ("recovery", [])]), files }
+  for job in @jobs {
+    var outputs: List<Name> = ["f{job.file}"]
+    if job.other_file is some(file) { outputs.push("f{file}") }
+    submitted = Moment.epoch() + 1m * job.minute
+    for state in job.seen.states() {
+      record = Record { job: job.name.name, attempt: job.attempt, submitted, state, outputs }
+      grid.add_record(job.task.name, record)
+    }
+  }
 
-  Grid { tasks: Map.of_pairs([("zpeak", records)]), files }
+  grid
+}
+
+fn Seen.states(self) -> List<State> {
+  match self {
+    :queued => [:queued]
+    :running => [:running]
+    :finished(ending) => [ending.state]
+    :running_then(ending) => [:running, ending.state]
+    :stale_after(ending) => [ending.state, :running]
+  }
 }
