@@ -1,4 +1,4 @@
-// A job history and a file catalog, as they behave on a good day.
+// A job history and a file catalog, as they behave on a good day unless a test asks for trouble.
 import json
 import server/scenarios { FakeResponse, PeerRequest, Peers }
 import ./history { Record }
@@ -6,8 +6,15 @@ import ./outputs { State }
 
 const page_size = 2
 
+// What goes wrong with each catalog call that asks about a certain file.
+pub type Trouble = slow | refused | left_out | cut_short
+
 // `files` has the blocks of each file that the catalog knows, as JSON, or none if it's unavailable.
-pub shared data Grid { tasks: Map<Text, List<Record>> = Map(), files: Map<Text, Text?> = Map() }
+pub shared data Grid {
+  tasks: Map<Text, List<Record>> = Map(),
+  files: Map<Text, Text?> = Map(),
+  troubles: Map<Text, Trouble> = Map(),
+}
 
 pub fn record(job: Str, minute: Int, state: State, output: Str) -> Record {
   Record { job, attempt: 0, submitted: Moment.epoch() + 1m * minute, state, outputs: [output] }
@@ -16,6 +23,8 @@ pub fn record(job: Str, minute: Int, state: State, output: Str) -> Record {
 pub fn Grid.add_record(edit self, task: Str, take record: Record) {
   @tasks.get_or_insert(task, []).push(record)
 }
+
+pub fn Grid.set_trouble(edit self, file: Str, trouble: Trouble) { @troubles[file] = trouble }
 
 pub Grid is Peers {
   fn respond(edit self, request: PeerRequest) -> FakeResponse {
@@ -32,8 +41,13 @@ pub Grid is Peers {
         }
 
         expect names.size <= 100
-        FakeResponse {
-          body: json.object().raw_list("files", names.map(name => listing(@files, name))).finish(),
+        answered = names.reversed().filter(name => @troubles.get(name) != :left_out)
+        body = json.object().raw_list("files", answered.map(name => listing(@files, name))).finish()
+        match names.filter_map(name => @troubles.get(name)).first() {
+          none | some(:left_out) => FakeResponse { body }
+          some(:slow) => FakeResponse { body, delay_ms: 20_000 }
+          some(:refused) => FakeResponse { status: 503 }
+          some(:cut_short) => FakeResponse { body: body.trim_suffix("]}") }
         }
       }
       else => FakeResponse { status: 404 }

@@ -3,7 +3,7 @@ import server/scenarios {
   Behavior, CommandResult, Peers, check_all_or_nothing, check_concurrent, set_peer,
   set_peer_behavior, checkpoint, peer_address, read_file, run_command, write_file,
 }
-import ./fake_grid { Grid, record }
+import ./fake_grid { Grid, Trouble, record }
 import ./history { Record }
 import ./model { World }
 import ./outputs { State }
@@ -119,6 +119,20 @@ test "a wrong command line or approved list is refused before any server is call
     expect run_command(command).exit_code == 2
     expect since.outgoing_calls("GET").is_empty() and read_file("lists/files.txt") is none
   })
+}
+
+test "a server's address that isn't set is refused" {
+  (given, missing): (Str, Str) = each(("JOBS_URL", "CATALOG_URL"), ("CATALOG_URL", "JOBS_URL"))
+  variables: [Str] = ["{given}={peer_address("jobs")}"]
+  scenarios.run(
+    main,
+    autostart: false,
+    settings: variables,
+    files: [("approved.json", approved)],
+    () => {
+      expect run_command(command) == refusal(2, "{missing} isn't set")
+    },
+  )
 }
 
 test "each token goes to its own server, and is never printed" {
@@ -260,4 +274,75 @@ test "a kill, a power cut or a failing disk at any step of the save leaves the l
 
 test "two commands at once act as if one ran after the other" {
   with_grid(() => check_concurrent(command, "{command} recovery", busy: ["busy"]))
+}
+
+// ## More than one call to the catalog
+
+// The catalog's calls take 100 names each, and four run at once, so the last file has to wait.
+const many = 401
+
+// File n has just block n. Of every three, one is available, one unavailable and one unknown.
+fn grid_with_many_files() -> Grid {
+  var files = Map<Text, Text?>()
+  for n in 0..many {
+    if n % 3 == 1 { files["f{n}"] = "\{\"7\": [[{n}, {n}]]}" }
+    if n % 3 == 2 { files["f{n}"] = none }
+  }
+
+  job = Record { ..record("1", 0, :succeeded, "f0"), outputs: List.filled_by(many, n => "f{n}") }
+  Grid { tasks: Map.of_pairs([("zpeak", [job]), ("empty", [])]), files }
+}
+
+// Saves lists that differ from those for the many files, and returns them.
+fn save_older_lists() -> List<Text?> {
+  write_file("approved.json", "\{\"7\": [[0, {many - 1}]]}")
+  expect run_command("--approved approved.json --out lists empty").exit_code == 0
+  saved_lists()
+}
+
+fn expect_lists_of_many_files() {
+  available = List.filled_by(many, n => n).filter(n => n % 3 == 1)
+  expect read_file("lists/files.txt") == available.map(n => "f{n}\n").sorted().join("")
+  gaps = available.map(n => "[{max(n - 2, 0)},{n - 1}]")
+  expect rerun_ranges() == "\{\"7\":[{gaps.join(",")}]}"
+  skipped = List.filled_by(many, n => n).filter(n => n % 3 != 1).map(n => {
+    why = if n % 3 == 0 { "doesn't know it" } else { "says it's unavailable" }
+    "f{n}\tjob 1, attempt 0\tthe catalog {why}\n"
+  })
+
+  expect read_file("lists/skipped.txt") == skipped.sorted().join("")
+}
+
+test "each file gets its own answer, whichever call is answered last"
+    with Peers = grid_with_many_files() {
+  with_grid(() => {
+    _ = save_older_lists()
+    Peers.set_trouble(each("f0", "f200", "f400"), :slow)
+    since = checkpoint()
+    expect run_command(command).exit_code == 0
+    expect since.outgoing_calls("POST /files").size == 5
+    expect_lists_of_many_files()
+  })
+}
+
+test "one bad answer among good ones is an error, and the old lists stay"
+    with Peers = grid_with_many_files() {
+  with_grid(() => {
+    older = save_older_lists()
+    Peers.set_trouble(each("f0", "f299", "f400"), each(Trouble.refused, :left_out, :cut_short))
+    run = run_command(command)
+    expect run.exit_code == 1 and run.stdout == ""
+    expect saved_lists() == older
+  })
+}
+
+test "whichever calls fail or come late, the lists are right or are the old ones"
+    with Peers = grid_with_many_files() {
+  with_grid(() => {
+    older = save_older_lists()
+    set_peer("catalog", :flaky(each(30, 80)))
+    run = simulate(only: [], () => run_command(command))
+    if run.exit_code == 0 { return expect_lists_of_many_files() }
+    expect run.exit_code == 1 and saved_lists() == older
+  })
 }
