@@ -41,6 +41,12 @@ pub fn select(outputs: [Output], approval: Approval) -> Selection {
     if is_usable(output, approval) { is_represented(output, result.selected) }
   }
 
+  // Each output is selected or skipped, once, and nothing else is.
+  claim is_permutation(result.selected + skipped_outputs(result.skipped), outputs)
+
+  // The reason that's given for skipping a file is true.
+  claim every skip in result.skipped { is_true(skip, result.selected, approval) }
+
   var selected = List<Output>(), skipped = List<Skipped>(), coverage = Coverage.new()
   candidates = newest_first(outputs)
   for at, output in candidates {
@@ -60,6 +66,9 @@ pub fn select(outputs: [Output], approval: Approval) -> Selection {
     invariant every done in candidates[..at] {
       if is_usable(done, approval) { is_represented(done, selected) }
     }
+
+    invariant is_permutation(selected + skipped_outputs(skipped), candidates[..at])
+    invariant every skip in skipped { is_true(skip, selected, approval) }
 
     match assess(output, approval) {
       :unusable(reason) => skipped.push(Skipped { output, reason })
@@ -93,6 +102,7 @@ type Assessment = usable(BlockSet) | unusable(Reason)
 fn assess(output: Output, approval: Approval) -> Assessment {
   claim (result is :usable(_)) == is_usable(output, approval)
   claim if result is :usable(contents) { output.listing == :available(contents) }
+  claim if result is :unusable(reason) { is_unusable_for(reason, output, approval) }
 
   if output.attempt.state != :succeeded { return :unusable(:job_not_successful) }
   match output.listing {
@@ -140,5 +150,32 @@ spec fn is_at_least_as_new(a: Output, b: Output) -> Bool {
 spec fn is_represented(output: Output, files: [Output]) -> Bool {
   any file in files {
     share_a_block(file, output) and is_at_least_as_new(file, output)
+  }
+}
+
+pub spec fn skipped_outputs(skipped: [Skipped]) -> [Output] { skipped.map(skip => skip.output) }
+
+spec fn is_true(skip: Skipped, selected: [Output], approval: Approval) -> Bool {
+  if skip.reason is :overlaps(name) {
+    is_usable(skip.output, approval) and any file in selected {
+      file.name == name
+        and share_a_block(file, skip.output)
+        and is_at_least_as_new(file, skip.output)
+    }
+  } else {
+    is_unusable_for(skip.reason, skip.output, approval)
+  }
+}
+
+spec fn is_unusable_for(reason: Reason, output: Output, approval: Approval) -> Bool {
+  match reason {
+    :job_not_successful => output.attempt.state != :succeeded
+    :not_in_catalog => output.listing is :unknown
+    :unavailable => output.listing is :unavailable
+    :no_approved_blocks => output.listing is :available(_)
+      and every block: Block { not (output.has(block) and approval.blocks.has(block)) }
+    :unapproved_blocks => not approval.allows_others
+      and any block: Block { output.has(block) and not approval.blocks.has(block) }
+    :overlaps(_) => false
   }
 }
