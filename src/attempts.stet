@@ -11,11 +11,30 @@ pub data Entry { attempt: Attempt, outputs: List<Name> }
 // A retry may write over an earlier attempt's file, so a file belongs to the newest attempt that
 // names it.
 pub fn writers(entries: [Entry]) -> Map<Name, Attempt> {
+  // It has each file that an entry names, and no other.
+  claim every entry in entries {
+    every name in entry.outputs { result.has(name) }
+  }
+
+  claim every name, writer in result { is_writer(writer, name, entries) }
+
   outdated = finished_since(entries)
   var by_file = Map<Name, Attempt>()
-  for entry in entries {
+  for at, entry in entries {
+    invariant every name, writer in by_file { is_current(writer, name, entries) }
+    invariant every done in entries[..at] {
+      every name in done.outputs { is_weighed(done.attempt, name, by_file, entries) }
+    }
+
     attempt = entry.attempt
-    for name in entry.outputs {
+    for next, name in entry.outputs {
+      invariant every file, writer in by_file { is_current(writer, file, entries) }
+      invariant every done in entries[..at] {
+        every file in done.outputs { is_weighed(done.attempt, file, by_file, entries) }
+      }
+
+      invariant every file in entry.outputs[..next] { is_weighed(attempt, file, by_file, entries) }
+
       if not attempt.is_finished() and outdated.has((attempt.id(), name)) { continue }
       edit writer = by_file.get_or_insert(name, attempt)
       if precedence(attempt) > precedence(writer) { writer = attempt }
@@ -25,27 +44,39 @@ pub fn writers(entries: [Entry]) -> Map<Name, Attempt> {
   by_file
 }
 
-// The attempts that are listed both as unfinished and as finished, with each file that they name
-// once finished. A file that only the unfinished entry names may be half written, so it isn't here.
-fn finished_since(entries: [Entry]) -> Set<(AttemptId, Name)> {
-  unfinished = ever_unfinished(entries)
-  var files = Set<(AttemptId, Name)>()
-  for entry in entries {
-    if entry.attempt.is_finished() and unfinished.has(entry.attempt.id()) {
-      for name in entry.outputs { files.add((entry.attempt.id(), name)) }
+// The finished entries of the attempts that are also listed as unfinished.
+fn late_endings(entries: [Entry]) -> List<Entry> {
+  claim every ending in result { entries.has(ending) and not is_unfinished(ending.attempt) }
+  claim every early in entries {
+    every ending in entries {
+      if is_unfinished(early.attempt) and are_one_attempt(ending.attempt, early.attempt) {
+        is_unfinished(ending.attempt) or result.has(ending)
+      }
     }
   }
 
-  files
-}
-
-fn ever_unfinished(entries: [Entry]) -> Set<AttemptId> {
-  var ids = Set<AttemptId>()
+  var unfinished = Set<AttemptId>()
   for entry in entries {
-    if not entry.attempt.is_finished() { ids.add(entry.attempt.id()) }
+    if not entry.attempt.is_finished() { unfinished.add(entry.attempt.id()) }
   }
 
-  ids
+  entries.filter(entry => entry.attempt.is_finished() and unfinished.has(entry.attempt.id()))
+}
+
+// The files that those attempts name once they've finished. A file that only the unfinished entry
+// names may be half written, so it isn't here.
+fn finished_since(entries: [Entry]) -> Set<(AttemptId, Name)> {
+  claim every entry in entries {
+    every name in entry.outputs {
+      if is_unfinished(entry.attempt) {
+        result.has((entry.attempt.id(), name)) == is_outdated(entry.attempt, name, entries)
+      }
+    }
+  }
+
+  Set.of(
+    late_endings(entries).flat_map(entry => entry.outputs.map(name => (entry.attempt.id(), name)))
+  )
 }
 
 // Of two equally new attempts, either could have written last, so one that didn't succeed decides.
@@ -55,10 +86,62 @@ fn precedence(attempt: Attempt) -> ((Moment, Int), Bool, Str, Int, Str) {
 }
 
 pub fn is_any_unfinished(entries: [Entry]) -> Bool {
-  var waiting = ever_unfinished(entries)
-  for entry in entries {
-    if entry.attempt.is_finished() { _ = waiting.swap_remove(entry.attempt.id()) }
+  claim result == any entry in entries {
+    every other in entries {
+      if are_one_attempt(other.attempt, entry.attempt) { is_unfinished(other.attempt) }
+    }
   }
 
-  not waiting.is_empty()
+  ended = Set.of(late_endings(entries).map(entry => entry.attempt.id()))
+  entries.any(entry => not entry.attempt.is_finished() and not ended.has(entry.attempt.id()))
+}
+
+// ## The terms of the claims
+
+// True if the attempt names the file, no newer one does, and it only counts as a success if all the
+// equally new ones that name the file ended as one.
+pub spec fn is_writer(writer: Attempt, name: Name, entries: [Entry]) -> Bool {
+  is_current(writer, name, entries) and every entry in entries {
+    if entry.outputs.has(name) {
+      writer.is_at_least_as_new(entry.attempt)
+        and (is_outdated(entry.attempt, name, entries) or outranks(writer, entry.attempt))
+    }
+  }
+}
+
+spec fn outranks(writer: Attempt, other: Attempt) -> Bool {
+  writer.is_at_least_as_new(other)
+    and if writer.state == :succeeded and other.is_at_least_as_new(writer) {
+      other.state == :succeeded
+    }
+}
+
+// True if the history lists the attempt in this state with this file, and nothing supersedes that.
+spec fn is_current(attempt: Attempt, name: Name, entries: [Entry]) -> Bool {
+  (any entry in entries { entry.attempt == attempt and entry.outputs.has(name) })
+    and not is_outdated(attempt, name, entries)
+}
+
+spec fn is_outdated(attempt: Attempt, name: Name, entries: [Entry]) -> Bool {
+  is_unfinished(attempt) and any later in entries {
+    are_one_attempt(later.attempt, attempt)
+      and not is_unfinished(later.attempt)
+      and later.outputs.has(name)
+  }
+}
+
+spec fn is_unfinished(attempt: Attempt) -> Bool { attempt.state is :queued | :running }
+
+spec fn are_one_attempt(a: Attempt, b: Attempt) -> Bool {
+  a.task == b.task and a.job == b.job and a.number == b.number and a.submitted == b.submitted
+}
+
+spec fn is_weighed(
+  attempt: Attempt,
+  name: Name,
+  by_file: Map<Name, Attempt>,
+  entries: [Entry],
+) -> Bool {
+  is_outdated(attempt, name, entries)
+    or (by_file.get(name) is some(writer) and outranks(writer, attempt))
 }

@@ -25,6 +25,10 @@ pub fn Attempt.is_finished(self) -> Bool { @state is :succeeded | :failed | :kil
 // The newer of two attempts has the greater recency.
 pub fn Attempt.recency(self) -> (Moment, Int) { (@submitted, @number) }
 
+pub spec fn Attempt.is_at_least_as_new(self, other: Attempt) -> Bool {
+  @submitted > other.submitted or (@submitted == other.submitted and @number >= other.number)
+}
+
 // What the catalog says of a file.
 pub type Listing = unknown | unavailable | available(BlockSet)
 

@@ -141,10 +141,7 @@ spec fn is_covered(files: [Output], block: Block) -> Bool {
   any file in files { file.has(block) }
 }
 
-spec fn is_at_least_as_new(a: Output, b: Output) -> Bool {
-  a.attempt.submitted > b.attempt.submitted
-    or (a.attempt.submitted == b.attempt.submitted and a.attempt.number >= b.attempt.number)
-}
+spec fn is_at_least_as_new(a: Output, b: Output) -> Bool { a.attempt.is_at_least_as_new(b.attempt) }
 
 // True if the output is among the files, or gave way to one of them.
 spec fn is_represented(output: Output, files: [Output]) -> Bool {
