@@ -12,6 +12,8 @@ const calls_at_once = 4
 
 pub type Catalog { api: web.Client }
 
+pub data Answer { name: Name, listing: Listing }
+
 data Question is Json { names: List<Text> }
 type Status = available | unavailable | unknown
 Status is Json
@@ -20,29 +22,57 @@ pub fn at(url: Url, auth: web.Auth? = none) -> Catalog {
   Catalog { api: services.client(url, auth) }
 }
 
-// Returns a listing for each name, in the same order, or fails.
-pub fn Catalog.look_up(self, names: [Name]) -> List<Listing> {
+// Returns the catalog's answer for each name, in the same order, or fails.
+pub fn Catalog.look_up(self, names: [Name]) -> List<Answer> {
+  claim if succeeds { result.map(answer => answer.name) == names }
+  claim if succeeds {
+    every answer in result { was_given(answer.name, answer.listing) }
+  }
+
   batches = names.chunks(names_per_call).list()
-  tasks.map(batches, max_tasks: calls_at_once, batch => @look_up_batch(batch)).join([])
+  replies = tasks.map(batches, max_tasks: calls_at_once, batch => @look_up_batch(batch))
+  prove every i in 0..batches.size { replies[i].map(answer => answer.name) == batches[i] }
+  prove batches.flat_map(batch => batch) == names
+  prove replies.flat_map(reply => reply).map(answer => answer.name)
+    == batches.flat_map(batch => batch)
+  replies.flatten()
 }
 
-fn Catalog.look_up_batch(self, names: [Name]) -> List<Listing> {
-  question = json.encode(Question { names: names.map(name => name) })
-  call = web.Request { ..services.read_request(), method: "POST", body: :json(question) }
-  read_answer(@api.request("/files/lookup", call).json().root(), names)
+// True if one of the catalog's replies said this of this file.
+pub spec fn was_given(name: Name, listing: Listing) -> Bool {
+  any Catalog.ask(_, _) returned reply { reply.get(name) == listing }
 }
 
 // The catalog has to answer for every name, even one that it doesn't know. If silence meant
 // "unknown", an answer that was cut short would send finished blocks to be run again.
-fn read_answer(answer: json.Node, names: [Name]) -> List<Listing> {
+fn Catalog.look_up_batch(self, names: [Name]) -> List<Answer> {
+  claim if succeeds { result.map(answer => answer.name) == names }
+  claim if succeeds {
+    every answer in result { was_given(answer.name, answer.listing) }
+  }
+
+  reply = @ask(names)
+  names.map(name => Answer {
+    name,
+    listing: reply.get(name) else fail error.other("it didn't answer for {name}"),
+  })
+}
+
+fn Catalog.ask(self, names: [Name]) -> Map<Text, Listing> {
+  question = json.encode(Question { names: names.map(name => name) })
+  call = web.Request { ..services.read_request(), method: "POST", body: :json(question) }
+  read_reply(@api.request("/files/lookup", call).json().root())
+}
+
+fn read_reply(reply: json.Node) -> Map<Text, Listing> {
   var listings = Map<Text, Listing>()
-  for file in answer.at("files").items() {
+  for file in reply.at("files").items() {
     name = file.at("name").text()
     listing = read_listing(file) catch e { fail error.other("its entry for {name} is wrong: {e}") }
     if listings.put(name, listing) is not none { fail error.other("it lists {name} twice") }
   }
 
-  names.map(name => listings.get(name) else fail error.other("it didn't answer for {name}"))
+  listings
 }
 
 fn read_listing(file: json.Node) -> Listing {

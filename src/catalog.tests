@@ -2,7 +2,9 @@ import ./helpers { in_run_1 }
 
 fn answer(files: [Str]) -> web.SendResult { web.reply(200, "\{\"files\": [{files.join(",")}]}") }
 
-fn ask(names: [Name]) -> List<Listing> { at("https://catalog.example").look_up(names) }
+fn ask(names: [Name]) -> List<Listing> {
+  at("https://catalog.example").look_up(names).map(given => given.listing)
+}
 
 fn complaint(names: [Name]) -> Text {
   _ = ask(names) catch e { return "{e}" }

@@ -72,17 +72,35 @@ fn read_history(jobs: History, tasks: [Task]) -> List<Entry> {
 }
 
 fn look_up_outputs(files: Catalog, entries: [Entry]) -> List<Output> {
+  claim if succeeds { is_join_of(result, entries) }
+
   writers = attempts.writers(entries)
-  names = writers.keys()
-  listings = files.look_up(names) catch e {
+  answers = files.look_up(writers.keys()) catch e {
     fail Failure { problem: :server, message: "can't read the file catalog: {e}" }
   }
 
-  List.filled_by(names.size, at => Output {
-    name: names[at],
-    attempt: writers[names[at]],
-    listing: listings[at],
+  answers.map(answer => Output {
+    name: answer.name,
+    attempt: writers[answer.name],
+    listing: answer.listing,
   })
+}
+
+// True if there's one output for each file that the history names, with the attempt that the file
+// belongs to and what the catalog said of that name.
+spec fn is_join_of(files: [Output], entries: [Entry]) -> Bool {
+  (every entry in entries {
+    every name in entry.outputs {
+      any file in files { file.name == name }
+    }
+  })
+    and (every i in 0..files.size {
+      every j in 0..i { files[i].name != files[j].name }
+    })
+    and every file in files {
+      attempts.is_writer(file.attempt, file.name, entries)
+        and catalog.was_given(file.name, file.listing)
+    }
 }
 
 fn run(options: Options) {
