@@ -1,11 +1,19 @@
 // Writes a selection out as text.
 import ./block_lists
 import ./blocks { BlockSet }
+import ./outputs
 import ./selection { Selection, Skipped }
 
 pub data Report { file_list: Text, rerun_list: Text, skipped_list: Text }
 
 pub fn of(selection: Selection) -> Report {
+  claim has_lines(result.file_list, selection.selected.map(file => file.name))
+  claim has_lines(result.skipped_list, selection.skipped.map(skipped => skipped_line(skipped)))
+
+  prove every file in selection.selected { not file.name.has('\n') } by {
+    outputs.name_is_one_field(file.name)
+  }
+
   Report {
     file_list: sorted_lines(selection.selected.map(file => file.name)),
     rerun_list: block_lists.format(selection.rerun),
@@ -13,9 +21,51 @@ pub fn of(selection: Selection) -> Report {
   }
 }
 
-fn sorted_lines(lines: [Text]) -> Text { lines.sorted().map(line => "{line}\n").join("") }
+// True if splitting the text at its line breaks gives just these lines, in some order, and the last
+// line is ended too.
+pub spec fn has_lines(text: [u8], lines: [Text]) -> Bool {
+  parts = text.parts('\n')
+  parts.last() == "" and is_permutation(parts[..parts.size - 1], lines.map(line => line.bytes))
+}
+
+fn sorted_lines(lines: [Text]) -> Text {
+  proved require every line in lines { not line.has('\n') }
+  claim has_lines(result, lines)
+
+  in_order = lines.sorted()
+  proof ended_lines_split(in_order)
+  var text = ""
+  for at, line in in_order {
+    invariant text == in_order[..at].flat_map(done => done.bytes + ['\n'])
+
+    text.add("{line}\n")
+  }
+
+  prove text.parts('\n')[..in_order.size] == in_order.map(line => line.bytes)
+  proof permutation_map(in_order, lines, line => line.bytes)
+  text
+}
+
+proof fn ended_lines_split(lines: [Text]) {
+  require every line in lines { not line.has('\n') }
+  claim lines.flat_map(line => line.bytes + ['\n']).parts('\n')
+    == lines.map(line => line.bytes) + [""]
+
+  if lines.size > 0 {
+    ended_lines_split(lines[1..])
+    parts_join(lines[0], '\n', lines[1..].flat_map(line => line.bytes + ['\n']))
+  }
+}
 
 fn skipped_line(skipped: Skipped) -> Text {
+  claim result.starts_with("{skipped.output.name}\t") and not result.has('\n')
+
+  proof outputs.name_is_one_field(skipped.output.name)
+  proof outputs.name_is_one_field(skipped.output.attempt.job)
+  if skipped.reason is :overlaps(other) {
+    proof outputs.name_is_one_field(other)
+  }
+
   attempt = skipped.output.attempt
   why = match skipped.reason {
     :job_not_successful => "its attempt's state is {attempt.state}"
