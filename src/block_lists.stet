@@ -1,5 +1,7 @@
 // The JSON form of a set of blocks, which gives each run's ranges: {"7": [[1, 40], [45, 45]]}.
 // The approved list, the catalog and the rerun list all use it.
+part proofs/block_lists
+
 import json
 import ./blocks { BlockSet, Number, Span }
 
@@ -26,13 +28,43 @@ fn read_range(run: Number, range: json.Node) -> Span {
 
 // Writes one line for each run.
 pub fn format(set: BlockSet) -> Text {
+  claim is_written_as(set, result)
+
   if set.is_empty() { return "\{}\n" }
 
-  lines = set.spans.chunks_by(span => span.run).map(spans => format_run(spans))
+  runs = set.spans.chunks_by(span => span.run)
+  lines = runs.map(spans => format_run(spans))
+  proof lines_are_written(set.spans, lines.map(line => line.bytes))
   "\{\n{lines.join(",\n")}\n}\n"
 }
 
 fn format_run(spans: [Span]) -> Text {
+  claim result == run_text(spans)
+
   ranges = spans.map(span => "[{span.first}, {span.last}]")
+  prove ranges.map(range => range.bytes) == spans.map(span => range_text(span))
   "  \"{spans[0].run}\": [{ranges.join(", ")}]"
 }
+
+// ## The terms of the claims
+
+// True if the text has each of the set's ranges once, in order, under its own run's number.
+pub spec fn is_written_as(set: BlockSet, text: [u8]) -> Bool {
+  text
+    == if set.spans.is_empty() {
+      "\{}\n".bytes
+    } else {
+      "\{\n".bytes + run_opening(set.spans[0]) + ranges_text(set.spans) + "\n}\n".bytes
+    }
+}
+
+spec fn ranges_text(spans: [Span]) -> [u8] {
+  span = spans.first() else return []
+  next = spans.get(1) else return range_text(span) + "]".bytes
+  between = if next.run == span.run { ", ".bytes } else { "],\n".bytes + run_opening(next) }
+  range_text(span) + between + ranges_text(spans[1..])
+}
+
+spec fn run_opening(span: Span) -> [u8] { "  \"{span.run}\": [".bytes }
+
+spec fn range_text(span: Span) -> [u8] { "[{span.first}, {span.last}]".bytes }

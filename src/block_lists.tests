@@ -43,3 +43,8 @@ test "what's written reads back the same" (spans: List<SmallSpan>) {
   set = as_block_set(spans)
   expect parse(format(set)) == set
 }
+
+test "what's written reads back the same, however large its numbers" (spans: List<Span>) {
+  set = BlockSet.of(spans)
+  expect parse(format(set)) == set
+}

@@ -8,6 +8,7 @@ pub data Report { file_list: Text, rerun_list: Text, skipped_list: Text }
 
 pub fn of(selection: Selection) -> Report {
   claim has_lines(result.file_list, selection.selected.map(file => file.name))
+  claim block_lists.is_written_as(selection.rerun, result.rerun_list)
   claim has_lines(result.skipped_list, selection.skipped.map(skipped => skipped_line(skipped)))
 
   prove every file in selection.selected { not file.name.has('\n') } by {
