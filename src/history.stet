@@ -28,8 +28,16 @@ pub fn at(url: Url, auth: web.Auth? = none) -> History {
 // Returns an entry for each of a task's records, or fails. A page may be empty without being the
 // last.
 pub fn History.entries(self, task: Str) -> List<Entry> {
+  claim if succeeds { were_read_to_the_end([task]) and are_all_listed(result) }
+
   var entries = List<Entry>(), cursors = Set<Text>(), cursor: Text? = none
   loop {
+    invariant are_all_listed(entries)
+    invariant cursor is none or was_read(task, none)
+    invariant every History.page(_, asked, _) returned read {
+      asked == task and read.next is some(place) and (place == cursor or was_read(task, place))
+    }
+
     page = @page(task, cursor)
     entries.append(page.jobs.map(record => record.as_entry(task)))
     next = page.next else return entries
@@ -54,4 +62,46 @@ fn Record.as_entry(self, task: Str) -> Entry {
     attempt: Attempt { task, job: @job, number: @attempt, submitted: @submitted, state: @state },
     outputs: @outputs else [],
   }
+}
+
+// ## The terms of the claims
+
+// True if each task's first page was read, and so was each page that another led to.
+pub spec fn were_read_to_the_end(tasks: [Text]) -> Bool {
+  (every task in tasks { was_read(task, none) })
+    and every History.page(_, task, _) returned page {
+      if page.next is some(place) { was_read(task, place) }
+    }
+}
+
+spec fn was_read(task: Str, cursor: Text?) -> Bool {
+  any History.page(_, asked, place) returned _ { asked == task and place == cursor }
+}
+
+// True if there's an entry for each record of each page that was read, and no other entry.
+pub spec fn are_all_listed(entries: [Entry]) -> Bool {
+  (every History.page(_, task, _) returned page {
+    every record in page.jobs {
+      any entry in entries { is_entry_for(entry, record, task) }
+    }
+  })
+    and every entry in entries {
+      any History.page(_, task, _) returned page {
+        any record in page.jobs { is_entry_for(entry, record, task) }
+      }
+    }
+}
+
+spec fn is_entry_for(entry: Entry, record: Record, task: Str) -> Bool {
+  attempt = entry.attempt
+  attempt.task == task
+    and attempt.job == record.job
+    and attempt.number == record.attempt
+    and attempt.submitted == record.submitted
+    and attempt.state == record.state
+    and if record.outputs is some(names) {
+      entry.outputs == names
+    } else {
+      record.state != :succeeded and entry.outputs.is_empty()
+    }
 }

@@ -66,6 +66,10 @@ fn check_out_folder(options: Options) {
 }
 
 fn read_history(jobs: History, tasks: [Task]) -> List<Entry> {
+  claim if succeeds {
+    history.were_read_to_the_end(tasks) and history.are_all_listed(result)
+  }
+
   tasks.flat_map(task => jobs.entries(task) catch e {
     fail Failure { problem: :server, message: "can't read the job history of {task}: {e}" }
   })
