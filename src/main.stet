@@ -16,6 +16,10 @@ import ./outputs { Output }
 import ./report
 import ./selection { Approval }
 
+// There's no way to change a file but the one save that `run` makes its claims about.
+claim never uses files except [files.read, out_folder.save]
+claim never uses out_folder.save except [run]
+
 // Selects job outputs that cover the approved blocks once each, and lists the blocks to run again.
 // Set JOBS_URL and CATALOG_URL to the addresses of the job history and the file catalog, and
 // JOBS_TOKEN and CATALOG_TOKEN to their bearer tokens if they need any.
@@ -54,6 +58,8 @@ fn connect() -> (History, Catalog) {
 }
 
 fn read_approval(options: Options) -> Approval {
+  claim if succeeds { result.allows_others == options.allow_unapproved }
+
   source = io.read(options.approved.path())
   Approval { blocks: block_lists.parse(source), allows_others: options.allow_unapproved }
 }
@@ -108,6 +114,36 @@ spec fn is_join_of(files: [Output], entries: [Entry]) -> Bool {
 }
 
 fn run(options: Options) {
+  // Nothing is saved until the whole history has been read and each of its files looked up. What's
+  // saved is the report on a selection from those files, for the approved list that was read.
+  claim before out_folder.save(_, lists) {
+    any selection.select(outputs, used) returned made {
+      (any report.of(reported) returned written { reported == made and written == lists })
+        and (any read_approval(_) returned given { given == used })
+        and history.were_read_to_the_end(options.tasks)
+        and any read_history(_, _) returned listed {
+          history.are_all_listed(listed) and is_join_of(outputs, listed)
+        }
+    }
+  }
+
+  // Each file that a job names has one line in files.txt or one in skipped.txt, and never both.
+  claim before report.of(made) {
+    any read_history(_, _) returned listed {
+      every entry in listed {
+        every name in entry.outputs {
+          made.selected.count(file => file.name == name)
+              + made.skipped.count(skip => skip.output.name == name)
+            == 1
+        }
+      }
+    }
+  }
+
+  // The lists are saved together, and it only succeeds if they were.
+  claim out_folder.save.calls.size <= 1
+  claim if succeeds { out_folder.save returned _ }
+
   (jobs, files) = connect() catch e { fail Failure { problem: :bad_input, message: "{e}" } }
   approval = read_approval(options) catch e {
     fail Failure { problem: :bad_input, message: "can't read the approved list: {e}" }
