@@ -85,6 +85,7 @@ fn precedence(attempt: Attempt) -> ((Moment, Int), Bool, Str, Int, Str) {
   (attempt.recency(), attempt.state != :succeeded, attempt.job, Int(attempt.state), attempt.task)
 }
 
+// True if some attempt is only ever listed as queued or running.
 pub fn is_any_unfinished(entries: [Entry]) -> Bool {
   claim result == any entry in entries {
     every other in entries {
@@ -109,6 +110,8 @@ pub spec fn is_writer(writer: Attempt, name: Name, entries: [Entry]) -> Bool {
   }
 }
 
+// True if `writer` is newer than `other`, or is as new and doesn't hide that `other` didn't
+// succeed.
 spec fn outranks(writer: Attempt, other: Attempt) -> Bool {
   writer.is_at_least_as_new(other)
     and if writer.state == :succeeded and other.is_at_least_as_new(writer) {
@@ -136,6 +139,7 @@ spec fn are_one_attempt(a: Attempt, b: Attempt) -> Bool {
   a.task == b.task and a.job == b.job and a.number == b.number and a.submitted == b.submitted
 }
 
+// True if the file's writer so far has been compared with this attempt, or needn't be.
 spec fn is_weighed(
   attempt: Attempt,
   name: Name,

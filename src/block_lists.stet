@@ -42,7 +42,6 @@ fn format_run(spans: [Span]) -> Text {
   claim result == run_text(spans)
 
   ranges = spans.map(span => "[{span.first}, {span.last}]")
-  prove ranges.map(range => range.bytes) == spans.map(span => range_text(span))
   "  \"{spans[0].run}\": [{ranges.join(", ")}]"
 }
 

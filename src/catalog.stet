@@ -31,7 +31,6 @@ pub fn Catalog.look_up(self, names: [Name]) -> List<Answer> {
 
   batches = names.chunks(names_per_call).list()
   replies = tasks.map(batches, max_tasks: calls_at_once, batch => @look_up_batch(batch))
-  prove every i in 0..batches.size { replies[i].map(answer => answer.name) == batches[i] }
   prove batches.flat_map(batch => batch) == names
   prove replies.flat_map(reply => reply).map(answer => answer.name)
     == batches.flat_map(batch => batch)

@@ -12,14 +12,7 @@ pub proof fn name_is_one_field(name: Name) {
   claim not name.has('\n') and not name.has('\t')
 
   if name.bytes.find_where(byte => byte == '\n' or byte == '\t') is some(at) {
-    utf8_chars_cut(name, at)
-    prove utf8_chars(name.bytes[at..])[0] == name.bytes[at]
-    prove utf8_chars(name)[utf8_chars(name.bytes[..at]).size] == name.bytes[at]
-    prove is_one_line(name)
-    prove every char in name.chars { not char.is_unsafe_to_print() }
-    prove every char in name.chars { Int(char) >= 32 }
     prove name.char_list().map(char => Int(char)) == utf8_chars(name)
-    prove Int(name.char_list()[utf8_chars(name.bytes[..at]).size]) >= 32
   }
 }
 

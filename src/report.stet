@@ -42,7 +42,6 @@ fn sorted_lines(lines: [Text]) -> Text {
     text.add("{line}\n")
   }
 
-  prove text.parts('\n')[..in_order.size] == in_order.map(line => line.bytes)
   proof permutation_map(in_order, lines, line => line.bytes)
   text
 }

@@ -68,6 +68,8 @@ pub fn select(outputs: [Output], approval: Approval) -> Selection {
     }
 
     invariant is_permutation(selected + skipped_outputs(skipped), candidates[..at])
+
+    // A selected file stays selected, so a reason that names it stays true.
     invariant every skip in skipped { is_true(skip, selected, approval) }
 
     match assess(output, approval) {

@@ -6,16 +6,6 @@ spec fn run_text(spans: [Span]) -> [u8] {
   run_opening(span) + spans.map(each_span => range_text(each_span)).join(", ") + "]".bytes
 }
 
-proof fn join_from_front(parts: [[u8]], separator: [u8]) {
-  require parts.size > 1
-  claim parts.join(separator) == parts[0] + separator + parts[1..].join(separator)
-
-  if parts.size > 2 {
-    join_from_front(parts[..parts.size - 1], separator)
-    prove parts[..parts.size - 1][1..] == parts[1..][..parts.size - 2]
-  }
-}
-
 proof fn first_run_is_written(spans: [Span], end: Int) {
   require 0 < end <= spans.size
   require every i in 0..end { spans[i].run == spans[0].run }
@@ -31,10 +21,8 @@ proof fn first_run_is_written(spans: [Span], end: Int) {
 
   if end > 1 {
     first_run_is_written(spans[1..], end - 1)
-    join_from_front(spans[..end].map(span => range_text(span)), ", ")
     prove spans[..end].map(span => range_text(span))[1..]
       == spans[1..][..end - 1].map(span => range_text(span))
-    prove spans[1..][end - 1..] == spans[end..]
   }
 }
 
@@ -49,8 +37,5 @@ proof fn lines_are_written(spans: [Span], lines: [[u8]]) {
   prove runs == [spans[..end]] + spans[end..].chunks_by(span => span.run)
   first_run_is_written(spans, end)
   prove lines[0] == run_text(spans[..end])
-  if end < spans.size {
-    lines_are_written(spans[end..], lines[1..])
-    join_from_front(lines, ",\n")
-  }
+  if end < spans.size { lines_are_written(spans[end..], lines[1..]) }
 }
