@@ -39,7 +39,10 @@ test "an answer that isn't clear about every file is refused, and the file is na
     `{"name": "b", "status": "unknown"}, {"name": "b", "status": "available", "blocks": {}}`,
     `{"name": "b"}`,
     `{"name": "b", "status": "staging"}`,
+    `{"name": "b", "status": null}`,
     `{"name": "b", "status": "available"}`,
+    `{"name": "b", "status": "available", "blocks": null}`,
+    `{"name": "b", "status": "available", "blocks": []}`,
     `{"name": "b", "status": "available", "blocks": {"1": [[2, 1]]}}`,
   )
   with Http = web.FakeHttp { replies: [answer([lost_a, other])] } {

@@ -46,6 +46,14 @@ test "a malformed page is refused" {
     (`"a"`, `"a\u2028b"`),
     (`"a"`, `""`),
     (`]}]}`, `]}`),
+    (`{"jobs":`, `{"jobs":null,"other":`),
+    (`]}]}`, `]}],"next":2}`),
+    (`]}]}`, `]}],"jobs":[]}`),
+    (`["a"]`, `["a"],"outputs":[]`),
+    (`["a"]`, `["a",null]`),
+    (`"a"`, `"a\tb"`),
+    (`"state":"failed",`, ""),
+    (`"attempt":0,`, ""),
   )
   with Http = web.FakeHttp {
     replies: [web.reply(200, good), web.reply(200, good.replace(from, to))],

@@ -215,6 +215,8 @@ test "a server that fails is an error, and the old lists stay" {
     expect run_command(command).exit_code == 0
     before = saved_lists()
     behavior = each(
+      Behavior { response: :status(204) },
+      Behavior { response: :status(304) },
       Behavior { response: :status(401) },
       Behavior { response: :status(404) },
       Behavior { response: :status(503) },
@@ -222,10 +224,21 @@ test "a server that fails is an error, and the old lists stay" {
       Behavior { delay: 10m },
       Behavior { body: "<html>" },
       Behavior { body: `{"files": []}` },
+      Behavior { body: `{"jobs": null, "files": null}` },
     )
     set_peer_behavior(each("jobs", "catalog"), behavior)
     run = run_command("{command} recovery")
     expect run.exit_code == 1 and run.stdout == ""
+    expect saved_lists() == before
+  })
+}
+
+test "a task that can't be read is an error, even beside one that can" {
+  with_grid(() => {
+    expect run_command(command).exit_code == 0
+    before = saved_lists()
+    tasks: Str = each("recovery mistyped", "mistyped recovery")
+    expect run_command("--approved approved.json --out lists {tasks}").exit_code == 1
     expect saved_lists() == before
   })
 }
