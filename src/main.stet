@@ -120,6 +120,7 @@ fn run(options: Options) {
     any selection.select(outputs, used) returned made {
       (any report.of(reported) returned written { reported == made and written == lists })
         and (any read_approval(_) returned given { given == used })
+        and used.allows_others == options.allow_unapproved
         and history.were_read_to_the_end(options.tasks)
         and any read_history(_, _) returned listed {
           history.are_all_listed(listed) and is_join_of(outputs, listed)
