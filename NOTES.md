@@ -27,6 +27,11 @@
 6. A server that fails or answers only in part never passes for missing data: I get an error, and
    keep the lists that I had.
 7. The file list and the rerun list that I find together come from the same run of the command.
+8. Every file that a job names is in files.txt or in skipped.txt, once, and never both. The reason
+   that's given for skipping it is true.
+9. A file is judged by the catalog's answer for its own name, and by the newest attempt that names it.
+10. A job that finishes while the history is read isn't run again just because it was also listed as
+    unfinished.
 
 ## Other rules
 - The newer attempt is the one submitted later, and then the one with the higher attempt number.

@@ -38,7 +38,8 @@ and creates or replaces the folder lists/:
 **The job history** gets `GET /tasks/TASK/jobs`, and then the same with `?cursor=` and each page's
 `next`, until that's null or absent. It has a record for each attempt at a job, whose `state` is
 `queued`, `running`, `succeeded`, `failed` or `killed`. One that succeeded has to have `outputs`, even
-if that's `[]`. In the other states it may be null or absent.
+if that's `[]`. In the other states it may be null or absent. An attempt that finishes while the pages are
+read may be listed twice, and then counts as finished.
 
     {"jobs": [{"job": "1a", "attempt": 0, "submitted": "2027-01-05T15:00:00Z",
                "state": "succeeded", "outputs": ["/store/out_1a.root"]}],
@@ -51,21 +52,49 @@ has to answer for each one, with a `status` of `available`, `unavailable` or `un
                {"name": "/store/out_2.root", "status": "unavailable"}]}
 
 ## What's proved and what's tested
-These are **proved** of the selection, for any approved list and any outputs, each with its attempt and
-the catalog's answer:
+These are **proved** of the lists that the command saves. The proofs begin with the approved list, the
+history's pages and the catalog's replies once they've been read from JSON, and end with the three texts
+that are handed over to be saved.
+
+Of the selection:
 - No block is in two selected files.
 - Every approved block is either in a selected file or among those to run again, and never both. No
   other block is to be run again.
 - A selected file is usable: its attempt succeeded, the catalog has it as available, and it has an
   approved block. It has no unapproved one, unless you allowed that.
 - A usable file is only passed over for a selected one that overlaps it and is at least as new.
+- Every file that a job names is either selected or skipped, just once, and no other file is. The
+  reason for skipping it is true.
 
-What comes before and after the selection is **only tested**: reading the approved list and the
-servers' replies, matching each file to its attempt and to the catalog's answer, and writing the lists
-and the summary. The whole command is compared with a plain model on generated histories.
+Of what it's made from:
+- Nothing is saved until each task's pages have been followed to the last, and the catalog has answered
+  for every file that they name. No record is lost or made up, and each success has listed its outputs.
+- Each file gets an answer that the catalog gave for its own name, however the calls are batched.
+- Each file belongs to the newest attempt that names it. That only counts as a success if each equally
+  new one that names it succeeded too. A queued or running record doesn't count against a file that a
+  finished record of the same attempt names.
 
-It's also only tested, with simulated outages, kills, power cuts and two runs at once, that a failing
-server is an error and not missing data, and that the three lists are all old or all new.
+Of the texts:
+- files.txt has a line for each selected file's name, and no other. skipped.txt has one line for each
+  skipped file, which begins with its name.
+- rerun.json has each range to run again once, under its own run's number.
+- There's at most one save, which gets all three, and nothing else in the program changes a file.
 
-A script checks the built program on 108,000 attempts over 500,000 blocks, which takes about 4 s and
-170 MB. Ten times as much took 45 s and 1.5 GB. It has only been run against stand-ins for the servers.
+It's **checked at run time** that each record, catalog entry and range is well formed.
+
+These are **only tested**:
+- Making the HTTP calls, and reading the replies and the approved list from JSON. That includes that a
+  failed call or a reply that's cut short is an error, and isn't read as an empty one.
+- That the command saves anything at all when its servers work, and its exit codes.
+- Which of two equally new files that overlap is selected, the order of the lines, the rest of each line
+  of skipped.txt, the summary and the warning. So is that rerun.json reads back as an approved list.
+- The save itself: that each text goes to its own file in `--out`, that no other file is replaced, and
+  that the three are all old or all new, with simulated kills, power cuts and two runs at once.
+
+The whole command is compared with a plain model on generated histories, and is run against servers that
+fail, answer late or answer only some of its calls.
+
+Nothing checks that the servers tell the truth, or that the history's pages leave no record out.
+
+A script checks the built program on 108,000 attempts over 500,000 blocks, which takes about 3 s and
+190 MB. Ten times as much took 33 s and 1.6 GB. It has only been run against stand-ins for the servers.
