@@ -178,6 +178,19 @@ test "a job that finishes while the history is paged is used, and there's no war
   })
 }
 
+test "an attempt that's listed as failed has failed, even if that record names no file" {
+  with_grid(() => {
+    listed = record("6", 30, each(State.succeeded, State.running), "recovered")
+    Peers.add_record("zpeak", listed)
+    Peers.add_record("zpeak", Record { ..listed, state: :failed, outputs: none })
+    expect run_command(command).exit_code == 0
+    expect read_file("lists/files.txt") == "first-half\nplain\n"
+    expect rerun_ranges() == `{"7":[[21,80]],"8":[[11,20]]}`
+    skipped_list = read_file("lists/skipped.txt") else panic("it was saved")
+    expect skipped_list.lines().has("recovered\tjob 6, attempt 0\tits attempt's state is failed")
+  })
+}
+
 test "the lists match a plain model's" (world: World) with Peers = world.grid() {
   with_grid(() => {
     write_file("approved.json", model.ranges(world.approved))
