@@ -99,9 +99,23 @@ pub fn is_any_unfinished(entries: [Entry]) -> Bool {
 
 // ## The terms of the claims
 
+pub spec fn is_writer(writer: Attempt, name: Name, entries: [Entry]) -> Bool {
+  is_newest(writer, name, entries) and hides_no_failure(writer, name, entries)
+}
+
+// True if the writer has failed whenever any of its entries says so, and is no success if the file
+// may come from another attempt that failed. It doesn't matter which files the failure lists.
+spec fn hides_no_failure(writer: Attempt, name: Name, entries: [Entry]) -> Bool {
+  is_failure(writer) == has_failed(writer, entries) and every entry in entries {
+    if entry.outputs.has(name) and entry.attempt.is_at_least_as_new(writer) {
+      not (writer.state == :succeeded and has_failed(entry.attempt, entries))
+    }
+  }
+}
+
 // True if the attempt names the file, no newer one does, and it only counts as a success if all the
 // equally new ones that name the file ended as one.
-pub spec fn is_writer(writer: Attempt, name: Name, entries: [Entry]) -> Bool {
+spec fn is_newest(writer: Attempt, name: Name, entries: [Entry]) -> Bool {
   is_current(writer, name, entries) and every entry in entries {
     if entry.outputs.has(name) {
       writer.is_at_least_as_new(entry.attempt)
@@ -132,6 +146,14 @@ spec fn is_outdated(attempt: Attempt, name: Name, entries: [Entry]) -> Bool {
       and later.outputs.has(name)
   }
 }
+
+spec fn has_failed(attempt: Attempt, entries: [Entry]) -> Bool {
+  any entry in entries {
+    are_one_attempt(entry.attempt, attempt) and is_failure(entry.attempt)
+  }
+}
+
+spec fn is_failure(attempt: Attempt) -> Bool { attempt.state is :failed | :killed }
 
 spec fn is_unfinished(attempt: Attempt) -> Bool { attempt.state is :queued | :running }
 

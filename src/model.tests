@@ -20,7 +20,13 @@ pub table Ending | state: State {
 type Bits = u8
 
 // How the history shows an attempt, which may finish while it's paged.
-pub type Seen = finished(Ending) | queued | running | running_then(Ending) | stale_after(Ending)
+pub type Seen =
+  | finished(Ending)
+  | queued
+  | running
+  | running_then(Ending)
+  | stale_after(Ending)
+  | killed_after(State)  // The record of the kill doesn't list any outputs.
 
 pub data Job {
   task: Task,
@@ -64,7 +70,9 @@ pub fn World.expected(self) -> Expected {
 // `newest` has the newest jobs that name the file.
 fn World.objection(self, file: Int, newest: [Job], covered: Bits) -> Text? {
   has_succeeded = newest.all(job => newest.any(other => other.finishes(job)))
-    and newest.all(job => job.ending() is none | some(:succeeded))
+    and newest.all(
+      job => not @jobs.any(other => other.finishes(job) and other.ending() != :succeeded)
+    )
   if not has_succeeded { return "its attempt's state is " }
   match @files[file] {
     :unknown => "the catalog doesn't know it"
@@ -82,6 +90,7 @@ fn Job.ending(self) -> Ending? {
   match @seen {
     :queued | :running => none
     :finished(ending) | :running_then(ending) | :stale_after(ending) => ending
+    :killed_after(_) => :killed
   }
 }
 
@@ -120,10 +129,19 @@ pub fn World.grid(self) -> Grid {
     var outputs: List<Name> = ["f{job.file}"]
     if job.other_file is some(file) { outputs.push("f{file}") }
     submitted = Moment.epoch() + 1m * job.minute
-    for state in job.seen.states() {
-      record = Record { job: job.name.name, attempt: job.attempt, submitted, state, outputs }
-      grid.add_record(job.task.name, record)
+    kill = Record {
+      job: job.name.name,
+      attempt: job.attempt,
+      submitted,
+      state: :killed,
+      outputs: none,
     }
+
+    for state in job.seen.states() {
+      grid.add_record(job.task.name, Record { ..kill, state, outputs })
+    }
+
+    if job.seen is :killed_after(_) { grid.add_record(job.task.name, kill) }
   }
 
   grid
@@ -136,5 +154,6 @@ fn Seen.states(self) -> List<State> {
     :finished(ending) => [ending.state]
     :running_then(ending) => [:running, ending.state]
     :stale_after(ending) => [ending.state, :running]
+    :killed_after(state) => [state]
   }
 }
