@@ -39,8 +39,8 @@
 - A file that several attempts name belongs to the newest, which may have written over it. So it's
   skipped if that attempt didn't succeed, or if one of several equally new ones didn't.
 - Two records are of one attempt if they have the same task, job, number and time of submission. One
-  that's listed as a success and also as failed or killed didn't succeed. A file that it only names
-  while it's unfinished is skipped as an unfinished job's.
+  that's ever listed as failed or killed ended that way, for every file that any of its records names.
+  If it succeeded, a file that it only names while it's unfinished is skipped as an unfinished job's.
 - Two outputs of one job with the same blocks overlap like any others, so only one is selected.
 - Even with `--allow-unapproved`, two selected files never share an unapproved block, and a file with
   no approved block is skipped.

@@ -2,7 +2,7 @@
 //
 // The history can change while it's paged, so an attempt may be listed more than once, in different
 // states. An attempt never starts again once it has finished, so a finished entry is the later one,
-// in whichever order they came.
+// in whichever order they came. An attempt has failed if any of its entries says so.
 import ./outputs { Attempt, AttemptId, Name }
 
 // One mention of an attempt in the history, with the files that it names.
@@ -18,7 +18,17 @@ pub fn writers(entries: [Entry]) -> Map<Name, Attempt> {
 
   claim every name, writer in result { is_writer(writer, name, entries) }
 
+  // A file that a failed attempt may have written last never counts as a success's.
+  claim every name, writer in result {
+    every entry in entries {
+      if entry.outputs.has(name) and entry.attempt.is_at_least_as_new(writer) {
+        not (writer.state == :succeeded and has_failed(entry.attempt, entries))
+      }
+    }
+  }
+
   outdated = finished_since(entries)
+  failed = failures(entries)
   var by_file = Map<Name, Attempt>()
   for at, entry in entries {
     invariant every name, writer in by_file { is_current(writer, name, entries) }
@@ -26,7 +36,7 @@ pub fn writers(entries: [Entry]) -> Map<Name, Attempt> {
       every name in done.outputs { is_weighed(done.attempt, name, by_file, entries) }
     }
 
-    attempt = entry.attempt
+    attempt = failed.get(entry.attempt.id()) else entry.attempt
     for next, name in entry.outputs {
       invariant every file, writer in by_file { is_current(writer, file, entries) }
       invariant every done in entries[..at] {
@@ -42,6 +52,27 @@ pub fn writers(entries: [Entry]) -> Map<Name, Attempt> {
   }
 
   by_file
+}
+
+// The attempts that are listed as failed or killed. Such an entry needn't list the attempt's files.
+fn failures(entries: [Entry]) -> Map<AttemptId, Attempt> {
+  claim every entry in entries {
+    if is_failure(entry.attempt) { result.has(entry.attempt.id()) }
+  }
+
+  claim every id, failure in result {
+    failure.id() == id and is_failure(failure) and any entry in entries { entry.attempt == failure }
+  }
+
+  var by_id = Map<AttemptId, Attempt>()
+  for entry in entries {
+    attempt = entry.attempt
+    if attempt.state is not :failed | :killed { continue }
+    edit failure = by_id.get_or_insert(attempt.id(), attempt)
+    if precedence(attempt) > precedence(failure) { failure = attempt }
+  }
+
+  by_id
 }
 
 // The finished entries of the attempts that are also listed as unfinished.
@@ -99,43 +130,36 @@ pub fn is_any_unfinished(entries: [Entry]) -> Bool {
 
 // ## The terms of the claims
 
-pub spec fn is_writer(writer: Attempt, name: Name, entries: [Entry]) -> Bool {
-  is_newest(writer, name, entries) and hides_no_failure(writer, name, entries)
-}
-
-// True if the writer has failed whenever any of its entries says so, and is no success if the file
-// may come from another attempt that failed. It doesn't matter which files the failure lists.
-spec fn hides_no_failure(writer: Attempt, name: Name, entries: [Entry]) -> Bool {
-  is_failure(writer) == has_failed(writer, entries) and every entry in entries {
-    if entry.outputs.has(name) and entry.attempt.is_at_least_as_new(writer) {
-      not (writer.state == :succeeded and has_failed(entry.attempt, entries))
-    }
-  }
-}
-
 // True if the attempt names the file, no newer one does, and it only counts as a success if all the
 // equally new ones that name the file ended as one.
-spec fn is_newest(writer: Attempt, name: Name, entries: [Entry]) -> Bool {
+pub spec fn is_writer(writer: Attempt, name: Name, entries: [Entry]) -> Bool {
   is_current(writer, name, entries) and every entry in entries {
     if entry.outputs.has(name) {
       writer.is_at_least_as_new(entry.attempt)
-        and (is_outdated(entry.attempt, name, entries) or outranks(writer, entry.attempt))
+        and (is_outdated(entry.attempt, name, entries) or outranks(writer, entry.attempt, entries))
     }
   }
 }
 
 // True if `writer` is newer than `other`, or is as new and doesn't hide that `other` didn't
 // succeed.
-spec fn outranks(writer: Attempt, other: Attempt) -> Bool {
+spec fn outranks(writer: Attempt, other: Attempt, entries: [Entry]) -> Bool {
   writer.is_at_least_as_new(other)
     and if writer.state == :succeeded and other.is_at_least_as_new(writer) {
-      other.state == :succeeded
+      other.state == :succeeded and not has_failed(other, entries)
     }
 }
 
 // True if the history lists the attempt in this state with this file, and nothing supersedes that.
+// If it failed, any of its entries may be the one with the file.
 spec fn is_current(attempt: Attempt, name: Name, entries: [Entry]) -> Bool {
-  (any entry in entries { entry.attempt == attempt and entry.outputs.has(name) })
+  (any entry in entries { entry.attempt == attempt })
+    and (any entry in entries {
+      are_one_attempt(entry.attempt, attempt)
+        and entry.outputs.has(name)
+        and (entry.attempt.state == attempt.state or is_failure(attempt))
+    })
+    and is_failure(attempt) == has_failed(attempt, entries)
     and not is_outdated(attempt, name, entries)
 }
 
@@ -169,5 +193,5 @@ spec fn is_weighed(
   entries: [Entry],
 ) -> Bool {
   is_outdated(attempt, name, entries)
-    or (by_file.get(name) is some(writer) and outranks(writer, attempt))
+    or (by_file.get(name) is some(writer) and outranks(writer, attempt, entries))
 }

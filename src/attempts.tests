@@ -40,6 +40,8 @@ test "an attempt that's listed as unfinished and as finished has finished" {
 test "an attempt that's listed as a success and as a failure hasn't succeeded" {
   ending = each(State.failed, State.killed)
   expect states([entry("1", 0, :succeeded, ["a"]), entry("1", 0, ending, ["a"])])["a"] == ending
+  expect states([entry("1", 0, :succeeded, ["a", "b"]), entry("1", 0, ending, ["a"])])["b"]
+    == ending
 }
 
 test "a success doesn't finish another job, another attempt or another task's job" {
@@ -56,10 +58,11 @@ test "a success doesn't finish another job, another attempt or another task's jo
 }
 
 test "a file that a retry only named while it ran doesn't go back to the older attempt" {
+  (ending, expected) = each((State.succeeded, State.running), (State.failed, State.failed))
   entries: List<Entry> = [
     entry("1", 0, :succeeded, ["a"]),
     entry("1", 1, :running, ["a"]),
-    entry("1", 1, each(State.succeeded, State.failed), []),
+    entry("1", 1, ending, []),
   ]
-  expect states(entries)["a"] == :running
+  expect states(entries)["a"] == expected
 }
