@@ -246,6 +246,16 @@ test "a server that fails is an error, and the old lists stay" {
   })
 }
 
+test "a page that the server marks as partial doesn't pass for the whole history" {
+  with_grid(() => {
+    expect run_command(command).exit_code == 0
+    before = saved_lists()
+    set_peer_behavior("jobs", Behavior { response: :status(206), body: `{"jobs": []}` })
+    expect run_command(command).exit_code == 1
+    expect saved_lists() == before
+  })
+}
+
 test "a task that can't be read is an error, even beside one that can" {
   with_grid(() => {
     expect run_command(command).exit_code == 0
