@@ -20,6 +20,13 @@ import ./selection { Approval }
 claim never uses files except [files.read, out_folder.save]
 claim never uses out_folder.save except [run]
 
+// Nothing is saved unless every reply said that it was the whole answer, as a 202 or a 206 doesn't.
+claim before out_folder.save(_, _) {
+  every web.Client.request(_, _, _) returned reply { reply.status == 200 }
+}
+
+claim never uses network except [web.Client.request]
+
 // Selects job outputs that cover the approved blocks once each, and lists the blocks to run again.
 // Set JOBS_URL and CATALOG_URL to the addresses of the job history and the file catalog, and
 // JOBS_TOKEN and CATALOG_TOKEN to their bearer tokens if they need any.
