@@ -35,6 +35,8 @@ and creates or replaces the folder lists/:
   wrong option, setting or approved list, and 3 if it couldn't save.
 
 ## What it asks the servers
+Both have to answer with the status 200. Any other, even 202 or 206, is a failure.
+
 **The job history** gets `GET /tasks/TASK/jobs`, and then the same with `?cursor=` and each page's
 `next`, until that's null or absent. It has a record for each attempt at a job, whose `state` is
 `queued`, `running`, `succeeded`, `failed` or `killed`. One that succeeded has to have `outputs`, even

@@ -59,8 +59,8 @@ fn Catalog.look_up_batch(self, names: [Name]) -> List<Answer> {
 
 fn Catalog.ask(self, names: [Name]) -> Map<Text, Listing> {
   question = json.encode(Question { names: names.map(name => name) })
-  call = web.Request { ..services.read_request(), method: "POST", body: :json(question) }
-  read_reply(@api.request("/files/lookup", call).json().root())
+  call = web.Request { method: "POST", body: :json(question) }
+  read_reply(services.fetch(@api, "/files/lookup", call).json().root())
 }
 
 fn read_reply(reply: json.Node) -> Map<Text, Listing> {

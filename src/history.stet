@@ -54,7 +54,7 @@ fn History.page(self, task: Str, cursor: Text?) -> Page {
     "/tasks/{task}/jobs"
   }
 
-  @api.request(path, services.read_request()).parse_json<Page>()
+  services.fetch(@api, path).parse_json<Page>()
 }
 
 fn Record.as_entry(self, task: Str) -> Entry {

@@ -1,4 +1,5 @@
 // What calls to the job history and to the catalog have in common.
+import error
 import system
 import web
 
@@ -14,7 +15,19 @@ pub fn client(url: Url, auth: web.Auth?) -> web.Client {
   web.Client { site: web.site(url), auth, timeout: 60s, retry }
 }
 
-// The server chooses how long a page is, so a reply may have any size.
-pub fn read_request() -> web.Request {
-  web.Request { effect: :reads, decompress: true, max_body: system.no_limit }
+// Another 2xx, such as 202 or 206, may have well-formed JSON with only a part of the answer.
+pub fn fetch(api: web.Client, path: Url, call: web.Request = web.Request {}) -> web.Response {
+  // The server chooses how long a page is, so a reply may have any size.
+  reply = api.request(path, web.Request {
+    ..call,
+    effect: :reads,
+    decompress: true,
+    max_body: system.no_limit,
+  })
+
+  if reply.status != 200 {
+    fail error.other("it responded with {reply.status}, and only 200 is a whole answer")
+  }
+
+  reply
 }
