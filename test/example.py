@@ -27,10 +27,12 @@ settings = {**os.environ, **grid.serve(int(os.environ["PORT"]), tasks, files)}
 pathlib.Path("approved.json").write_text('{"7": [[1, 40]], "8": [[1, 10], [15, 24]]}')
 
 
-def run(task, approved="approved.json"):
+def run(task, approved="approved.json", stdout=subprocess.PIPE):
     # The shell is for `<(…)`, which passes the approved list through a pipe.
     command = ["bash", "-c", f'"$PROGRAM" --approved {approved} --out lists {task}']
-    return subprocess.run(command, env=settings, capture_output=True, text=True, timeout=60)
+    return subprocess.run(
+        command, env=settings, stdout=stdout, stderr=subprocess.PIPE, text=True, timeout=60
+    )
 
 
 def check_lists():
@@ -49,3 +51,12 @@ for approved in ["approved.json", "<(cat approved.json)"]:
 result = run("mistyped")
 assert (result.returncode, result.stdout) == (1, ""), result
 check_lists()
+
+# The exit code says whether the lists were saved, even if the summary can't be printed.
+reader, closed_pipe = os.pipe()
+os.close(reader)
+for stdout in [closed_pipe, os.open("/dev/full", os.O_WRONLY)]:
+    pathlib.Path("lists/files.txt").write_text("older\n")
+    result = run("zpeak", stdout=stdout)
+    check_lists()
+    assert result.returncode == 0 and "can't print the summary" in result.stderr, result
