@@ -148,9 +148,11 @@ fn run(options: Options) {
     }
   }
 
-  // The lists are saved together, and it only succeeds if they were.
+  // The lists are saved together, and it succeeds just if they were. A print through Console would
+  // get around that, since it ends the program with a code of its own if the output is lost.
   claim out_folder.save.calls.size <= 1
-  claim if succeeds { out_folder.save returned _ }
+  claim succeeds == (out_folder.save returned _)
+  claim never uses Console
 
   (jobs, files) = connect() catch e { fail Failure { problem: :bad_input, message: "{e}" } }
   approval = read_approval(options) catch e {
@@ -174,6 +176,8 @@ fn run(options: Options) {
 }
 
 fn main() -> u8 {
+  claim if run called { (result == 0) == (out_folder.save returned _) }
+
   options = cli.read<Options>("collisions") catch e { return cli.report(e) }
   run(options) catch failure {
     return io.report(failure.problem.exit_code, "collisions: {failure.message}")
