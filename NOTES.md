@@ -54,4 +54,5 @@
 - A call is tried up to five times, for up to 60 s each, and four catalog calls run at once.
 - `--out` is refused if it holds anything but the three lists, or if one of them is the approved list.
   Its parent has to exist, and it can't be a link or `.`.
+- If the summary can't be printed, there's a warning, and the exit code is still 0.
 - If two commands save to one folder at the same moment, one may exit with 3.

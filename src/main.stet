@@ -152,7 +152,7 @@ fn run(options: Options) {
   // get around that, since it ends the program with a code of its own if the output is lost.
   claim out_folder.save.calls.size <= 1
   claim succeeds == (out_folder.save returned _)
-  claim never uses Console
+  claim never uses Console except [io.write_stdout]
 
   (jobs, files) = connect() catch e { fail Failure { problem: :bad_input, message: "{e}" } }
   approval = read_approval(options) catch e {
@@ -169,7 +169,10 @@ fn run(options: Options) {
     fail Failure { problem: :not_saved, message: "can't save the lists: {e}" }
   }
 
-  Console.print(report.summary(chosen, approval.blocks))
+  io.write_stdout("{report.summary(chosen, approval.blocks)}\n") catch e {
+    Log.line("collisions: saved the lists, but can't print the summary: {e}")
+  }
+
   if not chosen.rerun.is_empty() and attempts.is_any_unfinished(entries) {
     Log.line("collisions: some jobs haven't finished, so the rerun list may have their blocks too")
   }
