@@ -44,6 +44,7 @@ test "a malformed page is refused" {
     (`2027-01-05T`, ""),
     (`"a"`, `"a\nb"`),
     (`"a"`, `"a\u2028b"`),
+    (`"a"`, `"a\udce9"`),
     (`"a"`, `""`),
     (`]}]}`, `]}`),
     (`{"jobs":`, `{"jobs":null,"other":`),
