@@ -64,6 +64,49 @@ test "a malformed page is refused" {
   }
 }
 
+// Half of a character, in UTF-16.
+type Surrogate = Int where 0xd800 <= it <= 0xdfff
+type CodeUnit = plain(u16) | half(Surrogate)
+
+fn as_utf16(text: Str) -> List<Int> {
+  var units = List<Int>()
+  for char in text.chars {
+    beyond = Int(char) - 0x10000
+    if beyond < 0 {
+      units.push(Int(char))
+    } else {
+      units.extend([0xd800 + beyond / 0x400, 0xdc00 + beyond % 0x400])
+    }
+  }
+
+  units
+}
+
+test "a name is read just as it was sent, or refused" (drawn: List<CodeUnit>) {
+  units = drawn.map(unit => match unit {
+    :plain(code) => Int(code)
+    :half(code) => Int(code)
+  })
+
+  name = units.map(unit => "\\u{unit.hex(4)}").join("")
+  body = json.encode(Page { jobs: [record("1", 0, :succeeded, ["NAME"])], next: none })
+  with Http = web.FakeHttp { replies: [web.reply(200, body.replace("NAME", name))] } {
+    entries = read_task() catch e {
+      expect "{e}".contains("outputs[0]")
+      return
+    }
+
+    expect as_utf16(entries[0].outputs[0]) == units
+  }
+}
+
+test "a name needn't be ASCII" {
+  listed = record("1", 0, :succeeded, ["Z → 𝜇𝜇.root"])
+  with Http = web.FakeHttp { replies: [page([listed])] } {
+    expect read_task() == [listed.as_entry("z peak")]
+  }
+}
+
 test "a job that succeeded has to say what it wrote, even if that's nothing" {
   state = each(State.all)
   outputs: Str = each("", `,"outputs":null`, `,"outputs":[]`)
