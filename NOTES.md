@@ -49,7 +49,8 @@
 - Run and block numbers are whole numbers from 0 to 2^63 - 1. Ranges that are read may overlap and
   come in any order. Those that are written are sorted and merged, and files are listed by name.
 - One malformed record or catalog entry fails the whole command. That includes an unknown state or
-  status, and a job or file name that's blank or has a control character.
+  status, and a job or file name that's blank, or has a control character, half a surrogate pair or
+  the replacement character U+FFFD.
 - A task that the history doesn't know is an error. A task with no jobs isn't.
 - A call is tried up to five times, for up to 60 s each, and four catalog calls run at once.
 - `--out` is refused if it holds anything but the three lists, or if one of them is the approved list.

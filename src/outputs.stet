@@ -2,7 +2,9 @@
 import ./blocks { Block, BlockSet }
 
 // Names are written one to a line, so a line break in one would add a file that nobody selected.
-pub type Name = Text where is_one_line(it), "must be one line of text"
+// U+FFFD is what a reader leaves in place of something that isn't text, so that name was another.
+pub type Name = Text
+  where is_one_line(it) and not it.contains("\u{fffd}"), "must be one line of text"
 
 fn is_one_line(text: Str) -> Bool {
   not text.is_blank() and not text.chars.any(char => char.is_unsafe_to_print())
