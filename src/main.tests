@@ -113,6 +113,7 @@ test "a wrong command line or approved list is refused before any server is call
     since = checkpoint()
     expect run_command("--approved approved.json --out lists").exit_code == 2
     expect run_command("{command} ..").exit_code == 2
+    expect run_command("{command} ./zpeak").exit_code == 2
     expect run_command("--approved other.json --out lists zpeak")
       == refusal(2, `can't read the approved list: "other.json": no such file or folder`)
     write_file("approved.json", `{"7": [[9, 1]]}`)
