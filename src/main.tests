@@ -122,6 +122,31 @@ test "a wrong command line or approved list is refused before any server is call
   })
 }
 
+table NamePiece | text: Str {
+  letter        | "z"
+  dot           | "."
+  slash         | "/"
+  backslash     | "\\"
+  semicolon     | ";"
+  question_mark | "?"
+  hash          | "#"
+  escaped_dot   | "%2e"
+  escaped_slash | "%2f"
+  escaped_nul   | "%00"
+  overlong      | "%c0"
+}
+
+test "any task's name is either refused as an option or sent to the server" (
+  pieces: List<NamePiece>,
+) {
+  with_grid(() => {
+    since = checkpoint()
+    task = pieces.map(piece => piece.text).join("")
+    run = run_command("--approved approved.json --out lists '{task}'")
+    expect (run.exit_code, since.outgoing_calls("GET").size) is (2, 0) | (1, 1)
+  })
+}
+
 test "a server's address that isn't set is refused" {
   (given, missing): (Str, Str) = each(("JOBS_URL", "CATALOG_URL"), ("CATALOG_URL", "JOBS_URL"))
   variables: [Str] = ["{given}={peer_address("jobs")}"]
