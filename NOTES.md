@@ -51,7 +51,8 @@
 - One malformed record or catalog entry fails the whole command. That includes an unknown state or
   status, and a job or file name that's blank, or has a control character, half a surrogate pair or
   the replacement character U+FFFD.
-- A task that the history doesn't know is an error. A task with no jobs isn't.
+- A task that the history doesn't know is an error. A task with no jobs isn't. A name that isn't safe
+  in a URL's path, such as `./a`, `%2e%2e`, `~~a` or one with a control character, is a wrong option.
 - A call is tried up to five times, for up to 60 s each, and four catalog calls run at once.
 - `--out` is refused if it holds anything but the three lists, or if one of them is the approved list.
   Its parent has to exist, and it can't be a link or `.`.

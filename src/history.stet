@@ -25,6 +25,12 @@ pub fn at(url: Url, auth: web.Auth? = none) -> History {
   History { api: services.client(url, auth) }
 }
 
+// The client won't send a name that a server might take for another path, such as ./a or %2e%2e.
+pub fn can_ask_for(task: Str) -> Bool {
+  not task.is_empty()
+    and task.split('/').all(part => part.is_empty() or web.path_safe(part) == part)
+}
+
 // Returns an entry for each of a task's records, or fails. A page may be empty without being the
 // last.
 pub fn History.entries(self, task: Str) -> List<Entry> {

@@ -120,3 +120,5 @@ test "a job that succeeded has to say what it wrote, even if that's nothing" {
     }
   }
 }
+
+expect can_ask_for(each("zpeak", "270105_1000:ada_z.v2", "/ZPeak/Run2027", "z peak", "50%"))

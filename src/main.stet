@@ -38,7 +38,7 @@ data Options {
 }
 
 type Tasks = List<Task> where it.size > 0
-type Task = Text where it is not "" | "." | "..", "isn't a task's name"
+type Task = Text where history.can_ask_for(it), "isn't a task's name"
 
 Options is cli.Cli {
   approved as "--approved FILE", out as "--out FOLDER", tasks as "TASK"
