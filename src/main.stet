@@ -5,6 +5,7 @@
 import cli
 import error
 import io
+import json
 import settings
 import web
 import ./attempts { Entry }
@@ -24,6 +25,9 @@ claim never uses out_folder.save except [run]
 claim before out_folder.save(_, _) {
   every web.Client.request(_, _, _) returned reply { reply.status == 200 }
 }
+
+// No call takes in more than could be parsed.
+claim before web.Client.request(_, _, call) { call.max_body <= json.max_size }
 
 claim never uses network except [web.Client.request]
 
