@@ -54,6 +54,7 @@
 - A task that the history doesn't know is an error. A task with no jobs isn't. A name that isn't safe
   in a URL's path, such as `./a`, `%2e%2e`, `~~a` or one with a control character, is a wrong option.
 - A call is tried up to five times, for up to 60 s each, and four catalog calls run at once.
+- A reply has to be under 1 GiB once it's unpacked.
 - `--out` is refused if it holds anything but the three lists, or if one of them is the approved list.
   Its parent has to exist, and it can't be a link or `.`.
 - If the summary can't be printed, there's a warning, and the exit code is still 0.

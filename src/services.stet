@@ -1,6 +1,6 @@
 // What calls to the job history and to the catalog have in common.
 import error
-import system
+import json
 import web
 
 // Every call only reads, so one that fails can be made again.
@@ -17,12 +17,12 @@ pub fn client(url: Url, auth: web.Auth?) -> web.Client {
 
 // Another 2xx, such as 202 or 206, may have well-formed JSON with only a part of the answer.
 pub fn fetch(api: web.Client, path: Url, call: web.Request = web.Request {}) -> web.Response {
-  // The server chooses how long a page is, so a reply may have any size.
+  // The server chooses how long a page is, so a reply may have any size that can be parsed.
   reply = api.request(path, web.Request {
     ..call,
     effect: :reads,
     decompress: true,
-    max_body: system.no_limit,
+    max_body: json.max_size,
   })
 
   if reply.status != 200 {
