@@ -1,3 +1,4 @@
+import ./blocks { BlockSet, Span }
 import ./helpers { in_run_1 }
 
 fn answer(files: [Str]) -> web.SendResult { web.reply(200, "\{\"files\": [{files.join(",")}]}") }
@@ -25,6 +26,26 @@ test "answers are matched by name, in whatever order they come" {
   }
 
   expect http.sent.size == 2
+}
+
+data Stored { status: Status, spans: List<Span> }
+
+// Even a file that isn't available has its blocks listed, which mustn't make it count.
+test "each file is read with its own status and all of its blocks" (files: List<Stored>) {
+  var entries = List<Text>(), expected = Map<Text, Listing>()
+  for number, file in files {
+    contents = BlockSet.of(file.spans)
+    entries.push(
+      "\{\"blocks\": {block_lists.format(contents)}, \"status\": \"{file.status}\", \"name\": \"f{number}\"}"
+    )
+    expected["f{number}"] = match file.status {
+      :available => :available(contents)
+      :unavailable => :unavailable
+      :unknown => :unknown
+    }
+  }
+
+  expect read_reply(json.parse("\{\"files\": [{entries.join(",")}]}").root()) == expected
 }
 
 test "with no names, the catalog isn't called" {

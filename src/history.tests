@@ -23,6 +23,16 @@ test "pages are followed to the last, past an empty one and a passing failure" {
     == [jobs, "{jobs}?cursor=a%26b", "{jobs}?cursor=c", "{jobs}?cursor=c"]
 }
 
+test "a server that's busy or failing is tried five times" {
+  (status, failures): (u16, Int) = (each(429, 500, 502, 503, 504), each(4, 5))
+  var http = web.FakeHttp { replies: List.filled_by(failures, _ => web.reply(status)) + [page([])] }
+  with Http = edit http {
+    if failures < 5 { expect read_task().is_empty() } else { expect read_task() fails _ }
+  }
+
+  expect http.sent.size == 5
+}
+
 test "pages that go round in a circle are refused" {
   with Http = web.FakeHttp { replies: [page([], "a"), page([], "b"), page([], "a")] } {
     expect read_task() fails error.Error { status: 502, .. }

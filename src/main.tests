@@ -3,6 +3,7 @@ import server/scenarios {
   Behavior, CommandResult, Peers, check_all_or_nothing, check_concurrent, set_peer,
   set_peer_behavior, checkpoint, peer_address, read_file, run_command, write_file,
 }
+import tasks
 import ./fake_grid { Grid, Trouble, record }
 import ./history { Record }
 import ./model { World }
@@ -105,6 +106,32 @@ test "nothing but older lists is ever replaced" {
     expect run_command(command) == refusal(2, "{holds} thesis.tex")
     expect run_command("--approved approved.json --out approved.json zpeak").exit_code == 2
     expect read_file("lists/thesis.tex") == "draft" and read_file("approved.json") == approved
+  })
+}
+
+test "a folder isn't taken for an older list because of its name" {
+  with_grid(() => {
+    write_file("lists/files.txt/thesis.tex", "draft")
+    expect run_command(command).exit_code == 2
+    expect read_file("lists/files.txt/thesis.tex") == "draft"
+  })
+}
+
+test "a file that's put in the folder while the servers are read isn't lost" {
+  with_grid(() => {
+    expect run_command(command).exit_code == 0
+    before = saved_lists()
+    Peers.set_trouble("plain", :slow)
+    (run, _) = tasks.all(
+      () => run_command("{command} recovery"),
+      () => {
+        _ = tasks.sleep(5s)
+        write_file("lists/thesis.tex", "draft")
+      },
+    )
+
+    expect run.exit_code == 3 and run.stderr.contains("thesis.tex")
+    expect read_file("lists/thesis.tex") == "draft" and saved_lists() == before
   })
 }
 
