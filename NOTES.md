@@ -9,11 +9,19 @@
 - **Does a failed job's output count if the catalog has it?** No, since it may be half written. It
   takes both the job's success and the catalog's word. The cost of being wrong is a needless rerun.
 - **May a record leave out `outputs`?** Only if it didn't succeed, since such a job may not know them.
-  It then names no file, so if it wrote over an older attempt's file, only the catalog can tell us.
+  Unless another of its records names them, it has no file, so if it wrote over an older attempt's
+  file, only the catalog can tell us.
 - **Can an attempt start again after it has finished?** We take it that it can't, since a retry has a
   new number. So if the history changes while it's paged, and lists an attempt as finished and as
   unfinished, in either order, it has finished. We also take it that such a change never makes the
   pages leave a record out, which the command has no way to notice.
+- **Can an older attempt write over a newer one's file?** We take it that it can't. So a retry's file
+  is selected even while an older attempt that names it is still running. The alternative is to skip
+  it until that one ends.
+- **Should the last page have to say that it's the last?** It needn't: a page with no `next` ends the
+  history, so a server that calls that field something else seems to have only one page. Requiring
+  `"next": null` would catch that. There's also no limit on pages, so the command never ends if a
+  server keeps giving new cursors.
 - **Does a newer attempt win even if an older one covers more?** Yes. If a job was split and only one
   half succeeded, that half is selected and the other is run again, though the old file has both.
 
@@ -35,7 +43,7 @@
 
 ## Other rules
 - The newer attempt is the one submitted later, and then the one with the higher attempt number.
-  Between files that still tie, the name that sorts first wins.
+  Times are compared to the microsecond. Between files that still tie, the name that sorts first wins.
 - A file that several attempts name belongs to the newest, which may have written over it. So it's
   skipped if that attempt didn't succeed, or if one of several equally new ones didn't.
 - Two records are of one attempt if they have the same task, job, number and time of submission. One
@@ -56,6 +64,8 @@
 - A call is tried up to five times, for up to 60 s each, and four catalog calls run at once.
 - A reply has to be under 1 GiB once it's unpacked.
 - `--out` is refused if it holds anything but the three lists, or if one of them is the approved list.
-  Its parent has to exist, and it can't be a link or `.`.
+  Its parent has to exist, and it can't be a link, the working folder or another user's folder. Those
+  are only found at the save, so they exit with 3. The folder keeps its permissions, but the lists get
+  those of new files.
 - If the summary can't be printed, there's a warning, and the exit code is still 0.
 - If two commands save to one folder at the same moment, one may exit with 3.

@@ -32,7 +32,8 @@ and creates or replaces the folder lists/:
   itself, pass `--allow-unapproved`.
 - If a server needs a bearer token, set `JOBS_TOKEN` or `CATALOG_TOKEN`.
 - It exits with 0 if it saved the lists, even with blocks left to run, 1 if a server failed, 2 for a
-  wrong option, setting or approved list, and 3 if it couldn't save.
+  wrong option, setting or approved list, and 3 if it couldn't save. After 3 the lists are the old ones,
+  or all three are new if the disk failed at the very end.
 
 ## What it asks the servers
 Both have to answer with the status 200. Any other, even 202 or 206, is a failure.
@@ -66,28 +67,33 @@ Of the selection:
   approved block. It has no unapproved one, unless you allowed that.
 - A usable file is only passed over for a selected one that overlaps it and is at least as new.
 - Every file that a job names is either selected or skipped, just once, and no other file is. The
-  reason for skipping it is true.
+  reason for skipping it is true of what the servers said. So a file that an attempt only named while
+  it ran is put down to a running attempt, even if that went on to succeed without it.
 
 Of what it's made from:
 - Nothing is saved until each task's pages have been followed to the last, and the catalog has answered
   for every file that they name. No record is lost or made up, and each success has listed its outputs.
+- Nothing is saved from a reply whose status isn't 200, and every call has a limit of 1 GiB on its reply.
 - Each file gets an answer that the catalog gave for its own name, however the calls are batched.
 - Each file belongs to the newest attempt that names it. That only counts as a success if each equally
   new one that names it succeeded too. A queued or running record doesn't count against a file that a
-  finished record of the same attempt names.
+  finished record of the same attempt names. A failed or killed one counts against all of its attempt's
+  files, whichever it lists.
 
 Of the texts:
 - files.txt has a line for each selected file's name, and no other. skipped.txt has one line for each
   skipped file, which begins with its name.
 - rerun.json has each range to run again once, under its own run's number.
 - There's at most one save, which gets all three, and nothing else in the program changes a file.
+- A run that isn't killed and doesn't crash exits with 0 if its save succeeded, and only then. That
+  leaves out one that ends at its command line, as with `--help`.
 
 It's **checked at run time** that each record, catalog entry and range is well formed.
 
 These are **only tested**:
 - Making the HTTP calls, and reading the replies and the approved list from JSON. That includes that a
   failed call or a reply that's cut short is an error, and isn't read as an empty one.
-- That the command saves anything at all when its servers work, and its exit codes.
+- That the command saves anything at all when its servers work, and which code each failure exits with.
 - Which of two equally new files that overlap is selected, the order of the lines, the rest of each line
   of skipped.txt, the summary and the warning. So is that rerun.json reads back as an approved list.
 - The save itself: that each text goes to its own file in `--out`, that no other file is replaced, and
