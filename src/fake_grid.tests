@@ -14,6 +14,7 @@ pub shared data Grid {
   tasks: Map<Text, List<Record>> = Map(),
   files: Map<Text, Text?> = Map(),
   troubles: Map<Text, Trouble> = Map(),
+  end_mark: Text = `, "next": null`,  // what follows the jobs on a task's last page
 }
 
 pub fn record(job: Str, minute: Int, state: State, output: Str) -> Record {
@@ -26,6 +27,8 @@ pub fn Grid.add_record(edit self, task: Str, take record: Record) {
 
 pub fn Grid.set_trouble(edit self, file: Str, trouble: Trouble) { @troubles[file] = trouble }
 
+pub fn Grid.set_end_mark(edit self, mark: Str) { @end_mark = mark }
+
 pub Grid is Peers {
   fn respond(edit self, request: PeerRequest) -> FakeResponse {
     match request.route {
@@ -33,7 +36,7 @@ pub Grid is Peers {
         records = @tasks.get(task) else return FakeResponse { status: 404 }
         start = (request.query.get("cursor") else "0").to_int()
           else return FakeResponse { status: 400 }
-        FakeResponse { body: page(records, start) }
+        FakeResponse { body: page(records, start, @end_mark) }
       }
       ["POST", "files", "lookup"] if request.peer == "catalog" => {
         names = json.parse(request.body).at("names").list(f: name => name.text()) catch _ {
@@ -55,10 +58,10 @@ pub Grid is Peers {
   }
 }
 
-fn page(records: [Record], start: Int) -> Text {
+fn page(records: [Record], start: Int, end_mark: Str) -> Text {
   end = min(start + page_size, records.size)
-  next = if end < records.size { json.quote("{end}") } else { "null" }
-  "\{\"jobs\": {json.encode(copy records[start..end])}, \"next\": {next}}"
+  next = if end < records.size { ", \"next\": \"{end}\"" } else { end_mark }
+  "\{\"jobs\": {json.encode(copy records[start..end])}{next}}"
 }
 
 fn listing(files: Map<Text, Text?>, name: Str) -> Text {

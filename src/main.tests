@@ -365,6 +365,35 @@ test "two commands at once act as if one ran after the other" {
   with_grid(() => check_concurrent(command, "{command} recovery", busy: ["busy"]))
 }
 
+// ## A task with two files
+
+fn grid_with_two_files() -> Grid {
+  files: [(Text, Text?)] = [("a", `{"7": [[1, 10]]}`), ("b", `{"7": [[11, 20]]}`)]
+  Grid { tasks: Map.of_pairs([("zpeak", [])]), files: Map.of_pairs(files) }
+}
+
+test "a history ends only at a page that says so" with Peers = grid_with_two_files() {
+  with_grid(() => {
+    write_file("approved.json", `{"7": [[1, 20]]}`)
+    expect run_command(command).exit_code == 0
+    before = saved_lists()
+
+    // A page has two records, so b is on the second.
+    Peers.add_record("zpeak", record("1", 0, :failed, "a"))
+    Peers.add_record("zpeak", record("1", 5, :succeeded, "a"))
+    Peers.add_record("zpeak", record("2", 5, :succeeded, "b"))
+    Peers.set_end_mark(each("", `, "next_cursor": "p3"`))
+    run = run_command(command)
+    expect run.exit_code == 1 and run.stdout == ""
+    expect run.stderr.contains("zpeak") and run.stderr.contains("next")
+    expect saved_lists() == before
+
+    Peers.set_end_mark(`, "next": null`)
+    expect run_command(command).exit_code == 0
+    expect read_file("lists/files.txt") == "a\nb\n"
+  })
+}
+
 // ## More than one call to the catalog
 
 // The catalog's calls take 100 names each, and four run at once, so the last file has to wait.
