@@ -45,6 +45,43 @@ test "a page that's missing doesn't pass for the end of the history" {
   }
 }
 
+// What a page says after its jobs. `CURSOR` stands for one that no other page has.
+table Link     | text: Str {
+  more         | `,"next":"CURSOR"`
+  last         | `,"next":null`
+  silent       | ""
+  renamed_more | `,"next_cursor":"CURSOR"`
+  renamed_last | `,"Next":null`
+  nested       | `,"paging":{"next":null}`
+  negative     | `,"next":false`
+}
+
+data DrawnPage { is_empty: Bool, link: Link }
+
+test "a history is read just if its pages lead to one that says it's the last" (
+  pages: List<DrawnPage>,
+) {
+  var http = web.FakeHttp {}
+  for number, drawn in pages {
+    jobs: List<Record> = if drawn.is_empty {
+      []
+    } else {
+      [record("{number}", 0, :succeeded, ["a"])]
+    }
+
+    link = drawn.link.text.replace("CURSOR", "{number}")
+    http.replies.push(web.reply(200, "\{\"jobs\":{json.encode(jobs)}{link}}"))
+  }
+
+  with Http = edit http {
+    if pages.find_where(drawn => drawn.link != :more) is some(end) and pages[end].link == :last {
+      expect read_task().size == pages[..end + 1].count(drawn => not drawn.is_empty)
+    } else {
+      expect read_task() fails _
+    }
+  }
+}
+
 test "a malformed page is refused" {
   good = `{"jobs":[{"job":"1","attempt":0,"submitted":"2027-01-05T10:00:00Z","state":"failed","outputs":["a"]}]}`
   (from, to): (Str, Str) = each(
