@@ -18,10 +18,6 @@
 - **Can an older attempt write over a newer one's file?** We take it that it can't. So a retry's file
   is selected even while an older attempt that names it is still running. The alternative is to skip
   it until that one ends.
-- **Should the last page have to say that it's the last?** It needn't: a page with no `next` ends the
-  history, so a server that calls that field something else seems to have only one page. Requiring
-  `"next": null` would catch that. There's also no limit on pages, so the command never ends if a
-  server keeps giving new cursors.
 - **Does a newer attempt win even if an older one covers more?** Yes. If a job was split and only one
   half succeeded, that half is selected and the other is run again, though the old file has both.
 
@@ -40,6 +36,7 @@
 9. A file is judged by the catalog's answer for its own name, and by the newest attempt that names it.
 10. A job that finishes while the history is read isn't run again just because it was also listed as
     unfinished.
+11. My lists are replaced only if each task's last page said that it was the last.
 
 ## Other rules
 - The newer attempt is the one submitted later, and then the one with the higher attempt number.
@@ -61,6 +58,8 @@
   the replacement character U+FFFD.
 - A task that the history doesn't know is an error. A task with no jobs isn't. A name that isn't safe
   in a URL's path, such as `./a`, `%2e%2e`, `~~a` or one with a control character, is a wrong option.
+- There's no limit on pages, so the command never ends if a server keeps giving new cursors. A cursor
+  that a task's pages give twice is an error.
 - A call is tried up to five times, for up to 60 s each, and four catalog calls run at once.
 - A reply has to be under 1 GiB once it's unpacked.
 - `--out` is refused if it holds anything but the three lists, or if one of them is the approved list.

@@ -39,7 +39,8 @@ and creates or replaces the folder lists/:
 Both have to answer with the status 200. Any other, even 202 or 206, is a failure.
 
 **The job history** gets `GET /tasks/TASK/jobs`, and then the same with `?cursor=` and each page's
-`next`, until that's null or absent. It has a record for each attempt at a job, whose `state` is
+`next`, until that's null. Every page has to have `next`, even an empty one, and a page without it is
+a failure. The history has a record for each attempt at a job, whose `state` is
 `queued`, `running`, `succeeded`, `failed` or `killed`. One that succeeded has to have `outputs`, even
 if that's `[]`. In the other states it may be null or absent. An attempt that finishes while the pages are
 read may be listed twice, and then counts as finished.
@@ -71,8 +72,9 @@ Of the selection:
   it ran is put down to a running attempt, even if that went on to succeed without it.
 
 Of what it's made from:
-- Nothing is saved until each task's pages have been followed to the last, and the catalog has answered
-  for every file that they name. No record is lost or made up, and each success has listed its outputs.
+- Nothing is saved until each task's pages have been followed to one that says it's the last, and the
+  catalog has answered for every file that they name. No record is lost or made up, and each success has
+  listed its outputs.
 - Nothing is saved from a reply whose status isn't 200, and every call has a limit of 1 GiB on its reply.
 - Each file gets an answer that the catalog gave for its own name, however the calls are batched.
 - Each file belongs to the newest attempt that names it. That only counts as a success if each equally
@@ -92,7 +94,8 @@ It's **checked at run time** that each record, catalog entry and range is well f
 
 These are **only tested**:
 - Making the HTTP calls, and reading the replies and the approved list from JSON. That includes that a
-  failed call or a reply that's cut short is an error, and isn't read as an empty one.
+  failed call or a reply that's cut short is an error, and isn't read as an empty one, and that a
+  missing `next` isn't read as a null.
 - That the command saves anything at all when its servers work, and which code each failure exits with.
 - Which of two equally new files that overlap is selected, the order of the lines, the rest of each line
   of skipped.txt, the summary and the warning. So is that rerun.json reads back as an approved list.

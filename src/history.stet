@@ -19,7 +19,10 @@ pub data Record is Json {
   outputs: List<Name>?,
 } where state != :succeeded or outputs is not none, "succeeded, so it has to list its outputs"
 
-data Page is Json { jobs: List<Record>, next: Text? }
+// `next` is none if it's missing, and some(none) if it's null. If silence meant "the last page", a
+// server with another name for the field would seem to have only one.
+data Page is Json { jobs: List<Record>, next: Text?? }
+  where next is not none, "each page has to have `next`, which is null on the last"
 
 pub fn at(url: Url, auth: web.Auth? = none) -> History {
   History { api: services.client(url, auth) }
@@ -41,12 +44,14 @@ pub fn History.entries(self, task: Str) -> List<Entry> {
     invariant are_all_listed(entries)
     invariant cursor is none or was_read(task, none)
     invariant every History.page(_, asked, _) returned read {
-      asked == task and read.next is some(place) and (place == cursor or was_read(task, place))
+      asked == task
+        and read.next is some(some(place))
+        and (place == cursor or was_read(task, place))
     }
 
     page = @page(task, cursor)
     entries.append(page.jobs.map(record => record.as_entry(task)))
-    next = page.next else return entries
+    some(some(next)) = page.next else return entries
     if cursors.has(next) { fail error.new(502, "its pages go round in a circle") }
     cursors.add(next)
     cursor = next
@@ -72,16 +77,21 @@ fn Record.as_entry(self, task: Str) -> Entry {
 
 // ## The terms of the claims
 
-// True if each task's first page was read, and so was each page that another led to.
+// True if each task's first page was read, and so was each page that another led to, and each page
+// that led to no other said that it was the last.
 pub spec fn were_read_to_the_end(tasks: [Text]) -> Bool {
-  (every task in tasks { was_read(task, none) })
+  (every task in tasks { was_read(task, none) and was_last_page_read(task) })
     and every History.page(_, task, _) returned page {
-      if page.next is some(place) { was_read(task, place) }
+      page.next is some(said) and if said is some(place) { was_read(task, place) }
     }
 }
 
 spec fn was_read(task: Str, cursor: Text?) -> Bool {
   any History.page(_, asked, place) returned _ { asked == task and place == cursor }
+}
+
+spec fn was_last_page_read(task: Str) -> Bool {
+  any History.page(_, asked, _) returned page { asked == task and page.next is some(none) }
 }
 
 // True if there's an entry for each record of each page that was read, and no other entry.

@@ -3,7 +3,7 @@ fn record(job: Str, attempt: Int, state: State, outputs: List<Name>) -> Record {
 }
 
 fn page(records: List<Record>, next: Text? = none) -> web.SendResult {
-  web.reply(200, json.encode(Page { jobs: records, next }))
+  web.reply(200, json.encode(Page { jobs: records, next: some(next) }))
 }
 
 fn read_task() -> List<Entry> { at("https://jobs.example").entries("z peak") }
@@ -83,7 +83,7 @@ test "a history is read just if its pages lead to one that says it's the last" (
 }
 
 test "a malformed page is refused" {
-  good = `{"jobs":[{"job":"1","attempt":0,"submitted":"2027-01-05T10:00:00Z","state":"failed","outputs":["a"]}]}`
+  good = `{"jobs":[{"job":"1","attempt":0,"submitted":"2027-01-05T10:00:00Z","state":"failed","outputs":["a"]}],"next":null}`
   (from, to): (Str, Str) = each(
     (`"jobs"`, `"error"`),
     (`"failed"`, `"done"`),
@@ -93,10 +93,11 @@ test "a malformed page is refused" {
     (`"a"`, `"a\u2028b"`),
     (`"a"`, `"a\udce9"`),
     (`"a"`, `""`),
-    (`]}]}`, `]}`),
+    (`null}`, `null`),
     (`{"jobs":`, `{"jobs":null,"other":`),
-    (`]}]}`, `]}],"next":2}`),
-    (`]}]}`, `]}],"jobs":[]}`),
+    (`null`, `2`),
+    (`null`, `null,"jobs":[]`),
+    (`null`, `"a","next":null`),
     (`["a"]`, `["a"],"outputs":[]`),
     (`["a"]`, `["a",null]`),
     (`"a"`, `"a\tb"`),
@@ -136,7 +137,7 @@ test "a name is read just as it was sent, or refused" (drawn: List<CodeUnit>) {
   })
 
   name = units.map(unit => "\\u{unit.hex(4)}").join("")
-  body = json.encode(Page { jobs: [record("1", 0, :succeeded, ["NAME"])], next: none })
+  body = json.encode(Page { jobs: [record("1", 0, :succeeded, ["NAME"])], next: some(none) })
   with Http = web.FakeHttp { replies: [web.reply(200, body.replace("NAME", name))] } {
     entries = read_task() catch e {
       expect "{e}".contains("outputs[0]")
@@ -158,7 +159,7 @@ test "a job that succeeded has to say what it wrote, even if that's nothing" {
   state = each(State.all)
   outputs: Str = each("", `,"outputs":null`, `,"outputs":[]`)
   fields = `"job":"1","attempt":0,"submitted":"2027-01-05T10:00:00Z"`
-  body = "\{\"jobs\":[\{{fields},\"state\":\"{state}\"{outputs}}]}"
+  body = "\{\"jobs\":[\{{fields},\"state\":\"{state}\"{outputs}}],\"next\":null}"
   with Http = web.FakeHttp { replies: [web.reply(200, body)] } {
     if state == :succeeded and not outputs.ends_with("[]") {
       expect read_task() fails _

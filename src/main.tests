@@ -289,8 +289,8 @@ test "a server that fails is an error, and the old lists stay" {
       Behavior { response: :drop },
       Behavior { delay: 10m },
       Behavior { body: "<html>" },
-      Behavior { body: `{"files": []}` },
-      Behavior { body: `{"jobs": null, "files": null}` },
+      Behavior { body: `{"next": null, "files": []}` },
+      Behavior { body: `{"jobs": null, "next": null, "files": null}` },
     )
     set_peer_behavior(each("jobs", "catalog"), behavior)
     run = run_command("{command} recovery")
@@ -303,7 +303,11 @@ test "a page that the server marks as partial doesn't pass for the whole history
   with_grid(() => {
     expect run_command(command).exit_code == 0
     before = saved_lists()
-    set_peer_behavior("jobs", Behavior { response: :status(206), body: `{"jobs": []}` })
+    set_peer_behavior("jobs", Behavior {
+      response: :status(206),
+      body: `{"jobs": [], "next": null}`,
+    })
+
     expect run_command(command).exit_code == 1
     expect saved_lists() == before
   })
@@ -325,7 +329,10 @@ test "a success with no word on its outputs is an error, and the old lists stay"
     before = saved_lists()
     fields = `"job": "1", "attempt": 0, "submitted": "2027-01-05T10:00:00Z", "state": "succeeded"`
     outputs: Str = each("", `, "outputs": null`)
-    set_peer_behavior("jobs", Behavior { body: "\{\"jobs\": [\{{fields}{outputs}}]}" })
+    set_peer_behavior("jobs", Behavior {
+      body: "\{\"jobs\": [\{{fields}{outputs}}], \"next\": null}",
+    })
+
     run = run_command(command)
     expect run.exit_code == 1 and run.stdout == ""
     expect run.stderr.contains("succeeded, so it has to list its outputs")
