@@ -401,6 +401,42 @@ test "a history ends only at a page that says so" with Peers = grid_with_two_fil
   })
 }
 
+// Lists one attempt as unfinished with a and b, and as a success with just a, in either order.
+fn add_success_without_b() {
+  write_file("approved.json", `{"7": [[1, 20]]}`)
+  success = record("1", 0, :succeeded, "a")
+  early = Record { ..success, state: each(State.running, State.queued), outputs: ["a", "b"] }
+  for listed in each([early, success], [success, early]) { Peers.add_record("zpeak", listed) }
+}
+
+test "a file that a success left out isn't put down to an unfinished job"
+    with Peers = grid_with_two_files() {
+  with_grid(() => {
+    add_success_without_b()
+    run = run_command(command)
+    expect run.exit_code == 0 and run.stderr == ""
+    expect read_file("lists/files.txt") == "a\n"
+    expect rerun_ranges() == `{"7":[[11,20]]}`
+    expect read_file("lists/skipped.txt")
+      == "b\tjob 1, attempt 0\tits attempt succeeded without listing it\n"
+  })
+}
+
+test "a success that's also listed as killed gives that state for a file that it left out"
+    with Peers = grid_with_two_files() {
+  with_grid(() => {
+    add_success_without_b()
+    Peers.add_record("zpeak", Record { ..record("1", 0, :killed, "a"), outputs: none })
+    expect run_command(command).exit_code == 0
+    expect read_file("lists/files.txt") == ""
+    expect read_file("lists/skipped.txt") == """
+      a\tjob 1, attempt 0\tits attempt's state is killed
+      b\tjob 1, attempt 0\tits attempt's state is killed
+
+      """
+  })
+}
+
 // ## More than one call to the catalog
 
 // The catalog's calls take 100 names each, and four run at once, so the last file has to wait.
