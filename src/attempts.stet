@@ -130,6 +130,18 @@ pub fn is_any_unfinished(entries: [Entry]) -> Bool {
 
 // ## The terms of the claims
 
+// True if the attempt is listed in this state, which is a failure if it's ever listed as one, and
+// is only queued or running if it's never listed as finished.
+pub spec fn has_true_state(attempt: Attempt, entries: [Entry]) -> Bool {
+  (any entry in entries { entry.attempt == attempt })
+    and is_failure(attempt) == has_failed(attempt, entries)
+    and every entry in entries {
+      if is_unfinished(attempt) and are_one_attempt(entry.attempt, attempt) {
+        is_unfinished(entry.attempt)
+      }
+    }
+}
+
 // True if the attempt names the file, no newer one does, and it only counts as a success if all the
 // equally new ones that name the file ended as one.
 pub spec fn is_writer(writer: Attempt, name: Name, entries: [Entry]) -> Bool {

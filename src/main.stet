@@ -152,6 +152,13 @@ fn run(options: Options) {
     }
   }
 
+  // A skipped file's attempt is reported in the state that the whole history gives it.
+  claim before report.of(made) {
+    any read_history(_, _) returned listed {
+      every skip in made.skipped { attempts.has_true_state(skip.output.attempt, listed) }
+    }
+  }
+
   // The lists are saved together, and it succeeds just if they were. A print through Console would
   // get around that, since it ends the program with a code of its own if the output is lost.
   claim out_folder.save.calls.size <= 1

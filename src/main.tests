@@ -257,8 +257,7 @@ test "the lists match a plain model's" (world: World) with Peers = world.grid() 
     skipped_list = read_file("lists/skipped.txt") else panic("it was saved")
     expect skipped_list.lines().size == expected.skipped.size
     for at, file in expected.skipped.keys().sorted() {
-      fields = skipped_list.lines()[at].split('\t').list()
-      expect fields[0] == "f{file}" and fields[2].starts_with(expected.skipped[file])
+      expect skipped_list.lines()[at].starts_with(expected.skipped[file])
     }
 
     (approved_count, left) = (world.approved.count_ones(), expected.rerun.count_ones())

@@ -26,7 +26,8 @@ pub type Seen =
   | running
   | running_then(Ending)
   | stale_after(Ending)
-  | killed_after(State)  // The record of the kill doesn't list any outputs.
+  | killed_after(State)     // The record of the kill doesn't list any outputs.
+  | succeeded_after(State)  // The record of the success leaves out `file`.
 
 pub data Job {
   task: Task,
@@ -41,7 +42,7 @@ pub data Job {
 pub type Stored = kept(Bits) | unavailable | unknown
 pub data World { jobs: List<Job>, files: [Stored; 6], approved: Bits, allows_unapproved: Bool }
 
-// `skipped` has how each skipped file's reason begins.
+// `skipped` has each skipped file's line, up to the number of any file that it overlaps.
 pub data Expected { selected: List<Int>, skipped: Map<Int, Text>, rerun: Bits, has_warning: Bool }
 
 pub fn World.expected(self) -> Expected {
@@ -52,8 +53,9 @@ pub fn World.expected(self) -> Expected {
         since =
           @jobs.filter(job => job.names(file) and (job.minute, job.attempt) >= (minute, attempt))
         if since.is_empty() or selected.has(file) or skipped.has(file) { continue }
-        if @objection(file, since, covered) is some(why) {
-          skipped[file] = why
+        owner = @owner(file, since)
+        if @objection(file, owner, covered) is some(why) {
+          skipped[file] = "f{file}\tjob {owner.name}, attempt {attempt}\t{why}"
         } else if @files[file] is :kept(contents) {
           selected.push(file)
           covered = covered | contents
@@ -63,17 +65,41 @@ pub fn World.expected(self) -> Expected {
   }
 
   rerun = @approved & ~covered
-  is_waiting = @jobs.any(job => not @jobs.any(other => other.finishes(job)))
+  is_waiting = @jobs.any(job => @records_of(job).all(record => record.state is :queued | :running))
   Expected { selected: selected.sorted(), skipped, rerun, has_warning: is_waiting and rerun != 0 }
 }
 
 // `newest` has the newest jobs that name the file.
-fn World.objection(self, file: Int, newest: [Job], covered: Bits) -> Text? {
-  has_succeeded = newest.all(job => newest.any(other => other.finishes(job)))
-    and newest.all(
-      job => not @jobs.any(other => other.finishes(job) and other.ending() != :succeeded)
-    )
-  if not has_succeeded { return "its attempt's state is " }
+fn World.owner(self, file: Int, newest: [Job]) -> Job {
+  doubtful = newest.filter(job => @state_for(file, job) != :succeeded)
+  rivals: [Job] = if doubtful.is_empty() { newest } else { doubtful }
+  rivals.max_by(job => (job.name.name, Int(@state_for(file, job)), job.task.name))
+    else panic("a job names it")
+}
+
+// Each record of this job's attempt.
+fn World.records_of(self, job: Job) -> List<Record> {
+  @jobs.filter(other => other.is_same_attempt(job)).flat_map(other => other.records())
+}
+
+// How the attempt failed, or else the furthest state in which it names the file.
+fn World.state_for(self, file: Int, job: Job) -> State {
+  @records_of(job)
+      .filter(
+        record => record.state is :failed | :killed or (record.outputs else []).has("f{file}")
+      )
+      .map(record => record.state)
+      .max_by(state => Int(state))
+    else panic("the job names it")
+}
+
+fn World.objection(self, file: Int, owner: Job, covered: Bits) -> Text? {
+  state = @state_for(file, owner)
+  if state is :queued | :running and @records_of(owner).any(record => record.state == :succeeded) {
+    return "its attempt succeeded without listing it"
+  }
+
+  if state != :succeeded { return "its attempt's state is {state}" }
   match @files[file] {
     :unknown => "the catalog doesn't know it"
     :unavailable => "the catalog says it's unavailable"
@@ -86,18 +112,8 @@ fn World.objection(self, file: Int, newest: [Job], covered: Bits) -> Text? {
 
 fn Job.names(self, file: Int) -> Bool { @file == file or @other_file == file }
 
-fn Job.ending(self) -> Ending? {
-  match @seen {
-    :queued | :running => none
-    :finished(ending) | :running_then(ending) | :stale_after(ending) => ending
-    :killed_after(_) => :killed
-  }
-}
-
-// True if this is the same attempt as `job`, and shows how it ended.
-fn Job.finishes(self, job: Job) -> Bool {
+fn Job.is_same_attempt(self, job: Job) -> Bool {
   (@task, @name, @minute, @attempt) == (job.task, job.name, job.minute, job.attempt)
-    and @ending() is not none
 }
 
 // Writes the blocks as JSON with no spaces, in as few ranges as possible.
@@ -126,34 +142,29 @@ pub fn World.grid(self) -> Grid {
 
   var grid = Grid { tasks: Map.of_pairs([("zpeak", []), ("recovery", [])]), files }
   for job in @jobs {
-    var outputs: List<Name> = ["f{job.file}"]
-    if job.other_file is some(file) { outputs.push("f{file}") }
-    submitted = Moment.epoch() + 1m * job.minute
-    kill = Record {
-      job: job.name.name,
-      attempt: job.attempt,
-      submitted,
-      state: :killed,
-      outputs: none,
-    }
-
-    for state in job.seen.states() {
-      grid.add_record(job.task.name, Record { ..kill, state, outputs })
-    }
-
-    if job.seen is :killed_after(_) { grid.add_record(job.task.name, kill) }
+    for record in job.records() { grid.add_record(job.task.name, record) }
   }
 
   grid
 }
 
-fn Seen.states(self) -> List<State> {
-  match self {
-    :queued => [:queued]
-    :running => [:running]
-    :finished(ending) => [ending.state]
-    :running_then(ending) => [:running, ending.state]
-    :stale_after(ending) => [ending.state, :running]
-    :killed_after(state) => [state]
+fn Job.records(self) -> List<Record> {
+  var others = List<Name>()
+  if @other_file is some(file) { others.push("f{file}") }
+  var outputs: List<Name> = ["f{@file}"]
+  outputs.extend(others)
+  match @seen {
+    :queued => [@record(:queued, outputs)]
+    :running => [@record(:running, outputs)]
+    :finished(ending) => [@record(ending.state, outputs)]
+    :running_then(ending) => [@record(:running, outputs), @record(ending.state, outputs)]
+    :stale_after(ending) => [@record(ending.state, outputs), @record(:running, outputs)]
+    :killed_after(state) => [@record(state, outputs), @record(:killed, none)]
+    :succeeded_after(state) => [@record(state, outputs), @record(:succeeded, others)]
   }
+}
+
+fn Job.record(self, state: State, outputs: List<Name>?) -> Record {
+  submitted = Moment.epoch() + 1m * @minute
+  Record { job: @name.name, attempt: @attempt, submitted, state, outputs }
 }
