@@ -32,7 +32,8 @@
    keep the lists that I had.
 7. The file list and the rerun list that I find together come from the same run of the command.
 8. Every file that a job names is in files.txt or in skipped.txt, once, and never both. The reason
-   that's given for skipping it is true.
+   that's given for skipping it is true. It says queued or running only of an attempt that's never
+   listed as finished.
 9. A file is judged by the catalog's answer for its own name, and by the newest attempt that names it.
 10. A job that finishes while the history is read isn't run again just because it was also listed as
     unfinished.
@@ -45,7 +46,11 @@
   skipped if that attempt didn't succeed, or if one of several equally new ones didn't.
 - Two records are of one attempt if they have the same task, job, number and time of submission. One
   that's ever listed as failed or killed ended that way, for every file that any of its records names.
-  If it succeeded, a file that it only names while it's unfinished is skipped as an unfinished job's.
+  If it succeeded, a file that it only names while it's unfinished is skipped, whatever the catalog
+  says, with the reason `its attempt succeeded without listing it`.
+- An attempt that's listed as both failed and killed is reported as killed. One that's only listed as
+  queued and as running is reported as running for the files that a running record names, and as queued
+  for its others.
 - Two outputs of one job with the same blocks overlap like any others, so only one is selected.
 - Even with `--allow-unapproved`, two selected files never share an unapproved block, and a file with
   no approved block is skipped.

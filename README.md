@@ -64,12 +64,12 @@ Of the selection:
 - No block is in two selected files.
 - Every approved block is either in a selected file or among those to run again, and never both. No
   other block is to be run again.
-- A selected file is usable: its attempt succeeded, the catalog has it as available, and it has an
-  approved block. It has no unapproved one, unless you allowed that.
+- A selected file is usable: its attempt succeeded and listed it, the catalog has it as available, and
+  it has an approved block. It has no unapproved one, unless you allowed that.
 - A usable file is only passed over for a selected one that overlaps it and is at least as new.
 - Every file that a job names is either selected or skipped, just once, and no other file is. The
-  reason for skipping it is true of what the servers said. So a file that an attempt only named while
-  it ran is put down to a running attempt, even if that went on to succeed without it.
+  reason for skipping it is true. It says queued or running only of an attempt that's never listed as
+  finished.
 
 Of what it's made from:
 - Nothing is saved until each task's pages have been followed to one that says it's the last, and the

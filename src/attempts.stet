@@ -8,15 +8,43 @@ import ./outputs { Attempt, AttemptId, Name }
 // One mention of an attempt in the history, with the files that it names.
 pub data Entry { attempt: Attempt, outputs: List<Name> }
 
-// A retry may write over an earlier attempt's file, so a file belongs to the newest attempt that
-// names it.
-pub fn writers(entries: [Entry]) -> Map<Name, Attempt> {
+// The attempt that a file belongs to. `was_left_out` is true if it only named the file while it was
+// unfinished, and then succeeded.
+pub data Writer { attempt: Attempt, was_left_out: Bool = false }
+
+pub fn writers(entries: [Entry]) -> Map<Name, Writer> {
   // It has each file that an entry names, and no other.
   claim every entry in entries {
     every name in entry.outputs { result.has(name) }
   }
 
-  claim every name, writer in result { is_writer(writer, name, entries) }
+  claim every name, writer in result {
+    is_writer(writer.attempt, writer.was_left_out, name, entries)
+  }
+
+  ended = Set.of(late_endings(entries).map(entry => entry.attempt.id()))
+  var by_file = Map<Name, Writer>()
+  for name, attempt in newest_mentions(entries) {
+    // An attempt that ended by failing already has that state.
+    by_file[name] = if not attempt.is_finished() and ended.has(attempt.id()) {
+      Writer { attempt: Attempt { ..attempt, state: :succeeded }, was_left_out: true }
+    } else {
+      Writer { attempt }
+    }
+  }
+
+  by_file
+}
+
+// A retry may write over an earlier attempt's file, so a file belongs to the newest attempt that
+// names it. Unless that failed, it's returned in the state in which it named the file.
+fn newest_mentions(entries: [Entry]) -> Map<Name, Attempt> {
+  // It has each file that an entry names, and no other.
+  claim every entry in entries {
+    every name in entry.outputs { result.has(name) }
+  }
+
+  claim every name, writer in result { is_newest_mention(writer, name, entries) }
 
   // A file that a failed attempt may have written last never counts as a success's.
   claim every name, writer in result {
@@ -130,6 +158,32 @@ pub fn is_any_unfinished(entries: [Entry]) -> Bool {
 
 // ## The terms of the claims
 
+// True if no newer attempt names the file, and both its state and `was_left_out` are right.
+pub spec fn is_writer(writer: Attempt, was_left_out: Bool, name: Name, entries: [Entry]) -> Bool {
+  has_true_state(writer, entries)
+    and was_left_out == succeeded_without(writer, name, entries)
+    and if was_left_out {
+      every entry in entries {
+        if entry.outputs.has(name) { writer.is_at_least_as_new(entry.attempt) }
+      }
+    } else {
+      is_newest_mention(writer, name, entries)
+    }
+}
+
+// True if the attempt succeeded, and names the file, but only while it's unfinished.
+pub spec fn succeeded_without(attempt: Attempt, name: Name, entries: [Entry]) -> Bool {
+  attempt.state == :succeeded
+    and (any entry in entries {
+      are_one_attempt(entry.attempt, attempt) and entry.outputs.has(name)
+    })
+    and every entry in entries {
+      if are_one_attempt(entry.attempt, attempt) and entry.outputs.has(name) {
+        is_unfinished(entry.attempt)
+      }
+    }
+}
+
 // True if the attempt is listed in this state, which is a failure if it's ever listed as one, and
 // is only queued or running if it's never listed as finished.
 pub spec fn has_true_state(attempt: Attempt, entries: [Entry]) -> Bool {
@@ -144,7 +198,7 @@ pub spec fn has_true_state(attempt: Attempt, entries: [Entry]) -> Bool {
 
 // True if the attempt names the file, no newer one does, and it only counts as a success if all the
 // equally new ones that name the file ended as one.
-pub spec fn is_writer(writer: Attempt, name: Name, entries: [Entry]) -> Bool {
+spec fn is_newest_mention(writer: Attempt, name: Name, entries: [Entry]) -> Bool {
   is_current(writer, name, entries) and every entry in entries {
     if entry.outputs.has(name) {
       writer.is_at_least_as_new(entry.attempt)

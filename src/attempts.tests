@@ -7,7 +7,7 @@ fn entry(job: Str, number: Int, state: State, outputs: List<Name>, task: Str = "
 // Each file's writer's state, with the entries read both forward and backward.
 fn states(take entries: List<Entry>) -> Map<Name, State> {
   if each(false, true) { entries.reverse() }
-  Map.of_pairs(writers(entries).map((name, attempt) => (name, attempt.state)))
+  Map.of_pairs(writers(entries).map((name, writer) => (name, writer.attempt.state)))
 }
 
 test "a file belongs to the newest attempt that names it, and a tie goes to a failure" {
@@ -58,11 +58,25 @@ test "a success doesn't finish another job, another attempt or another task's jo
 }
 
 test "a file that a retry only named while it ran doesn't go back to the older attempt" {
-  (ending, expected) = each((State.succeeded, State.running), (State.failed, State.failed))
+  (ending, was_left_out) = each((State.succeeded, true), (State.failed, false))
   entries: List<Entry> = [
     entry("1", 0, :succeeded, ["a"]),
     entry("1", 1, :running, ["a"]),
     entry("1", 1, ending, []),
   ]
-  expect states(entries)["a"] == expected
+  expect writers(each(entries, entries.reversed()))["a"]
+    == Writer { attempt: entries[2].attempt, was_left_out }
+}
+
+test "in a tie, a success that left the file out ranks by the state in which it named it" {
+  (early, success) = (entry("2", 0, :running, ["a"]), entry("2", 0, :succeeded, []))
+  loser = each(
+    entry("3", 0, :succeeded, ["a"]),
+    entry("1", 0, :failed, ["a"]),
+    entry("2", 0, :queued, ["a"], task: "zz"),
+  )
+  expect writers([early, success, loser])["a"]
+    == Writer { attempt: success.attempt, was_left_out: true }
+  winner = each(entry("3", 0, :queued, ["a"]), entry("2", 0, :running, ["a"], task: "zz"))
+  expect writers([early, success, winner])["a"] == Writer { attempt: winner.attempt }
 }

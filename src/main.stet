@@ -100,10 +100,14 @@ fn look_up_outputs(files: Catalog, entries: [Entry]) -> List<Output> {
     fail Failure { problem: :server, message: "can't read the file catalog: {e}" }
   }
 
-  answers.map(answer => Output {
-    name: answer.name,
-    attempt: writers[answer.name],
-    listing: answer.listing,
+  answers.map(answer => {
+    writer = writers[answer.name]
+    Output {
+      name: answer.name,
+      attempt: writer.attempt,
+      was_left_out: writer.was_left_out,
+      listing: answer.listing,
+    }
   })
 }
 
@@ -119,7 +123,7 @@ spec fn is_join_of(files: [Output], entries: [Entry]) -> Bool {
       every j in 0..i { files[i].name != files[j].name }
     })
     and every file in files {
-      attempts.is_writer(file.attempt, file.name, entries)
+      attempts.is_writer(file.attempt, file.was_left_out, file.name, entries)
         and catalog.was_given(file.name, file.listing)
     }
 }
@@ -152,10 +156,15 @@ fn run(options: Options) {
     }
   }
 
-  // A skipped file's attempt is reported in the state that the whole history gives it.
+  // A skipped file's attempt is reported in the state that the whole history gives it. It's said to
+  // have succeeded without listing the file just if it did.
   claim before report.of(made) {
     any read_history(_, _) returned listed {
-      every skip in made.skipped { attempts.has_true_state(skip.output.attempt, listed) }
+      every skip in made.skipped {
+        attempts.has_true_state(skip.output.attempt, listed)
+          and (skip.reason is :left_out)
+            == attempts.succeeded_without(skip.output.attempt, skip.output.name, listed)
+      }
     }
   }
 

@@ -42,7 +42,13 @@ pub spec fn Attempt.is_at_least_as_new(self, other: Attempt) -> Bool {
 // What the catalog says of a file.
 pub type Listing = unknown | unavailable | available(BlockSet)
 
-pub data Output { name: Name, attempt: Attempt, listing: Listing }
+pub data Output {
+  name: Name,
+  attempt: Attempt,
+  // whether the attempt named it while unfinished, but not as a success
+  was_left_out: Bool = false,
+  listing: Listing,
+}
 
 // A file only has a block if the catalog says so.
 pub spec fn Output.has(self, block: Block) -> Bool {

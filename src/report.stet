@@ -69,6 +69,7 @@ fn skipped_line(skipped: Skipped) -> Text {
   attempt = skipped.output.attempt
   why = match skipped.reason {
     :job_not_successful => "its attempt's state is {attempt.state}"
+    :left_out => "its attempt succeeded without listing it"
     :not_in_catalog => "the catalog doesn't know it"
     :unavailable => "the catalog says it's unavailable"
     :no_approved_blocks => "it has no approved blocks"

@@ -19,6 +19,7 @@ test "files are listed by name, and each skipped one has its reason" {
       skip("c", :unavailable),
       skip("d", :no_approved_blocks),
       skip("e", :unapproved_blocks),
+      skip("g", :left_out),
     ],
     rerun: in_run_1([(3, 5)]),
   }
@@ -33,9 +34,10 @@ test "files are listed by name, and each skipped one has its reason" {
     "d\tjob 7, attempt 2\tit has no approved blocks",
     "e\tjob 7, attempt 2\tit has unapproved blocks",
     "f\tjob 7, attempt 2\tit overlaps z",
+    "g\tjob 7, attempt 2\tits attempt succeeded without listing it",
   ]
   expect summary(selection, in_run_1([(1, 10)]))
-    == "Files: 8 named by jobs, 2 selected\nBlocks: 10 approved, 7 covered, 3 to run again"
+    == "Files: 9 named by jobs, 2 selected\nBlocks: 10 approved, 7 covered, 3 to run again"
 }
 
 test "an empty file list has no blank line" {

@@ -11,6 +11,7 @@ pub data Approval {
 // Why a file wasn't selected.
 pub type Reason =
   | job_not_successful
+  | left_out
   | not_in_catalog
   | unavailable
   | no_approved_blocks
@@ -46,6 +47,11 @@ pub fn select(outputs: [Output], approval: Approval) -> Selection {
 
   // The reason that's given for skipping a file is true.
   claim every skip in result.skipped { is_true(skip, result.selected, approval) }
+
+  // A file that a success left out is skipped for that, whatever the catalog says.
+  claim every skip in result.skipped {
+    if is_unusable_for(:left_out, skip.output, approval) { skip.reason is :left_out }
+  }
 
   var selected = List<Output>(), skipped = List<Skipped>(), coverage = Coverage.new()
   candidates = newest_first(outputs)
@@ -107,6 +113,7 @@ fn assess(output: Output, approval: Approval) -> Assessment {
   claim if result is :unusable(reason) { is_unusable_for(reason, output, approval) }
 
   if output.attempt.state != :succeeded { return :unusable(:job_not_successful) }
+  if output.was_left_out { return :unusable(:left_out) }
   match output.listing {
     :unknown => :unusable(:not_in_catalog)
     :unavailable => :unusable(:unavailable)
@@ -122,6 +129,7 @@ fn assess(output: Output, approval: Approval) -> Assessment {
 
 spec fn is_usable(output: Output, approval: Approval) -> Bool {
   output.attempt.state == :succeeded
+    and not output.was_left_out
     and output.listing is :available(_)
     and (any block: Block { output.has(block) and approval.blocks.has(block) })
     and (approval.allows_others or every block: Block {
@@ -169,6 +177,7 @@ spec fn is_true(skip: Skipped, selected: [Output], approval: Approval) -> Bool {
 spec fn is_unusable_for(reason: Reason, output: Output, approval: Approval) -> Bool {
   match reason {
     :job_not_successful => output.attempt.state != :succeeded
+    :left_out => output.attempt.state == :succeeded and output.was_left_out
     :not_in_catalog => output.listing is :unknown
     :unavailable => output.listing is :unavailable
     :no_approved_blocks => output.listing is :available(_)
