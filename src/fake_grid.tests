@@ -25,6 +25,8 @@ pub fn Grid.add_record(edit self, task: Str, take record: Record) {
   @tasks.get_or_insert(task, []).push(record)
 }
 
+pub fn Grid.set_blocks(edit self, file: Str, blocks: Str) { @files[file] = blocks }
+
 pub fn Grid.set_trouble(edit self, file: Str, trouble: Trouble) { @troubles[file] = trouble }
 
 pub fn Grid.set_end_mark(edit self, mark: Str) { @end_mark = mark }

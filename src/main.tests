@@ -188,6 +188,36 @@ test "a server's address that isn't set is refused" {
   )
 }
 
+test "a mistake in the approved list names its run, even before the servers are set up" {
+  (list, wrong): (Str, Str) = each(
+    (`{"380001": [[1, 20]], "380115": [[1, 2], [9, 3]], "380207": [[1, 5]]}`, "380115"),
+    (`{"380001": [[1, "x"]], "380115": [[1, 5]]}`, "380001"),
+    (`{"380001": [[1, 20]], "380207": [1, 5]}`, "380207"),
+    (`{"380001": [[1, 20]], "run380115": [[1, 5]]}`, "run380115"),
+    (`{"380115": [[1, 20]], "380207": [[1, 5]], "380115": [[30, 40]]}`, "380115"),
+  )
+  variables: [Str] = each(
+    ["JOBS_URL=https://jobs.example", "CATALOG_URL=https://catalog.example"],
+    [],
+    ["JOBS_URL=nowhere", "CATALOG_URL=nowhere"],
+    [
+      "JOBS_URL=http://jobs.example", "CATALOG_URL=http://catalog.example",
+      "JOBS_TOKEN=placeholder",
+    ],
+  )
+  scenarios.run(
+    main,
+    autostart: false,
+    settings: variables,
+    files: [("approved.json", list)],
+    () => {
+      run = run_command(command)
+      expect run.exit_code == 2 and run.stdout == ""
+      expect run.stderr.contains(wrong) and run.stderr.lines().size == 1
+    },
+  )
+}
+
 test "each token goes to its own server, and is never printed" {
   with_grid(["JOBS_TOKEN=placeholder-jobs", "CATALOG_TOKEN=placeholder-catalog"], () => {
     since = checkpoint()
@@ -433,6 +463,22 @@ test "a success that's also listed as killed gives that state for a file that it
       b\tjob 1, attempt 0\tits attempt's state is killed
 
       """
+  })
+}
+
+test "a mistake in a catalog entry names its file and its run" with Peers = grid_with_two_files() {
+  with_grid(() => {
+    Peers.add_record("zpeak", record("1", 0, :succeeded, "a"))
+    Peers.set_blocks(
+      "a",
+      each(
+        `{"7": [[1, 10]], "380115": [[9, 3]]}`,
+        `{"380115": [[1, 2]], "7": [[1, 10]], "380115": [[3, 9]]}`,
+      ),
+    )
+    run = run_command(command)
+    expect run.exit_code == 1 and run.stdout == "" and run.stderr.lines().size == 1
+    expect run.stderr.contains("entry for a ") and run.stderr.contains("380115")
   })
 }
 
