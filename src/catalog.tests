@@ -1,5 +1,5 @@
 import ./blocks { BlockSet, Span }
-import ./helpers { in_run_1 }
+import ./helpers { WrongList, in_run_1 }
 
 fn answer(files: [Str]) -> web.SendResult { web.reply(200, "\{\"files\": [{files.join(",")}]}") }
 
@@ -68,6 +68,14 @@ test "an answer that isn't clear about every file is refused, and the file is na
   )
   with Http = web.FakeHttp { replies: [answer([lost_a, other])] } {
     expect complaint(["a", "b"]).words().has("b")
+  }
+}
+
+test "any mistake in a file's ranges names the file and the run" (list: WrongList) {
+  wrong = "\{\"name\": \"b\", \"status\": \"available\", \"blocks\": {list.source()}}"
+  with Http = web.FakeHttp { replies: [answer([lost_a, wrong])] } {
+    message = complaint(["a", "b"])
+    expect message.words().has("b") and message.contains("{list.run}") and message.lines().size == 1
   }
 }
 

@@ -36,3 +36,30 @@ pub fn each_block(set: BlockSet) -> Set<Block> {
 
   plain
 }
+
+// What follows a run's key in a list that has a mistake there.
+pub table Mistake | text: Str {
+  null            | `null`
+  not_a_list      | `{"first": 1, "last": 2}`
+  not_nested      | `[1, 5]`
+  one_end         | `[[1]]`
+  three_ends      | `[[1, 2, 3]]`
+  not_a_number    | `[[1, "x"]]`
+  negative        | `[[-1, 2]]`
+  fraction        | `[[1, 2.5]]`
+  too_large       | `[[1, 9223372036854775808]]`
+  backward        | `[[1, 2], [9, 3]]`
+  repeated        | `[[1, 2]], "RUN": [[4, 5]]`
+}
+
+// No position in a message is as large as one of these.
+pub type LargeRun = Int where it >= 1000
+
+pub data WrongList { before: u8, run: LargeRun, mistake: Mistake, after: u8 }
+
+// The run with the mistake is among runs with smaller numbers, which are right.
+pub fn WrongList.source(self) -> Text {
+  var entries = List.filled_by(Int(@before) + @after, run => "\"{run}\": [[1, 20]]")
+  entries.insert(@before, "\"RUN\": {@mistake.text}".replace("RUN", "{@run}"))
+  "\{{entries.join(",\n")}}"
+}

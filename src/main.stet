@@ -26,6 +26,9 @@ claim before out_folder.save(_, _) {
   every web.Client.request(_, _, _) returned reply { reply.status == 200 }
 }
 
+// No server's address is looked at until the approved list has been found to be right.
+claim before settings.url(_) { read_approval returned _ }
+
 // No call takes in more than could be parsed.
 claim before web.Client.request(_, _, call) { call.max_body <= json.max_size }
 
