@@ -61,6 +61,10 @@
 - One malformed record or catalog entry fails the whole command. That includes an unknown state or
   status, and a job or file name that's blank, or has a control character, half a surrogate pair or
   the replacement character U+FFFD.
+- A message about a list of blocks is one line, about the first mistake that's found. It gives the run
+  and the place in it, counted from 0, as in `"380115[1]": ends before it begins`. A key that isn't a
+  run's number, or is listed twice, is shown with escapes, up to 1,000 bytes. If the list isn't JSON at
+  all, the message gives the byte where that's found.
 - A task that the history doesn't know is an error. A task with no jobs isn't. A name that isn't safe
   in a URL's path, such as `./a`, `%2e%2e`, `~~a` or one with a control character, is a wrong option.
 - There's no limit on pages, so the command never ends if a server keeps giving new cursors. A cursor

@@ -31,6 +31,8 @@ and creates or replaces the folder lists/:
 - A file that has any unapproved block is skipped. If your analysis filters by the approved list
   itself, pass `--allow-unapproved`.
 - If a server needs a bearer token, set `JOBS_TOKEN` or `CATALOG_TOKEN`.
+- A mistake in the approved list is reported ahead of a missing or wrong setting, so you can check a
+  list before you've set the servers up. A message about a run's ranges gives the run's number.
 - It exits with 0 if it saved the lists, even with blocks left to run, 1 if a server failed, 2 for a
   wrong option, setting or approved list, and 3 if it couldn't save. After 3 the lists are the old ones,
   or all three are new if the disk failed at the very end.

@@ -3,18 +3,43 @@
 part proofs/block_lists
 
 import json
+import system
 import ./blocks { BlockSet, Number, Span }
 
-pub fn parse(source: [u8]) -> BlockSet { read(json.parse(source).root()) }
+pub fn parse(source: [u8]) -> BlockSet { read(parse_with_repeats(source).root()) }
+
+// `json.parse` refuses a run that's listed twice without saying which. This leaves that to `read`.
+pub fn parse_with_repeats(source: [u8]) -> json.Doc {
+  json.parse_with(source, json.Options { allow_duplicates: true, keep_deeper_raw: true })
+}
 
 pub fn read(list: json.Node) -> BlockSet {
-  var spans = List<Span>()
+  var spans = List<Span>(), keys = Set<Text>()
   for entry in list.entries() {
-    run = parse_run(entry.name) else fail entry.value.error("must be named by a run's number")
-    for range in entry.value.items() { spans.push(read_range(run, range)) }
+    run = parse_run(entry.name) else fail key_error(entry.name, :invalid, "isn't a run's number")
+    if keys.has(entry.name) {
+      fail key_error(entry.name, :duplicate_name, "is listed twice")
+    }
+
+    keys.add(entry.name)
+    {
+      for range in entry.value.items() { spans.push(read_range(run, range)) }
+    } catch e {
+      fail showing_run(e, run)
+    }
   }
 
   BlockSet.of(spans)
+}
+
+fn key_error(key: Str, cause: json.Cause, fault: LogLine) -> json.Error {
+  json.Error { path: "", reason: "the key {quoted_line(key)} {fault}", cause }
+}
+
+// A json.Error's message has * in place of a key that came from the input.
+fn showing_run(take e: json.Error, run: Number) -> json.Error {
+  path = e.logged_path().replace("*", "{run}")
+  e.with_logged_path(system.unquoted_line(path))
 }
 
 fn parse_run(name: Str) -> Number? { Number.of(try name.parse_digits(10)) }

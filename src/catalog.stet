@@ -60,7 +60,18 @@ fn Catalog.look_up_batch(self, names: [Name]) -> List<Answer> {
 fn Catalog.ask(self, names: [Name]) -> Map<Text, Listing> {
   question = json.encode(Question { names: names.map(name => name) })
   call = web.Request { method: "POST", body: :json(question) }
-  read_reply(services.fetch(@api, "/files/lookup", call).json().root())
+  reply = services.fetch(@api, "/files/lookup", call)
+  parsed = reply.json() catch e {
+    // Any repeated key is refused. If it's a run's, this fails first, and names the file and the
+    // run.
+    if e.cause is :duplicate_name {
+      _ = read_reply(block_lists.parse_with_repeats(reply.body).root())
+    }
+
+    fail e
+  }
+
+  read_reply(parsed.root())
 }
 
 fn read_reply(reply: json.Node) -> Map<Text, Listing> {

@@ -79,6 +79,13 @@ test "any mistake in a file's ranges names the file and the run" (list: WrongLis
   }
 }
 
+test "a key that's repeated is refused, even if it isn't a run's" {
+  unclear = `{"name": "a", "status": "unavailable", "status": "available", "blocks": {}}`
+  with Http = web.FakeHttp { replies: [answer([unclear])] } {
+    expect ask(["a"]) fails json.Error { cause: :duplicate_name, .. }
+  }
+}
+
 test "a 404, as from a wrong address, doesn't mean that the files are gone" {
   with Http = web.FakeHttp {} { expect ask(["a"]) fails error.Error { cause: :missing, .. } }
 }

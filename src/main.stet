@@ -177,11 +177,11 @@ fn run(options: Options) {
   claim succeeds == (out_folder.save returned _)
   claim never uses Console except [io.write_stdout]
 
-  (jobs, files) = connect() catch e { fail Failure { problem: :bad_input, message: "{e}" } }
   approval = read_approval(options) catch e {
     fail Failure { problem: :bad_input, message: "can't read the approved list: {e}" }
   }
 
+  (jobs, files) = connect() catch e { fail Failure { problem: :bad_input, message: "{e}" } }
   check_out_folder(options) catch e {
     fail Failure { problem: :bad_input, message: "can't use --out: {e}" }
   }
