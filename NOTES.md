@@ -73,7 +73,10 @@
 - A reply has to be under 1 GiB once it's unpacked.
 - `--out` is refused if it holds anything but the three lists, or if one of them is the approved list.
   Its parent has to exist, and it can't be a link, the working folder or another user's folder. Those
-  are only found at the save, so they exit with 3. The folder keeps its permissions, but the lists get
-  those of new files.
+  are only found at the save, so they exit with 3.
+- A save puts a new folder in `--out`'s place, so its mode can change. The group and others keep only
+  those permissions that the umask allows, and the owner gets read, write and search. The setgid and
+  sticky bits aren't kept, though a setgid parent passes its own on. So with a umask of 022, 2775
+  becomes 755, and 700 stays 700. The lists get the permissions of new files.
 - If the summary can't be printed, there's a warning, and the exit code is still 0.
 - If two commands save to one folder at the same moment, one may exit with 3.
