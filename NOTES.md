@@ -1,25 +1,7 @@
 # Notes
 
 ## Open questions
-- **Which servers does it talk to?** SPEC.md names no grid and no catalog, so README.md defines a
-  small API for each. Each has a module of its own, to change if the real one differs.
-- **May a file that mixes approved and unapproved blocks be selected?** Not by default, since a file
-  list can't leave part of a file out. Its approved blocks are run again. `--allow-unapproved` is
-  for an analysis that filters by the approved list itself.
-- **Does a failed job's output count if the catalog has it?** No, since it may be half written. It
-  takes both the job's success and the catalog's word. The cost of being wrong is a needless rerun.
-- **May a record leave out `outputs`?** Only if it didn't succeed, since such a job may not know them.
-  Unless another of its records names them, it has no file, so if it wrote over an older attempt's
-  file, only the catalog can tell us.
-- **Can an attempt start again after it has finished?** We take it that it can't, since a retry has a
-  new number. So if the history changes while it's paged, and lists an attempt as finished and as
-  unfinished, in either order, it has finished. We also take it that such a change never makes the
-  pages leave a record out, which the command has no way to notice.
-- **Can an older attempt write over a newer one's file?** We take it that it can't. So a retry's file
-  is selected even while an older attempt that names it is still running. The alternative is to skip
-  it until that one ends.
-- **Does a newer attempt win even if an older one covers more?** Yes. If a job was split and only one
-  half succeeded, that half is selected and the other is run again, though the old file has both.
+None.
 
 ## Rules that must always hold
 1. No collision is counted twice: no block is in two selected files.
@@ -40,10 +22,24 @@
 11. My lists are replaced only if each task's last page said that it was the last.
 
 ## Other rules
+- The two servers have the APIs that README.md gives.
+- A file that mixes approved and unapproved blocks is skipped, and its approved blocks are run again
+  unless another file covers them. With `--allow-unapproved`, it may be selected.
+- A failed job's output doesn't count even if the catalog has it, since it may be half written.
+- A record may leave out `outputs` only if it didn't succeed. Its attempt then has no file, unless
+  another of its records names one.
+- An attempt never starts again once it has finished. So one that's listed as finished and as
+  unfinished, in either order, has finished. The pages are taken to leave no record out, even if the
+  history changes while they're read.
+- An older attempt is taken never to write over a newer one's file. So a retry's file is selected even
+  while an older attempt that names it is still running.
+- A newer attempt wins even if an older one covers more. If a job was split and only one half succeeded,
+  that half is selected and the other is run again, though the old file has both.
 - The newer attempt is the one submitted later, and then the one with the higher attempt number.
   Times are compared to the microsecond. Between files that still tie, the name that sorts first wins.
 - A file that several attempts name belongs to the newest, which may have written over it. So it's
-  skipped if that attempt didn't succeed, or if one of several equally new ones didn't.
+  skipped if that attempt didn't succeed, or if one of several equally new ones didn't, or left it
+  out of its success.
 - Two records are of one attempt if they have the same task, job, number and time of submission. One
   that's ever listed as failed or killed ended that way, for every file that any of its records names.
   If it succeeded, a file that it only names while it's unfinished is skipped, whatever the catalog

@@ -42,10 +42,10 @@ Both have to answer with the status 200. Any other, even 202 or 206, is a failur
 
 **The job history** gets `GET /tasks/TASK/jobs`, and then the same with `?cursor=` and each page's
 `next`, until that's null. Every page has to have `next`, even an empty one, and a page without it is
-a failure. The history has a record for each attempt at a job, whose `state` is
-`queued`, `running`, `succeeded`, `failed` or `killed`. One that succeeded has to have `outputs`, even
-if that's `[]`. In the other states it may be null or absent. An attempt that finishes while the pages are
-read may be listed twice, and then counts as finished.
+a failure. The history has a record for each attempt at a job, whose `state` is `queued`, `running`,
+`succeeded`, `failed` or `killed`. One that succeeded has to have `outputs`, even if that's `[]`. In the
+other states it may be null or absent. An attempt that finishes while the pages are read may be listed
+twice, and then counts as finished.
 
     {"jobs": [{"job": "1a", "attempt": 0, "submitted": "2027-01-05T15:00:00Z",
                "state": "succeeded", "outputs": ["/store/out_1a.root"]}],
@@ -98,16 +98,19 @@ These are **only tested**:
 - Making the HTTP calls, and reading the replies and the approved list from JSON. That includes that a
   failed call or a reply that's cut short is an error, and isn't read as an empty one, and that a
   missing `next` isn't read as a null.
-- That the command saves anything at all when its servers work, and which code each failure exits with.
-- Which of two equally new files that overlap is selected, the order of the lines, the rest of each line
-  of skipped.txt, the summary and the warning. So is that rerun.json reads back as an approved list.
+- That the command saves anything at all when its servers work, and each failure's code and message.
+- Which of two equally new files that overlap is selected, the order of the lines, how a line of
+  skipped.txt words its attempt and its reason, the summary and the warning. So is that rerun.json reads
+  back as an approved list.
 - The save itself: that each text goes to its own file in `--out`, that no other file is replaced, and
   that the three are all old or all new, with simulated kills, power cuts and two runs at once.
 
 The whole command is compared with a plain model on generated histories, and is run against servers that
 fail, answer late or answer only some of its calls.
 
-Nothing checks that the servers tell the truth, or that the history's pages leave no record out.
+Nothing checks that the servers tell the truth, or that the history's pages leave no record out. The
+command can't see a file being written over by an attempt that never lists it. If the catalog has that
+file as available, it may still be selected as the older attempt's.
 
 A script checks the built program on 108,000 attempts over 500,000 blocks, which takes about 3 s and
 190 MB. Ten times as much took 33 s and 1.6 GB. It has only been run against stand-ins for the servers.
