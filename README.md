@@ -79,7 +79,7 @@ Of what it's made from:
   listed its outputs.
 - Nothing is saved from a reply whose status isn't 200, and every call has a limit of 1 GiB on its reply.
 - Each file gets an answer that the catalog gave for its own name, however the calls are batched.
-- Each file belongs to the newest attempt that names it. That only counts as a success if each equally
+- Each file belongs to the newest attempt that names it. It's only usable if each equally
   new one that names it succeeded too. A queued or running record doesn't count against a file that a
   finished record of the same attempt names. A failed or killed one counts against all of its attempt's
   files, whichever it lists.

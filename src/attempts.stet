@@ -22,6 +22,17 @@ pub fn writers(entries: [Entry]) -> Map<Name, Writer> {
     is_writer(writer.attempt, writer.was_left_out, name, entries)
   }
 
+  // A file that a failed attempt may have written last never counts as a success's output.
+  claim every name, writer in result {
+    every entry in entries {
+      if entry.outputs.has(name) and entry.attempt.is_at_least_as_new(writer.attempt) {
+        not (writer.attempt.state == :succeeded
+          and not writer.was_left_out
+          and has_failed(entry.attempt, entries))
+      }
+    }
+  }
+
   ended = Set.of(late_endings(entries).map(entry => entry.attempt.id()))
   var by_file = Map<Name, Writer>()
   for name, attempt in newest_mentions(entries) {
@@ -45,15 +56,6 @@ fn newest_mentions(entries: [Entry]) -> Map<Name, Attempt> {
   }
 
   claim every name, writer in result { is_newest_mention(writer, name, entries) }
-
-  // A file that a failed attempt may have written last never counts as a success's.
-  claim every name, writer in result {
-    every entry in entries {
-      if entry.outputs.has(name) and entry.attempt.is_at_least_as_new(writer) {
-        not (writer.state == :succeeded and has_failed(entry.attempt, entries))
-      }
-    }
-  }
 
   outdated = finished_since(entries)
   failed = failures(entries)

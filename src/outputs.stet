@@ -45,7 +45,7 @@ pub type Listing = unknown | unavailable | available(BlockSet)
 pub data Output {
   name: Name,
   attempt: Attempt,
-  // whether the attempt named it while unfinished, but not as a success
+  // True if the attempt only named it while it was unfinished, and then succeeded.
   was_left_out: Bool = false,
   listing: Listing,
 }

@@ -69,6 +69,7 @@ pub fn select(outputs: [Output], approval: Approval) -> Selection {
       every later in candidates[at..] { is_at_least_as_new(file, later) }
     }
 
+    // Each usable output so far was selected, or gave way to a file that was.
     invariant every done in candidates[..at] {
       if is_usable(done, approval) { is_represented(done, selected) }
     }
