@@ -4,22 +4,27 @@
 None.
 
 ## Rules that must always hold
-1. No collision is counted twice: no block is in two selected files.
+1. No collision is counted twice: no block is in two selected files. With `--kind`, no block is in two
+   selected files of one kind.
 2. Every approved block is either in a selected file or on the rerun list, and never both. Nothing
    else is on the rerun list.
 3. A file is selected only if the catalog says that it's available, whatever its job claims.
-4. A usable file is passed over only for a selected one that overlaps it and is at least as new.
+4. A usable file is passed over only for a selected one that overlaps it and is at least as new. With
+   `--kind`, that holds of a complete set in place of a usable file.
 5. No unapproved block gets into my analysis, unless I allow it.
 6. A server that fails or answers only in part never passes for missing data: I get an error, and
    keep the lists that I had.
-7. The file list and the rerun list that I find together come from the same run of the command.
-8. Every file that a job names is in files.txt or in skipped.txt, once, and never both. The reason
+7. The file lists and the rerun list that I find together come from the same run of the command.
+8. Every file that a job names is in one file list or in skipped.txt, once, and never both. The reason
    that's given for skipping it is true. It says queued or running only of an attempt that's never
    listed as finished.
 9. A file is judged by the catalog's answer for its own name, and by the newest attempt that names it.
 10. A job that finishes while the history is read isn't run again just because it was also listed as
     unfinished.
 11. My lists are replaced only if each task's last page said that it was the last.
+12. Every kind's list has exactly the same blocks, and takes each from the same attempt. An approved
+    block is in all of them or on the rerun list, never both.
+13. With `--kind`, an attempt's set is selected or skipped whole, and is selected only if it's complete.
 
 ## Other rules
 - The two servers have the APIs that README.md gives.
@@ -47,9 +52,21 @@ None.
 - An attempt that's listed as both failed and killed is reported as killed. One that's only listed as
   queued and as running is reported as running for the files that a running record names, and as queued
   for its others.
-- Two outputs of one job with the same blocks overlap like any others, so only one is selected.
-- Even with `--allow-unapproved`, two selected files never share an unapproved block, and a file with
-  no approved block is skipped.
+- Without `--kind`, two outputs of one job with the same blocks overlap like any others, so only one is
+  selected.
+- Even with `--allow-unapproved`, unapproved blocks count whenever files or sets are compared, and a
+  file with no approved block is skipped.
+- A wrong `--kind` is reported ahead of a mistake in the approved list or a setting, in one line that
+  shows its NAME with escapes, up to 1,000 bytes. With no `=`, all of the value is the NAME.
+- A file that matches two kinds is refused whatever its attempt's state, before the catalog is asked.
+  The message has the first such file in the history, and the first two kinds that it matches.
+- The warning that a kind matches no file comes after the save. A file that a job names counts as a
+  match even if it isn't usable.
+- A file that belongs to a newer attempt is no part of an older one's set, though both name it.
+- Between equally new sets, the one with the file name that sorts first wins. A file that's unusable or
+  of no kind isn't in the set, so its name doesn't count.
+- In `its attempt overlaps FILE`, FILE is the selected file of the first kind that has the lowest block
+  that the set shares with those already selected.
 - A queued or running job covers nothing. If there's one and the rerun list isn't empty, a warning on
   standard error says so.
 - Run and block numbers are whole numbers from 0 to 2^63 - 1. Ranges that are read may overlap and
@@ -67,7 +84,8 @@ None.
   that a task's pages give twice is an error.
 - A call is tried up to five times, for up to 60 s each, and four catalog calls run at once.
 - A reply has to be under 1 GiB once it's unpacked.
-- `--out` is refused if it holds anything but the three lists, or if one of them is the approved list.
+- `--out` is refused if it holds anything but files.txt, rerun.json, skipped.txt and the lists of the
+  kinds that are given now, or if one of them is the approved list.
   Its parent has to exist, and it can't be a link, the working folder or another user's folder. Those
   are only found at the save, so they exit with 3.
 - A save puts a new folder in `--out`'s place, so its mode can change. The group and others keep only
