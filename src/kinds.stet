@@ -2,6 +2,7 @@
 import error
 import glob
 import system
+import ./outputs { Output }
 
 // A kind's name is part of its list's file name.
 pub type KindName = Text
@@ -39,3 +40,7 @@ fn parse_one(option: Str) -> Kind {
 fn mistake(name: Str, fault: LogLine) -> error.Error { error.other("{quoted_line(name)} {fault}") }
 
 pub fn Kind.matches(self, file: Str) -> Bool { glob.matches_wildcard(@wildcard, file) }
+
+pub fn Kind.files_among(self, files: [Output]) -> List<Output> {
+  files.filter(file => @matches(file.name))
+}

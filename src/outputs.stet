@@ -50,6 +50,10 @@ pub data Output {
   listing: Listing,
 }
 
+pub fn Output.blocks(self) -> BlockSet {
+  if @listing is :available(contents) { contents } else { BlockSet.of([]) }
+}
+
 // A file only has a block if the catalog says so.
 pub spec fn Output.has(self, block: Block) -> Bool {
   @listing is :available(contents) and contents.has(block)

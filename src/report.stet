@@ -75,6 +75,9 @@ fn skipped_line(skipped: Skipped) -> Text {
     :no_approved_blocks => "it has no approved blocks"
     :unapproved_blocks => "it has unapproved blocks"
     :overlaps(other) => "it overlaps {other}"
+    :kind_missing(kind) => "its attempt has no usable {kind} file"
+    :kind_overlaps(kind) => "its attempt's {kind} files overlap"
+    :kinds_differ => "its attempt's kinds have different blocks"
   }
 
   "{skipped.output.name}\tjob {attempt.job}, attempt {attempt.number}\t{why}"

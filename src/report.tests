@@ -44,3 +44,12 @@ test "an empty file list has no blank line" {
   expect of(Selection { selected: [], skipped: [], rerun: in_run_1([]) })
     == Report { file_list: "", rerun_list: "\{}\n", skipped_list: "" }
 }
+
+test "each reason that comes with kinds has its wording" {
+  (reason, why): (Reason, Str) = each(
+    (Reason.kind_missing("tree"), "its attempt has no usable tree file"),
+    (Reason.kind_overlaps("tree"), "its attempt's tree files overlap"),
+    (Reason.kinds_differ, "its attempt's kinds have different blocks"),
+  )
+  expect skipped_line(skip("a", reason)) == "a\tjob 7, attempt 2\t{why}"
+}

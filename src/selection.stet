@@ -1,6 +1,7 @@
 // Chooses outputs that don't overlap, and works out which approved blocks are left to run again.
 import ./blocks { Block, BlockSet, Span }
 import ./coverage { Coverage }
+import ./kinds { KindName }
 import ./outputs { Name, Output }
 
 pub data Approval {
@@ -17,6 +18,10 @@ pub type Reason =
   | no_approved_blocks
   | unapproved_blocks
   | overlaps(Name)
+  // The rest are only given when there are kinds.
+  | kind_missing(KindName)
+  | kind_overlaps(KindName)
+  | kinds_differ
 
 pub data Skipped { output: Output, reason: Reason }
 
@@ -185,6 +190,6 @@ spec fn is_unusable_for(reason: Reason, output: Output, approval: Approval) -> B
       and every block: Block { not (output.has(block) and approval.blocks.has(block)) }
     :unapproved_blocks => not approval.allows_others
       and any block: Block { output.has(block) and not approval.blocks.has(block) }
-    :overlaps(_) => false
+    :overlaps(_) | :kind_missing(_) | :kind_overlaps(_) | :kinds_differ => false
   }
 }
