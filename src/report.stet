@@ -75,9 +75,11 @@ fn skipped_line(skipped: Skipped) -> Text {
     :no_approved_blocks => "it has no approved blocks"
     :unapproved_blocks => "it has unapproved blocks"
     :overlaps(other) => "it overlaps {other}"
+    :no_kind => "it matches no kind"
     :kind_missing(kind) => "its attempt has no usable {kind} file"
     :kind_overlaps(kind) => "its attempt's {kind} files overlap"
     :kinds_differ => "its attempt's kinds have different blocks"
+    :set_overlaps(other) => "its attempt overlaps {other}"
   }
 
   "{skipped.output.name}\tjob {attempt.job}, attempt {attempt.number}\t{why}"

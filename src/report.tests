@@ -47,9 +47,11 @@ test "an empty file list has no blank line" {
 
 test "each reason that comes with kinds has its wording" {
   (reason, why): (Reason, Str) = each(
+    (Reason.no_kind, "it matches no kind"),
     (Reason.kind_missing("tree"), "its attempt has no usable tree file"),
     (Reason.kind_overlaps("tree"), "its attempt's tree files overlap"),
     (Reason.kinds_differ, "its attempt's kinds have different blocks"),
+    (Reason.set_overlaps("z"), "its attempt overlaps z"),
   )
   expect skipped_line(skip("a", reason)) == "a\tjob 7, attempt 2\t{why}"
 }

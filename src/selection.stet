@@ -19,9 +19,11 @@ pub type Reason =
   | unapproved_blocks
   | overlaps(Name)
   // The rest are only given when there are kinds.
+  | no_kind
   | kind_missing(KindName)
   | kind_overlaps(KindName)
   | kinds_differ
+  | set_overlaps(Name)
 
 pub data Skipped { output: Output, reason: Reason }
 
@@ -110,10 +112,10 @@ fn newest_first(outputs: [Output]) -> List<Output> {
   in_order
 }
 
-type Assessment = usable(BlockSet) | unusable(Reason)
+pub type Assessment = usable(BlockSet) | unusable(Reason)
 
 // Decides whether a file could be selected, if no other file were in its way.
-fn assess(output: Output, approval: Approval) -> Assessment {
+pub fn assess(output: Output, approval: Approval) -> Assessment {
   claim (result is :usable(_)) == is_usable(output, approval)
   claim if result is :usable(contents) { output.listing == :available(contents) }
   claim if result is :unusable(reason) { is_unusable_for(reason, output, approval) }
@@ -190,6 +192,7 @@ spec fn is_unusable_for(reason: Reason, output: Output, approval: Approval) -> B
       and every block: Block { not (output.has(block) and approval.blocks.has(block)) }
     :unapproved_blocks => not approval.allows_others
       and any block: Block { output.has(block) and not approval.blocks.has(block) }
-    :overlaps(_) | :kind_missing(_) | :kind_overlaps(_) | :kinds_differ => false
+    :overlaps(_) => false
+    :no_kind | :kind_missing(_) | :kind_overlaps(_) | :kinds_differ | :set_overlaps(_) => false
   }
 }
