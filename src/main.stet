@@ -79,8 +79,8 @@ fn read_approval(options: Options) -> Approval {
 }
 
 fn check_out_folder(options: Options) {
-  out_folder.check_replaceable(options.out.path())
-  if out_folder.is_own_list(options.out.path(), options.approved.path()) {
+  out_folder.check_replaceable(options.out.path(), [])
+  if out_folder.is_own_list(options.out.path(), [], options.approved.path()) {
     fail error.other("the folder would be replaced, and it holds the approved list")
   }
 }
@@ -136,7 +136,7 @@ fn run(options: Options) {
   // saved is the report on a selection from those files, for the approved list that was read.
   claim before out_folder.save(_, lists) {
     any selection.select(outputs, used) returned made {
-      (any report.of(reported) returned written { reported == made and written == lists })
+      (any report.of(reported, _) returned written { reported == made and written == lists })
         and (any read_approval(_) returned given { given == used })
         and used.allows_others == options.allow_unapproved
         and history.were_read_to_the_end(options.tasks)
@@ -147,7 +147,7 @@ fn run(options: Options) {
   }
 
   // Each file that a job names has one line in files.txt or one in skipped.txt, and never both.
-  claim before report.of(made) {
+  claim before report.of(made, _) {
     any read_history(_, _) returned listed {
       every entry in listed {
         every name in entry.outputs {
@@ -161,7 +161,7 @@ fn run(options: Options) {
 
   // A skipped file's attempt is reported in the state that the whole history gives it. It's said to
   // have succeeded without listing the file just if it did.
-  claim before report.of(made) {
+  claim before report.of(made, _) {
     any read_history(_, _) returned listed {
       every skip in made.skipped {
         attempts.has_true_state(skip.output.attempt, listed)

@@ -4,35 +4,35 @@ import error
 import file_trees
 import io
 import system
+import ./kinds { KindName }
 import ./report { Report }
 
-table ListFile | file_name: Str {
-  files        | "files.txt"
-  rerun        | "rerun.json"
-  skipped      | "skipped.txt"
+const rerun_name = "rerun.json"
+const skipped_name = "skipped.txt"
+
+fn file_list_name(kind: KindName?) -> Text {
+  if kind is some(name) { "files-{name}.txt" } else { "files.txt" }
 }
 
-fn contents(report: Report, file: ListFile) -> Str {
-  match file {
-    :files => report.file_list
-    :rerun => report.rerun_list
-    :skipped => report.skipped_list
-  }
+// The lists that a save with these kinds may replace or remove.
+fn own_lists(kinds: [KindName]) -> List<Text> {
+  kinds.map(kind => file_list_name(kind)) + [file_list_name(none), rerun_name, skipped_name]
 }
 
 // Fails if a save would destroy anything but older lists.
-pub fn check_replaceable(folder: Path) {
+pub fn check_replaceable(folder: Path, kinds: [KindName]) {
+  lists = own_lists(kinds)
   entries = io.list(folder) catch io.Error { reason: :missing, .. } { return }
   for entry in entries {
-    is_list = entry.stat.kind is :file and ListFile.all.any(file => file.file_name == entry.name)
+    is_list = entry.stat.kind is :file and lists.has(entry.name)
     if not is_list {
       fail error.other("the folder would be replaced, and it holds {entry.name}")
     }
   }
 }
 
-pub fn is_own_list(folder: Path, path: Path) -> Bool {
-  ListFile.all.any(file => io.is_same_file(path, "{folder}/{file.file_name}"))
+pub fn is_own_list(folder: Path, kinds: [KindName], path: Path) -> Bool {
+  own_lists(kinds).any(name => io.is_same_file(path, "{folder}/{name}"))
 }
 
 pub fn save(folder: Path, report: Report) {
@@ -43,11 +43,14 @@ pub fn save(folder: Path, report: Report) {
   }
 
   file_trees.save_tree_with(folder, options, tree => {
-    for file in ListFile.all {
-      tree.add_file(file.file_name, fill: add => add(contents(report, file)))
+    for list in report.file_lists {
+      tree.add_file(file_list_name(list.kind), fill: add => add(list.text))
     }
 
+    tree.add_file(rerun_name, fill: add => add(report.rerun_list))
+    tree.add_file(skipped_name, fill: add => add(report.skipped_list))
+
     // This comes last, as close as it can be to the moment when the old folder is removed.
-    check_replaceable(folder)
+    check_replaceable(folder, report.file_lists.filter_map(list => list.kind))
   })
 }

@@ -1,25 +1,54 @@
 // Writes a selection out as text.
 import ./block_lists
 import ./blocks { BlockSet }
-import ./outputs
+import ./kinds { Kind, KindName }
+import ./outputs { Output }
 import ./selection { Selection, Skipped }
 
-pub data Report { file_list: Text, rerun_list: Text, skipped_list: Text }
+// `kind` is none for the one list of a run without kinds.
+pub data FileList { kind: KindName?, text: Text }
 
-pub fn of(selection: Selection) -> Report {
-  claim has_lines(result.file_list, selection.selected.map(file => file.name))
+pub data Report { file_lists: List<FileList>, rerun_list: Text, skipped_list: Text }
+
+pub fn of(selection: Selection, kinds: [Kind] = []) -> Report {
+  // Each kind has a list of just its selected files. Without kinds, one list has them all.
+  claim result.file_lists.size == max(kinds.size, 1)
+  claim every at, list in result.file_lists {
+    if kinds.get(at) is some(kind) {
+      list.kind == kind.name
+        and names_just(list.text, selection.selected.filter(file => kind.matches(file.name)))
+    } else {
+      list.kind is none and names_just(list.text, selection.selected)
+    }
+  }
+
   claim block_lists.is_written_as(selection.rerun, result.rerun_list)
   claim has_lines(result.skipped_list, selection.skipped.map(skipped => skipped_line(skipped)))
 
-  prove every file in selection.selected { not file.name.has('\n') } by {
-    outputs.name_is_one_field(file.name)
-  }
-
   Report {
-    file_list: sorted_lines(selection.selected.map(file => file.name)),
+    file_lists: if kinds.is_empty() {
+      [FileList { kind: none, text: name_lines(selection.selected) }]
+    } else {
+      kinds.map(kind => FileList {
+        kind: kind.name,
+        text: name_lines(kind.files_among(selection.selected)),
+      })
+    },
     rerun_list: block_lists.format(selection.rerun),
     skipped_list: sorted_lines(selection.skipped.map(skipped => skipped_line(skipped))),
   }
+}
+
+fn name_lines(files: [Output]) -> Text {
+  claim names_just(result, files)
+
+  prove every file in files { not file.name.has('\n') } by { outputs.name_is_one_field(file.name) }
+
+  sorted_lines(files.map(file => file.name))
+}
+
+spec fn names_just(text: [u8], files: [Output]) -> Bool {
+  has_lines(text, files.map(file => file.name))
 }
 
 // True if splitting the text at its line breaks gives just these lines, in some order, and the last
@@ -85,11 +114,17 @@ fn skipped_line(skipped: Skipped) -> Text {
   "{skipped.output.name}\tjob {attempt.job}, attempt {attempt.number}\t{why}"
 }
 
-pub fn summary(selection: Selection, approved: BlockSet) -> Text {
+pub fn summary(selection: Selection, approved: BlockSet, kinds: [Kind] = []) -> Text {
   selected = selection.selected.size
   (total, rerun) = (approved.count(), selection.rerun.count())
-  """
+  var text = """
     Files: {selected + selection.skipped.size} named by jobs, {selected} selected
     Blocks: {total} approved, {total - rerun} covered, {rerun} to run again
     """
+  for kind in kinds {
+    count = selection.selected.count(file => kind.matches(file.name))
+    text.add("\nKind {kind.name}: {count} selected")
+  }
+
+  text
 }

@@ -25,7 +25,7 @@ test "files are listed by name, and each skipped one has its reason" {
   }
 
   report = of(selection)
-  expect report.file_list == "y\nz\n"
+  expect report.file_lists == [FileList { kind: none, text: "y\nz\n" }]
   expect report.rerun_list == "\{\n  \"1\": [[3, 5]]\n}\n"
   expect report.skipped_list.lines() == [
     "a\tjob 7, attempt 2\tits attempt's state is killed",
@@ -41,8 +41,11 @@ test "files are listed by name, and each skipped one has its reason" {
 }
 
 test "an empty file list has no blank line" {
-  expect of(Selection { selected: [], skipped: [], rerun: in_run_1([]) })
-    == Report { file_list: "", rerun_list: "\{}\n", skipped_list: "" }
+  expect of(Selection { selected: [], skipped: [], rerun: in_run_1([]) }) == Report {
+    file_lists: [FileList { kind: none, text: "" }],
+    rerun_list: "\{}\n",
+    skipped_list: "",
+  }
 }
 
 test "each reason that comes with kinds has its wording" {
@@ -54,4 +57,26 @@ test "each reason that comes with kinds has its wording" {
     (Reason.set_overlaps("z"), "its attempt overlaps z"),
   )
   expect skipped_line(skip("a", reason)) == "a\tjob 7, attempt 2\t{why}"
+}
+
+test "each kind has a list and a line of the summary, in the order given, even if it has no file" {
+  given = kinds.parse(["tree=t*", "log=*.log", "hist=h*"])
+  selection = Selection {
+    selected: [file("t2"), file("h"), file("t1")],
+    skipped: [],
+    rerun: in_run_1([]),
+  }
+
+  expect of(selection, given).file_lists == [
+    FileList { kind: "tree", text: "t1\nt2\n" },
+    FileList { kind: "log", text: "" },
+    FileList { kind: "hist", text: "h\n" },
+  ]
+  expect summary(selection, in_run_1([(1, 10)]), given).lines() == [
+    "Files: 3 named by jobs, 3 selected",
+    "Blocks: 10 approved, 10 covered, 0 to run again",
+    "Kind tree: 2 selected",
+    "Kind log: 0 selected",
+    "Kind hist: 1 selected",
+  ]
 }
