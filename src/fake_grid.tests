@@ -27,6 +27,8 @@ pub fn Grid.add_record(edit self, task: Str, take record: Record) {
 
 pub fn Grid.set_blocks(edit self, file: Str, blocks: Str) { @files[file] = blocks }
 
+pub fn Grid.set_unavailable(edit self, file: Str) { @files[file] = none }
+
 pub fn Grid.set_trouble(edit self, file: Str, trouble: Trouble) { @troubles[file] = trouble }
 
 pub fn Grid.set_end_mark(edit self, mark: Str) { @end_mark = mark }

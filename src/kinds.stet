@@ -44,3 +44,13 @@ pub fn Kind.matches(self, file: Str) -> Bool { glob.matches_wildcard(@wildcard, 
 pub fn Kind.files_among(self, files: [Output]) -> List<Output> {
   files.filter(file => @matches(file.name))
 }
+
+// Fails if the file would be in two kinds' lists.
+pub fn check_unambiguous(kinds: [Kind], file: Str) {
+  first = kinds.find_where(kind => kind.matches(file)) else return
+  for other in kinds[first + 1..] {
+    if other.matches(file) {
+      fail error.other("the file {file} matches both {kinds[first].name} and {other.name}")
+    }
+  }
+}

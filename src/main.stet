@@ -1,4 +1,4 @@
-// collisions --approved FILE --out FOLDER [--allow-unapproved] TASK...
+// collisions --approved FILE --out FOLDER [--allow-unapproved] [--kind NAME=PATTERN]... TASK...
 //
 // Joins a grid's job history to its file catalog, and selects outputs that cover the approved
 // blocks without counting any twice. JOBS_URL and CATALOG_URL say where the two servers are.
@@ -12,10 +12,12 @@ import ./attempts { Entry }
 import ./block_lists
 import ./catalog { Catalog }
 import ./history { History }
+import ./kinds { Kind }
 import ./out_folder
 import ./outputs { Output }
 import ./report
-import ./selection { Approval }
+import ./selection { Approval, Selection }
+import ./sets
 
 // There's no way to change a file but the one save that `run` makes its claims about.
 claim never uses files except [files.read, out_folder.save]
@@ -38,9 +40,10 @@ claim never uses network except [web.Client.request]
 // Set JOBS_URL and CATALOG_URL to the addresses of the job history and the file catalog, and
 // JOBS_TOKEN and CATALOG_TOKEN to their bearer tokens if they need any.
 data Options {
-  approved: cli.File,      // the blocks approved for analysis, as JSON ranges
-  out: cli.File,           // the folder for files.txt, rerun.json and skipped.txt
-  allow_unapproved: Bool,  // also use files that mix approved and unapproved blocks
+  approved: cli.File,        // the blocks approved for analysis, as JSON ranges
+  out: cli.File,             // the folder for the file lists, rerun.json and skipped.txt
+  allow_unapproved: Bool,    // also use files that mix approved and unapproved blocks
+  kinds: List<cli.AnyText>,  // list these files in files-NAME.txt, where * is any characters
   tasks: Tasks,
 }
 
@@ -48,7 +51,10 @@ type Tasks = List<Task> where it.size > 0
 type Task = Text where history.can_ask_for(it), "isn't a task's name"
 
 Options is cli.Cli {
-  approved as "--approved FILE", out as "--out FOLDER", tasks as "TASK"
+  approved as "--approved FILE",
+  out as "--out FOLDER",
+  kinds as "--kind NAME=PATTERN",
+  tasks as "TASK"
 }
 
 table Problem | exit_code: u8 {
@@ -78,9 +84,10 @@ fn read_approval(options: Options) -> Approval {
   Approval { blocks: block_lists.parse(source), allows_others: options.allow_unapproved }
 }
 
-fn check_out_folder(options: Options) {
-  out_folder.check_replaceable(options.out.path(), [])
-  if out_folder.is_own_list(options.out.path(), [], options.approved.path()) {
+fn check_out_folder(options: Options, wanted: [Kind]) {
+  names = wanted.map(kind => kind.name)
+  out_folder.check_replaceable(options.out.path(), names)
+  if out_folder.is_own_list(options.out.path(), names, options.approved.path()) {
     fail error.other("the folder would be replaced, and it holds the approved list")
   }
 }
@@ -93,6 +100,12 @@ fn read_history(jobs: History, tasks: [Task]) -> List<Entry> {
   tasks.flat_map(task => jobs.entries(task) catch e {
     fail Failure { problem: :server, message: "can't read the job history of {task}: {e}" }
   })
+}
+
+fn check_kinds(wanted: [Kind], entries: [Entry]) {
+  for entry in entries {
+    for name in entry.outputs { kinds.check_unambiguous(wanted, name) }
+  }
 }
 
 fn look_up_outputs(files: Catalog, entries: [Entry]) -> List<Output> {
@@ -131,12 +144,22 @@ spec fn is_join_of(files: [Output], entries: [Entry]) -> Bool {
     }
 }
 
+fn select(found: [Output], approval: Approval, wanted: [Kind]) -> Selection {
+  if wanted.is_empty() {
+    selection.select(found, approval)
+  } else {
+    sets.select(found, approval, wanted)
+  }
+}
+
 fn run(options: Options) {
   // Nothing is saved until the whole history has been read and each of its files looked up. What's
   // saved is the report on a selection from those files, for the approved list that was read.
   claim before out_folder.save(_, lists) {
-    any selection.select(outputs, used) returned made {
-      (any report.of(reported, _) returned written { reported == made and written == lists })
+    any select(outputs, used, used_kinds) returned made {
+      (any report.of(reported, listed_kinds) returned written {
+        reported == made and listed_kinds == used_kinds and written == lists
+      })
         and (any read_approval(_) returned given { given == used })
         and used.allows_others == options.allow_unapproved
         and history.were_read_to_the_end(options.tasks)
@@ -177,23 +200,37 @@ fn run(options: Options) {
   claim succeeds == (out_folder.save returned _)
   claim never uses Console except [io.write_stdout]
 
+  wanted = kinds.parse(options.kinds.map(option => option.text())) catch e {
+    fail Failure { problem: :bad_input, message: "can't use --kind: {e}" }
+  }
+
   approval = read_approval(options) catch e {
     fail Failure { problem: :bad_input, message: "can't read the approved list: {e}" }
   }
 
   (jobs, files) = connect() catch e { fail Failure { problem: :bad_input, message: "{e}" } }
-  check_out_folder(options) catch e {
+  check_out_folder(options, wanted) catch e {
     fail Failure { problem: :bad_input, message: "can't use --out: {e}" }
   }
 
   entries = read_history(jobs, options.tasks)
-  chosen = selection.select(look_up_outputs(files, entries), approval)
-  out_folder.save(options.out.path(), report.of(chosen)) catch e {
+  check_kinds(wanted, entries) catch e {
+    fail Failure { problem: :bad_input, message: "can't use --kind: {e}" }
+  }
+
+  chosen = select(look_up_outputs(files, entries), approval, wanted)
+  out_folder.save(options.out.path(), report.of(chosen, wanted)) catch e {
     fail Failure { problem: :not_saved, message: "can't save the lists: {e}" }
   }
 
-  io.write_stdout("{report.summary(chosen, approval.blocks)}\n") catch e {
+  io.write_stdout("{report.summary(chosen, approval.blocks, wanted)}\n") catch e {
     Log.line("collisions: saved the lists, but can't print the summary: {e}")
+  }
+
+  for kind in wanted {
+    if not entries.any(entry => entry.outputs.any(name => kind.matches(name))) {
+      Log.line("collisions: the kind {kind.name} matches no file")
+    }
   }
 
   if not chosen.rerun.is_empty() and attempts.is_any_unfinished(entries) {

@@ -552,3 +552,162 @@ test "whichever calls fail or come late, the lists are right or are the old ones
     expect run.exit_code == 1 and saved_lists() == older
   })
 }
+
+// ## Kinds of output
+
+const tree_only = "{command} --kind 'tree=*/t*.root'"
+const both_kinds = "{tree_only} --kind 'hist=*/h*.root'"
+
+fn empty_grid() -> Grid { Grid { tasks: Map.of_pairs([("zpeak", [])]) } }
+
+fn with_twenty_blocks(story: fn()) {
+  with_grid(() => {
+    write_file("approved.json", `{"7": [[1, 20]]}`)
+    story()
+  })
+}
+
+fn stored(short_name: Str) -> Text { "/store/{short_name}.root" }
+
+// Each file has its first and last block of run 7.
+fn add_success(job: Str, files: [(Str, Int, Int)], attempt: Int = 0, minute: Int = 0) {
+  for (name, first, last) in files {
+    Peers.set_blocks(stored(name), "\{\"7\": [[{first}, {last}]]}")
+  }
+
+  Peers.add_record("zpeak", Record {
+    ..record(job, minute, :succeeded, "replaced"),
+    attempt,
+    outputs: files.map(file => stored(file.0)),
+  })
+}
+
+fn add_two_jobs_and_a_log() {
+  add_success("1", [("h1", 1, 10), ("t1", 1, 10)])
+  Peers.add_record("zpeak", record("1", 0, :succeeded, "/store/t1.root.log"))
+  add_success("2", [("h2", 11, 20), ("t2a", 11, 15), ("t2b", 16, 20)])
+}
+
+fn kind_lists() -> List<Text?> {
+  [read_file("lists/files-tree.txt"), read_file("lists/files-hist.txt")]
+}
+
+// Each line of skipped.txt, as the file's short name and the reason.
+fn reasons() -> List<Text> {
+  skipped_list = read_file("lists/skipped.txt") else panic("it was saved")
+  skipped_list.lines().map(line => {
+    fields = line.split('\t').list()
+    "{fields[0].trim_prefix("/store/").trim_suffix(".root")}: {fields[2]}"
+  })
+}
+
+test "a wrong kind is refused by its name, ahead of a missing setting" {
+  (given, shown): (Str, Str) = each(
+    ("--kind 'hist=*/h*.root' --kind '../tree=*/t*.root'", "../tree"),
+    ("--kind 'ntuple=*/a*.root' --kind 'hist=*/h*.root' --kind 'ntuple=*/b*.root'", "ntuple"),
+    ("--kind 'hist=*/h*.root' --kind ntuple=", "ntuple"),
+    ("--kind 'tree_2=*/year=2027/t[1],*.root' --kind 'hist=*/h*.root'", "JOBS_URL"),
+    ("--kind ntuple", "ntuple"),
+    ("--kind '-tree=*'", "-tree"),
+    ("--kind '=*'", `""`),
+    ("--kind 'two\nlines=*'", "lines"),
+  )
+  scenarios.run(main, autostart: false, files: [("approved.json", `{"7": [[1, 20]]}`)], () => {
+    run = run_command("--approved approved.json --out lists {given} zpeak")
+    expect run.exit_code == 2 and run.stdout == ""
+    expect run.stderr.contains(shown) and run.stderr.lines().size == 1
+  })
+}
+
+test "the kinds' lists take the place of files.txt" with Peers = empty_grid() {
+  with_twenty_blocks(() => {
+    add_two_jobs_and_a_log()
+    expect run_command(command).exit_code == 0
+    expect run_command(both_kinds) == CommandResult {
+      stdout: """
+        Files: 6 named by jobs, 5 selected
+        Blocks: 20 approved, 20 covered, 0 to run again
+        Kind tree: 3 selected
+        Kind hist: 2 selected
+
+        """,
+    }
+
+    expect saved_lists()
+      == [none, "\{}\n", "/store/t1.root.log\tjob 1, attempt 0\tit matches no kind\n"]
+    expect kind_lists()
+      == ["/store/t1.root\n/store/t2a.root\n/store/t2b.root\n", "/store/h1.root\n/store/h2.root\n"]
+  })
+}
+
+test "another kind's list and a file of two kinds are refused" with Peers = empty_grid() {
+  with_twenty_blocks(() => {
+    add_two_jobs_and_a_log()
+    expect run_command(both_kinds).exit_code == 0
+    before = saved_lists() + kind_lists()
+    holds = refusal(2, "can't use --out: the folder would be replaced, and it holds files-hist.txt")
+    expect run_command(command) == holds and run_command(tree_only) == holds
+    expect run_command("{both_kinds} --kind 'part=*2a*'")
+      == refusal(2, "can't use --kind: the file /store/t2a.root matches both tree and part")
+    expect saved_lists() + kind_lists() == before and read_file("lists/files-part.txt") is none
+  })
+}
+
+test "two attempts don't make up for each other's lost files" with Peers = empty_grid() {
+  with_twenty_blocks(() => {
+    add_success("1", [("h1", 1, 10), ("t1", 1, 10)])
+    add_success("1", [("h1r", 1, 10), ("t1r", 1, 10)], attempt: 1)
+    add_success("2", [("h2", 11, 20), ("t2", 11, 20)])
+    add_success("2", [("h2r", 11, 20), ("t2r", 11, 20)], attempt: 1)
+    for name in ["t1r", "t2", "h2r"] { Peers.set_unavailable(stored(name)) }
+    expect run_command(both_kinds).exit_code == 0
+    expect kind_lists() == ["/store/t1.root\n", "/store/h1.root\n"]
+    expect rerun_ranges() == `{"7":[[11,20]]}`
+    expect reasons() == [
+      "h1r: its attempt has no usable tree file",
+      "h2: its attempt has no usable tree file",
+      "h2r: the catalog says it's unavailable",
+      "t1r: the catalog says it's unavailable",
+      "t2: the catalog says it's unavailable",
+      "t2r: its attempt has no usable hist file",
+    ]
+  })
+}
+
+test "a newer set displaces all of an older one, and a kind with no file leaves none complete"
+    with Peers = empty_grid() {
+  with_twenty_blocks(() => {
+    add_success("1", [("h1", 1, 20), ("t1a", 1, 10), ("t1b", 11, 20)])
+    add_success("2", [("h2", 1, 5), ("t2", 1, 5)], minute: 60)
+    expect run_command(both_kinds).exit_code == 0
+    expect kind_lists() == ["/store/t2.root\n", "/store/h2.root\n"]
+    expect rerun_ranges() == `{"7":[[6,20]]}`
+    expect reasons()
+      == ["h1", "t1a", "t1b"].map(name => "{name}: its attempt overlaps /store/t2.root")
+
+    run = run_command("{both_kinds} --kind 'ntuple=*.ntuple'")
+    expect run.exit_code == 0 and run.stderr == "collisions: the kind ntuple matches no file\n"
+    expect kind_lists() == ["", ""] and read_file("lists/files-ntuple.txt") == ""
+    expect rerun_ranges() == `{"7":[[1,20]]}`
+    expect reasons() == ["h1", "h2", "t1a", "t1b", "t2"].map(
+      name => "{name}: its attempt has no usable ntuple file"
+    )
+  })
+}
+
+test "a set whose files overlap or whose kinds differ is skipped" with Peers = empty_grid() {
+  with_twenty_blocks(() => {
+    add_success("1", [("h1", 1, 9), ("t1a", 1, 6), ("t1b", 6, 10)])
+    add_success("2", [("h2", 11, 20), ("t2", 11, 21)])
+    (overlap, differ) =
+      ("its attempt's tree files overlap", "its attempt's kinds have different blocks")
+    (flag, for_h2, for_t2): (Str, Str, Str) = each(
+      (" --allow-unapproved", differ, differ),
+      ("", "its attempt has no usable tree file", "it has unapproved blocks"),
+    )
+    expect run_command("{both_kinds}{flag}").exit_code == 0
+    expect kind_lists() == ["", ""] and rerun_ranges() == `{"7":[[1,20]]}`
+    expect reasons()
+      == ["h1: {overlap}", "h2: {for_h2}", "t1a: {overlap}", "t1b: {overlap}", "t2: {for_t2}"]
+  })
+}
