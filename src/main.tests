@@ -711,3 +711,68 @@ test "a set whose files overlap or whose kinds differ is skipped" with Peers = e
       == ["h1: {overlap}", "h2: {for_h2}", "t1a: {overlap}", "t1b: {overlap}", "t2: {for_t2}"]
   })
 }
+
+test "a failed job's file counts as a match, for one kind or for two" with Peers = empty_grid() {
+  with_twenty_blocks(() => {
+    Peers.add_record("zpeak", record("1", 0, :failed, "/store/tmp/h1.root"))
+    expect run_command(both_kinds)
+      == refusal(2, "can't use --kind: the file /store/tmp/h1.root matches both tree and hist")
+    run = run_command(tree_only)
+    expect run.exit_code == 0 and run.stderr == ""
+  })
+}
+
+test "a file that a retry may have written over leaves the older set incomplete"
+    with Peers = empty_grid() {
+  with_twenty_blocks(() => {
+    add_success("1", [("h1", 1, 20), ("t1", 1, 20)])
+    Peers.add_record("zpeak", record("1", 5, each(State.all), stored("t1")))
+    expect run_command(both_kinds).exit_code == 0 and kind_lists() == ["", ""]
+    expect reasons()[0] == "h1: its attempt has no usable tree file"
+  })
+}
+
+test "an approved list that a save with kinds would replace or remove is refused" {
+  with_grid(() => {
+    name: Str = each("files.txt", "files-tree.txt", "files-hist.txt", "rerun.json", "skipped.txt")
+    write_file("lists/{name}", approved)
+    expect run_command(both_kinds.replace("approved.json", "lists/{name}"))
+      == refusal(2, "can't use --out: the folder would be replaced, and it holds the approved list")
+    expect read_file("lists/{name}") == approved
+  })
+}
+
+test "another kind's list that's saved while the servers are read isn't lost" {
+  with_grid(() => {
+    Peers.set_trouble("plain", :slow)
+    (run, _) = tasks.all(
+      () => run_command(tree_only),
+      () => {
+        _ = tasks.sleep(5s)
+        write_file("lists/files-hist.txt", "h\n")
+      },
+    )
+
+    expect run.exit_code == 3 and kind_lists() == [none, "h\n"]
+  })
+}
+
+test "a kill, a power cut or a failing disk leaves the kinds' lists all old or all new"
+    with Peers = empty_grid() {
+  with_twenty_blocks(() => {
+    expect run_command(each(command, both_kinds)).exit_code == 0
+    add_two_jobs_and_a_log()
+    check_all_or_nothing(both_kinds)
+  })
+}
+
+test "two commands with different kinds act as if one ran after the other"
+    with Peers = empty_grid() {
+  with_twenty_blocks(() => {
+    add_two_jobs_and_a_log()
+
+    // A list that only turns up after the first look at the folder is refused at the save.
+    refused_late = "can't save the lists: the folder would be replaced, and it holds files-hist.txt"
+    check_concurrent(each(command, tree_only), both_kinds, busy: ["busy", refused_late])
+  })
+}
