@@ -6,7 +6,7 @@ import server/scenarios {
 import tasks
 import ./fake_grid { Grid, Trouble, record }
 import ./history { Record }
-import ./model { World }
+import ./model { FileKind, World }
 import ./outputs { State }
 
 with scenarios
@@ -275,13 +275,46 @@ test "an attempt that's listed as failed has failed, even if that record names n
 }
 
 test "the lists match a plain model's" (world: World) with Peers = world.grid() {
+  expect_as_modeled(world, [])
+}
+
+fn each_choice_of_kinds() -> List<FileKind> {
+  choice: [FileKind] = each([FileKind.tree], [FileKind.tree, :hist], [FileKind.hist, :tree])
+  choice
+}
+
+test "the kinds' lists match a plain model's" (world: World) with Peers = world.grid() {
+  expect_as_modeled(world, each_choice_of_kinds())
+}
+
+test "the kinds' lists match a plain model's where complete sets compete" (rivals: [model.Rival; 3])
+    with Peers = model.contest(rivals).grid() {
+  expect_as_modeled(model.contest(rivals), each_choice_of_kinds())
+}
+
+fn file_lines(files: [Int]) -> Text { files.map(file => "{model.file_name(file)}\n").join("") }
+
+fn expect_as_modeled(world: World, wanted: [FileKind]) {
   with_grid(() => {
     write_file("approved.json", model.ranges(world.approved))
     flag = if world.allows_unapproved { " --allow-unapproved" } else { "" }
-    run = run_command("{command} recovery{flag}")
-    expected = world.expected()
-    expect run.exit_code == 0 and run.stderr.is_empty() != expected.has_warning
-    expect read_file("lists/files.txt") == expected.selected.map(file => "f{file}\n").join("")
+    given = wanted.map(kind => " --kind '{kind}=*.{kind}'").join("")
+    run = run_command("{command} recovery{flag}{given}")
+    expected = if wanted.is_empty() { world.expected() } else { world.expected_with(wanted) }
+    named = (expected.selected + expected.skipped.keys()).map(file => model.kind_of(file))
+    warnings = wanted.count(kind => not named.has(kind)) + if expected.has_warning { 1 } else { 0 }
+    expect run.exit_code == 0 and run.stderr.lines().size == warnings
+    if wanted.is_empty() {
+      expect read_file("lists/files.txt") == file_lines(expected.selected)
+    }
+
+    var kind_lines = List<Text>()
+    for kind in wanted {
+      files = expected.selected.filter(file => model.kind_of(file) == kind)
+      expect read_file("lists/files-{kind}.txt") == file_lines(files)
+      kind_lines.push("Kind {kind}: {files.size} selected")
+    }
+
     expect rerun_ranges() == model.ranges(expected.rerun)
 
     skipped_list = read_file("lists/skipped.txt") else panic("it was saved")
@@ -292,10 +325,11 @@ test "the lists match a plain model's" (world: World) with Peers = world.grid() 
 
     (approved_count, left) = (world.approved.count_ones(), expected.rerun.count_ones())
     selected = expected.selected.size
-    expect run.stdout.lines() == [
+    expect run.stdout.lines()[..2] == [
       "Files: {selected + expected.skipped.size} named by jobs, {selected} selected",
       "Blocks: {approved_count} approved, {approved_count - left} covered, {left} to run again",
     ]
+    expect run.stdout.lines()[2..] == kind_lines.map(line => line[..])
   })
 }
 

@@ -39,6 +39,14 @@ pub data Job {
   other_file: FileNumber?,
 }
 
+pub type FileKind = tree | hist
+
+pub fn kind_of(file: Int) -> FileKind {
+  if file % 2 == 0 { :tree } else { :hist }
+}
+
+pub fn file_name(file: Int) -> Text { "f{file}.{kind_of(file)}" }
+
 pub type Stored = kept(Bits) | unavailable | unknown
 pub data World { jobs: List<Job>, files: [Stored; 6], approved: Bits, allows_unapproved: Bool }
 
@@ -55,7 +63,7 @@ pub fn World.expected(self) -> Expected {
         if since.is_empty() or selected.has(file) or skipped.has(file) { continue }
         owner = @owner(file, since)
         if @objection(file, owner, covered) is some(why) {
-          skipped[file] = "f{file}\tjob {owner.name}, attempt {attempt}\t{why}"
+          skipped[file] = skipped_line(file, owner, why)
         } else if @files[file] is :kept(contents) {
           selected.push(file)
           covered = covered | contents
@@ -64,6 +72,76 @@ pub fn World.expected(self) -> Expected {
     }
   }
 
+  @outcome(selected, skipped, covered)
+}
+
+pub fn World.expected_with(self, kinds: [FileKind]) -> Expected {
+  var selected = List<Int>()
+  var skipped = Map<Int, Text>()
+  var covered: Bits = 0
+  var waiting = List<Member>()
+  for file in 0..6 {
+    naming = @jobs.filter(job => job.names(file))
+    latest = naming.map(job => (job.minute, job.attempt)).max() else continue
+    owner = @owner(file, naming.filter(job => (job.minute, job.attempt) == latest))
+    if not kinds.has(kind_of(file)) {
+      skipped[file] = skipped_line(file, owner, "it matches no kind")
+    } else if @objection(file, owner, 0) is some(why) {
+      skipped[file] = skipped_line(file, owner, why)
+    } else if @files[file] is :kept(bits) {
+      waiting.push(Member { file, owner, bits })
+    }
+  }
+
+  while waiting.max_by(one => (one.owner.minute, one.owner.attempt, -one.file)) is some(next) {
+    set = waiting.filter(member => member.owner.is_same_attempt(next.owner))
+    waiting.retain(member => not set.has(member))
+    if objection_to_set(set, kinds, covered) is some(why) {
+      for member in set {
+        skipped[member.file] = skipped_line(member.file, member.owner, why)
+      }
+    } else {
+      for member in set {
+        selected.push(member.file)
+        covered = covered | member.bits
+      }
+    }
+  }
+
+  @outcome(selected, skipped, covered)
+}
+
+// A usable file of some kind.
+data Member { file: Int, owner: Job, bits: Bits }
+
+fn objection_to_set(set: [Member], kinds: [FileKind], covered: Bits) -> Text? {
+  if kinds.first_where(kind => copies(set, kind).sum() == 0) is some(kind) {
+    return "its attempt has no usable {kind} file"
+  }
+
+  if kinds.first_where(kind => copies(set, kind).any(count => count > 1)) is some(kind) {
+    return "its attempt's {kind} files overlap"
+  }
+
+  if kinds.any(kind => copies(set, kind) != copies(set, kinds[0])) {
+    return "its attempt's kinds have different blocks"
+  }
+
+  if set.any(member => (member.bits & covered) != 0) { "its attempt overlaps f" } else { none }
+}
+
+// For each block, how many of the set's files of this kind have it.
+fn copies(set: [Member], kind: FileKind) -> List<Int> {
+  List.filled_by(8, block => {
+    set.count(member => kind_of(member.file) == kind and ((member.bits >> block) & 1) == 1)
+  })
+}
+
+fn skipped_line(file: Int, owner: Job, why: Str) -> Text {
+  "{file_name(file)}\tjob {owner.name}, attempt {owner.attempt}\t{why}"
+}
+
+fn World.outcome(self, selected: [Int], skipped: Map<Int, Text>, covered: Bits) -> Expected {
   rerun = @approved & ~covered
   is_waiting = @jobs.any(job => @records_of(job).all(record => record.state is :queued | :running))
   Expected { selected: selected.sorted(), skipped, rerun, has_warning: is_waiting and rerun != 0 }
@@ -86,7 +164,7 @@ fn World.records_of(self, job: Job) -> List<Record> {
 fn World.state_for(self, file: Int, job: Job) -> State {
   @records_of(job)
       .filter(
-        record => record.state is :failed | :killed or (record.outputs else []).has("f{file}")
+        record => record.state is :failed | :killed or (record.outputs else []).has(file_name(file))
       )
       .map(record => record.state)
       .max_by(state => Int(state))
@@ -130,12 +208,43 @@ pub fn ranges(bits: Bits) -> Text {
   "\{{runs.join(",")}}"
 }
 
+// A job that succeeds with a tree and a histogram. They have the same blocks, unless `flaw` is 2.
+pub data Rival { task: Task, name: JobName, minute: Small, attempt: Small, bits: Bits, flaw: Small }
+
+// A generated World seldom has two complete sets, and this one often does.
+pub fn contest(rivals: [Rival; 3]) -> World {
+  var world = World {
+    jobs: [],
+    files: [Stored.unknown; 6],
+    approved: 0x7f,
+    allows_unapproved: true,
+  }
+
+  for at, rival in rivals {
+    // The history has them in the opposite order to their first names.
+    (file, other_file) = (2 - at, 3 + at)
+    world.files[file] = :kept(~rival.bits)
+    world.files[other_file] = :kept(~rival.bits ^ if rival.flaw == 2 { 0x80 } else { 0 })
+    world.jobs.push(Job {
+      task: rival.task,
+      name: rival.name,
+      minute: rival.minute / 2,
+      attempt: rival.attempt / 2,
+      seen: :finished(:succeeded),
+      file,
+      other_file,
+    })
+  }
+
+  world
+}
+
 pub fn World.grid(self) -> Grid {
   var files = Map<Text, Text?>()
   for file, stored in @files {
     match stored {
-      :kept(contents) => files["f{file}"] = ranges(contents)
-      :unavailable => files["f{file}"] = none
+      :kept(contents) => files[file_name(file)] = ranges(contents)
+      :unavailable => files[file_name(file)] = none
       :unknown => {}
     }
   }
@@ -150,8 +259,8 @@ pub fn World.grid(self) -> Grid {
 
 fn Job.records(self) -> List<Record> {
   var others = List<Name>()
-  if @other_file is some(file) { others.push("f{file}") }
-  var outputs: List<Name> = ["f{@file}"]
+  if @other_file is some(file) { others.push(file_name(file)) }
+  var outputs: List<Name> = [file_name(@file)]
   outputs.extend(others)
   match @seen {
     :queued => [@record(:queued, outputs)]
