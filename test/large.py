@@ -2,6 +2,7 @@
 """Runs the built program, $PROGRAM, on a large history, and checks its lists a block at a time.
 
 All of the blocks are in one run, and each file's are scattered, which is the costliest case.
+It runs once without kinds, and then with trees and a log beside each attempt's file.
 """
 import datetime
 import json
@@ -56,21 +57,55 @@ for job in range(JOBS):
         add_attempt(f"{job}a", 0, contents[:5])
         add_attempt(f"{job}b", 0, contents[5:])
 
-selected, covered = [], set()
-for name, contents in reversed(usable):
-    if covered.isdisjoint(contents):
-        selected.append(name)
-        covered.update(contents)
+
+def select(newest_first):
+    selected, covered = [], set()
+    for name, contents in newest_first:
+        if covered.isdisjoint(contents):
+            selected.append(name)
+            covered.update(contents)
+    return selected, covered
+
+
+selected, covered = select(reversed(usable))
 
 rng.shuffle(records)
 settings = {**os.environ, **grid.serve(int(os.environ["PORT"]), {"zpeak": records}, files)}
 pathlib.Path("approved.json").write_text(json.dumps(as_ranges(approved)))
 
-began = time.monotonic()
-command = [os.environ["PROGRAM"], "--approved", "approved.json", "--out", "lists", "zpeak"]
-subprocess.run(command, env=settings, check=True, timeout=120)
-print(f"{len(records)} attempts over {len(blocks)} blocks took {time.monotonic() - began:.1f} s")
 
+def run(*options):
+    began = time.monotonic()
+    command = [os.environ["PROGRAM"], "--approved", "approved.json", "--out", "lists", *options, "zpeak"]
+    subprocess.run(command, env=settings, check=True, timeout=120)
+    print(f"{len(records)} attempts over {len(blocks)} blocks took {time.monotonic() - began:.1f} s")
+
+
+run()
 assert pathlib.Path("lists/files.txt").read_text().splitlines() == sorted(selected)
 assert json.loads(pathlib.Path("lists/rerun.json").read_text()) == as_ranges(approved - covered)
 assert len(pathlib.Path("lists/skipped.txt").read_text().splitlines()) == len(records) - len(selected)
+
+usable_blocks, trees, complete = dict(usable), {}, set()
+for record in records:
+    [name] = record["outputs"]
+    trees[name] = [f"{name}.{part}.tree" for part in range(rng.choice([1, 2]))]
+    record["outputs"] = [name, *trees[name], f"{name}.log"]
+    if name in usable_blocks:
+        stored = [tree for tree in trees[name] if rng.random() < 0.9]
+        for part, tree in enumerate(stored):
+            files[tree] = as_ranges(usable_blocks[name][part :: len(trees[name])])
+        if stored == trees[name]:
+            complete.add(name)
+
+selected, covered = select((name, contents) for name, contents in reversed(usable) if name in complete)
+selected_trees = [tree for name in selected for tree in trees[name]]
+named = sum(len(record["outputs"]) for record in records)
+
+run("--kind", "tree=*.tree", "--kind", "hist=*/out_*.root")
+assert sorted(os.listdir("lists")) == ["files-hist.txt", "files-tree.txt", "rerun.json", "skipped.txt"]
+assert pathlib.Path("lists/files-hist.txt").read_text().splitlines() == sorted(selected)
+assert pathlib.Path("lists/files-tree.txt").read_text().splitlines() == sorted(selected_trees)
+assert json.loads(pathlib.Path("lists/rerun.json").read_text()) == as_ranges(approved - covered)
+skipped = pathlib.Path("lists/skipped.txt").read_text().splitlines()
+assert len(skipped) == named - len(selected) - len(selected_trees)
