@@ -249,7 +249,7 @@ spec fn is_failure(attempt: Attempt) -> Bool { attempt.state is :failed | :kille
 
 spec fn is_unfinished(attempt: Attempt) -> Bool { attempt.state is :queued | :running }
 
-spec fn are_one_attempt(a: Attempt, b: Attempt) -> Bool {
+pub spec fn are_one_attempt(a: Attempt, b: Attempt) -> Bool {
   a.task == b.task and a.job == b.job and a.number == b.number and a.submitted == b.submitted
 }
 

@@ -13,6 +13,11 @@ pub type Kind { pub readonly name: KindName, wildcard: Text }
 
 // Reads each NAME=PATTERN.
 pub fn parse(options: [Text]) -> List<Kind> {
+  // No two kinds share a list.
+  claim if succeeds {
+    result.size == options.size and result.all_distinct(kind => kind.name)
+  }
+
   var kinds = List<Kind>()
   for option in options {
     kind = parse_one(option)
@@ -39,7 +44,12 @@ fn parse_one(option: Str) -> Kind {
 
 fn mistake(name: Str, fault: LogLine) -> error.Error { error.other("{quoted_line(name)} {fault}") }
 
-pub fn Kind.matches(self, file: Str) -> Bool { glob.matches_wildcard(@wildcard, file) }
+pub fn Kind.matches(self, file: Str) -> Bool {
+  claim never panics
+  claim terminates
+
+  glob.matches_wildcard(@wildcard, file)
+}
 
 pub fn Kind.files_among(self, files: [Output]) -> List<Output> {
   files.filter(file => @matches(file.name))
@@ -47,6 +57,8 @@ pub fn Kind.files_among(self, files: [Output]) -> List<Output> {
 
 // Fails if the file would be in two kinds' lists.
 pub fn check_unambiguous(kinds: [Kind], file: Str) {
+  claim fails == (kinds.count(kind => kind.matches(file)) > 1)
+
   first = kinds.find_where(kind => kind.matches(file)) else return
   for other in kinds[first + 1..] {
     if other.matches(file) {

@@ -14,7 +14,7 @@ import ./catalog { Catalog }
 import ./history { History }
 import ./kinds { Kind }
 import ./out_folder
-import ./outputs { Output }
+import ./outputs { Name, Output }
 import ./report
 import ./selection { Approval, Selection }
 import ./sets
@@ -103,6 +103,10 @@ fn read_history(jobs: History, tasks: [Task]) -> List<Entry> {
 }
 
 fn check_kinds(wanted: [Kind], entries: [Entry]) {
+  claim succeeds == every entry in entries {
+    every name in entry.outputs { wanted.count(kind => kind.matches(name)) <= 1 }
+  }
+
   for entry in entries {
     for name in entry.outputs { kinds.check_unambiguous(wanted, name) }
   }
@@ -145,11 +149,33 @@ spec fn is_join_of(files: [Output], entries: [Entry]) -> Bool {
 }
 
 fn select(found: [Output], approval: Approval, wanted: [Kind]) -> Selection {
+  claim if wanted.is_empty() { result == selection.select(found, approval) }
+  claim if not wanted.is_empty() { result == sets.select(found, approval, wanted) }
+
+  // These hold with kinds and without.
+  claim is_permutation(result.selected + selection.skipped_outputs(result.skipped), found)
+  claim every name: Name {
+    result.selected.count(file => file.name == name)
+        + result.skipped.count(skip => skip.output.name == name)
+      == found.count(file => file.name == name)
+  }
+
+  claim every file in result.selected { is_wanted(file, wanted) }
+  claim every skip in result.skipped {
+    (skip.reason is :left_out)
+      == (is_wanted(skip.output, wanted)
+        and selection.is_unusable_for(:left_out, skip.output, approval))
+  }
+
   if wanted.is_empty() {
     selection.select(found, approval)
   } else {
     sets.select(found, approval, wanted)
   }
+}
+
+spec fn is_wanted(file: Output, wanted: [Kind]) -> Bool {
+  wanted.is_empty() or sets.has_a_kind(file, wanted)
 }
 
 fn run(options: Options) {
@@ -161,6 +187,8 @@ fn run(options: Options) {
         reported == made and listed_kinds == used_kinds and written == lists
       })
         and (any read_approval(_) returned given { given == used })
+        and (any kinds.parse(_) returned given { given == used_kinds })
+        and used_kinds.size == options.kinds.size
         and used.allows_others == options.allow_unapproved
         and history.were_read_to_the_end(options.tasks)
         and any read_history(_, _) returned listed {
@@ -169,7 +197,7 @@ fn run(options: Options) {
     }
   }
 
-  // Each file that a job names has one line in files.txt or one in skipped.txt, and never both.
+  // Each file that a job names is selected once or skipped once, and never both.
   claim before report.of(made, _) {
     any read_history(_, _) returned listed {
       every entry in listed {
@@ -182,14 +210,27 @@ fn run(options: Options) {
     }
   }
 
+  // Nothing is saved if a job names a file of two kinds, and each selected file is in one list.
+  claim before report.of(made, used_kinds) {
+    (any read_history(_, _) returned listed {
+      every entry in listed {
+        every name in entry.outputs { used_kinds.count(kind => kind.matches(name)) <= 1 }
+      }
+    })
+      and every file in made.selected {
+        used_kinds.is_empty() or used_kinds.count(kind => kind.matches(file.name)) == 1
+      }
+  }
+
   // A skipped file's attempt is reported in the state that the whole history gives it. It's said to
-  // have succeeded without listing the file just if it did.
-  claim before report.of(made, _) {
+  // have succeeded without listing the file just if it did, unless the file is of no kind.
+  claim before report.of(made, used_kinds) {
     any read_history(_, _) returned listed {
       every skip in made.skipped {
         attempts.has_true_state(skip.output.attempt, listed)
           and (skip.reason is :left_out)
-            == attempts.succeeded_without(skip.output.attempt, skip.output.name, listed)
+            == (attempts.succeeded_without(skip.output.attempt, skip.output.name, listed)
+              and is_wanted(skip.output, used_kinds))
       }
     }
   }

@@ -51,6 +51,8 @@ pub data Output {
 }
 
 pub fn Output.blocks(self) -> BlockSet {
+  claim every block: Block { result.has(block) == @has(block) }
+
   if @listing is :available(contents) { contents } else { BlockSet.of([]) }
 }
 

@@ -91,7 +91,7 @@ fn skipped_line(skipped: Skipped) -> Text {
 
   proof outputs.name_is_one_field(skipped.output.name)
   proof outputs.name_is_one_field(skipped.output.attempt.job)
-  if skipped.reason is :overlaps(other) {
+  if skipped.reason is :overlaps(other) | :set_overlaps(other) {
     proof outputs.name_is_one_field(other)
   }
 

@@ -135,7 +135,7 @@ pub fn assess(output: Output, approval: Approval) -> Assessment {
 
 // ## The terms of the claims
 
-spec fn is_usable(output: Output, approval: Approval) -> Bool {
+pub spec fn is_usable(output: Output, approval: Approval) -> Bool {
   output.attempt.state == :succeeded
     and not output.was_left_out
     and output.listing is :available(_)
@@ -145,7 +145,7 @@ spec fn is_usable(output: Output, approval: Approval) -> Bool {
     })
 }
 
-spec fn share_a_block(a: Output, b: Output) -> Bool {
+pub spec fn share_a_block(a: Output, b: Output) -> Bool {
   any block: Block { a.has(block) and b.has(block) }
 }
 
@@ -155,14 +155,16 @@ spec fn are_disjoint(files: [Output]) -> Bool {
   }
 }
 
-spec fn is_covered(files: [Output], block: Block) -> Bool {
+pub spec fn is_covered(files: [Output], block: Block) -> Bool {
   any file in files { file.has(block) }
 }
 
-spec fn is_at_least_as_new(a: Output, b: Output) -> Bool { a.attempt.is_at_least_as_new(b.attempt) }
+pub spec fn is_at_least_as_new(a: Output, b: Output) -> Bool {
+  a.attempt.is_at_least_as_new(b.attempt)
+}
 
 // True if the output is among the files, or gave way to one of them.
-spec fn is_represented(output: Output, files: [Output]) -> Bool {
+pub spec fn is_represented(output: Output, files: [Output]) -> Bool {
   any file in files {
     share_a_block(file, output) and is_at_least_as_new(file, output)
   }
@@ -182,7 +184,7 @@ spec fn is_true(skip: Skipped, selected: [Output], approval: Approval) -> Bool {
   }
 }
 
-spec fn is_unusable_for(reason: Reason, output: Output, approval: Approval) -> Bool {
+pub spec fn is_unusable_for(reason: Reason, output: Output, approval: Approval) -> Bool {
   match reason {
     :job_not_successful => output.attempt.state != :succeeded
     :left_out => output.attempt.state == :succeeded and output.was_left_out

@@ -1,10 +1,15 @@
 // An attempt's usable files of every kind are its set, which is selected or skipped whole. That's
 // what keeps each kind's list over the same blocks.
-import ./blocks { BlockSet }
+part proofs/sets
+
+import ./attempts { are_one_attempt }
+import ./blocks { Block, BlockSet, Span, covers }
 import ./coverage { Coverage }
 import ./kinds { Kind }
-import ./outputs { Attempt, Name, Output }
-import ./selection { Approval, Reason, Selection, Skipped }
+import ./outputs { Attempt, AttemptId, Name, Output }
+import ./selection {
+  Approval, Reason, Selection, Skipped, is_at_least_as_new, is_covered, share_a_block,
+}
 
 // `first_name` is the name among `files` that sorts first.
 data FileSet { attempt: Attempt, first_name: Name, files: List<Output> }
@@ -13,8 +18,71 @@ data FileSet { attempt: Attempt, first_name: Name, files: List<Output> }
 pub fn select(outputs: [Output], approval: Approval, kinds: [Kind]) -> Selection {
   require not kinds.is_empty()
 
+  spec eligible = outputs.filter(output => is_eligible(output, approval, kinds))
+
+  // No block is in two selected files of one kind.
+  claim every kind in kinds { is_disjoint(kind, result.selected) }
+
+  // Every kind has the same blocks, and takes each from the same attempt.
+  claim kinds_agree(result.selected, kinds) and has_one_source_per_block(result.selected)
+
+  // An approved block is in every kind's files or is to be run again, and never both. No other
+  // block is rerun.
+  claim every kind in kinds {
+    every block: Block {
+      result.rerun.has(block)
+        == (approval.blocks.has(block) and not kind_covers(kind, result.selected, block))
+    }
+  }
+
+  // Each selected file is usable and of some kind. Its set is complete, and is selected whole.
+  claim every file in result.selected {
+    eligible.has(file) and is_taken_whole(set_of(file, eligible), result.selected, kinds)
+  }
+
+  // A complete set only gives way to one that overlaps it and is at least as new.
+  claim every file in eligible { is_settled(set_of(file, eligible), result.selected, kinds) }
+
+  // Each output is selected or skipped, once, and nothing else is.
+  claim is_permutation(result.selected + selection.skipped_outputs(result.skipped), outputs)
+
+  // The reason that's given for skipping a file is true.
+  claim every skip in result.skipped {
+    if is_eligible(skip.output, approval, kinds) {
+      is_true_of_set(skip.reason, set_of(skip.output, eligible), result.selected, kinds)
+    } else {
+      is_true_of_file(skip.reason, skip.output, approval, kinds)
+    }
+  }
+
+  (candidates, unfit) = screen(outputs, approval, kinds)
+  prove identical(candidates, eligible)
+  prove every file in outputs { identical(set_of(file, candidates), set_of(file, eligible)) }
+  (chosen, passed_over) = choose(candidates, kinds)
+  proof each_is_accounted_for(chosen.files, passed_over, candidates)
+  prove every skip in passed_over { is_eligible(skip.output, approval, kinds) }
+  prove every skip in passed_over {
+    is_true_of_set(skip.reason, set_of(skip.output, eligible), chosen.files, kinds)
+  }
+
+  rerun = approval.blocks.without(chosen.coverage.blocks())
+  Selection { selected: chosen.files, skipped: unfit + passed_over, rerun }
+}
+
+// Separates the files that are in sets from those that are unusable or of no kind.
+fn screen(outputs: [Output], approval: Approval, kinds: [Kind]) -> (List<Output>, List<Skipped>) {
+  claim result.0 == outputs.filter(output => is_eligible(output, approval, kinds))
+  claim is_permutation(result.0 + selection.skipped_outputs(result.1), outputs)
+  claim every skip in result.1 {
+    not is_eligible(skip.output, approval, kinds)
+      and is_true_of_file(skip.reason, skip.output, approval, kinds)
+  }
+
   var candidates = List<Output>(), skipped = List<Skipped>()
-  for output in outputs {
+  for at, output in outputs {
+    invariant candidates == outputs[..at].filter(done => is_eligible(done, approval, kinds))
+    invariant is_permutation(candidates + selection.skipped_outputs(skipped), outputs[..at])
+
     if find_fault(output, approval, kinds) is some(reason) {
       skipped.push(Skipped { output, reason })
     } else {
@@ -22,49 +90,185 @@ pub fn select(outputs: [Output], approval: Approval, kinds: [Kind]) -> Selection
     }
   }
 
-  var chosen = Chosen { files: [], coverage: Coverage.new() }
-  for set in newest_sets_first(candidates) {
-    if (find_flaw(set.files, kinds) else chosen.find_obstacle(set.files)) is some(reason) {
-      skipped.append(set.files.map(output => Skipped { output, reason }))
-    } else {
-      chosen.add(set.files, kinds[0])
-    }
-  }
-
-  rerun = approval.blocks.without(chosen.coverage.blocks())
-  Selection { selected: chosen.files, skipped, rerun }
+  (candidates, skipped)
 }
 
 // Returns why a file is in no set, or none if it's in its attempt's.
 fn find_fault(output: Output, approval: Approval, kinds: [Kind]) -> Reason? {
+  claim (result is none) == is_eligible(output, approval, kinds)
+  claim if result is some(reason) { is_true_of_file(reason, output, approval, kinds) }
+
   if not kinds.any(kind => kind.matches(output.name)) { return :no_kind }
   if selection.assess(output, approval) is :unusable(reason) { reason } else { none }
 }
 
+fn choose(candidates: [Output], kinds: [Kind]) -> (Chosen, List<Skipped>) {
+  require not kinds.is_empty()
+  claim every kind in kinds { is_disjoint(kind, result.0.files) }
+  claim kinds_agree(result.0.files, kinds) and has_one_source_per_block(result.0.files)
+  claim every file in result.0.files {
+    is_taken_whole(set_of(file, candidates), result.0.files, kinds)
+  }
+
+  claim every file in candidates { is_settled(set_of(file, candidates), result.0.files, kinds) }
+  claim is_permutation(result.0.files + selection.skipped_outputs(result.1), candidates)
+  claim every skip in result.1 {
+    is_true_of_set(skip.reason, set_of(skip.output, candidates), result.0.files, kinds)
+  }
+
+  var chosen = Chosen { files: [], coverage: Coverage.new() }, skipped = List<Skipped>()
+  sets = newest_sets_first(candidates)
+  for at, set in sets {
+    invariant every kind in kinds { is_disjoint(kind, chosen.files) }
+    invariant kinds_agree(chosen.files, kinds)
+    invariant has_one_source_per_block(chosen.files)
+    invariant every file in chosen.files {
+      is_taken_whole(set_of(file, candidates), chosen.files, kinds)
+    }
+
+    // Whichever file is in a later set's way is at least as new as that set.
+    invariant every file in chosen.files {
+      every later in sets[at..] { file.attempt.is_at_least_as_new(later.attempt) }
+    }
+
+    invariant is_permutation(
+      chosen.files + selection.skipped_outputs(skipped),
+      all_files(sets[..at]),
+    )
+    invariant every skip in skipped {
+      is_true_of_set(skip.reason, set_of(skip.output, candidates), chosen.files, kinds)
+    }
+
+    spec passed_over = selection.skipped_outputs(skipped)
+    proof either_side_grows(chosen.files, passed_over, all_files(sets[..at]), set.files)
+    prove all_files(sets[..at + 1]) == all_files(sets[..at]) + set.files
+    if (find_flaw(set.files, kinds) else chosen.find_obstacle(set.files)) is some(reason) {
+      prove every file in chosen.files {
+        every member in set.files { is_at_least_as_new(file, member) }
+      }
+
+      prove is_true_of_set(reason, set.files, chosen.files, kinds) by {
+        reason_is_true(reason, set.files, chosen.files, kinds)
+      }
+
+      skipped.append(set.files.map(output => Skipped { output, reason }))
+      prove selection.skipped_outputs(skipped) == passed_over + set.files
+    } else {
+      prove is_complete(set.files, kinds)
+      spec earlier = chosen.files
+      chosen.add(set.files, kinds[0])
+      proof stays_whole(earlier, set, candidates, kinds)
+    }
+  }
+
+  proof each_is_accounted_for(chosen.files, skipped, candidates)
+  prove every skip in skipped {
+    is_settled(set_of(skip.output, candidates), chosen.files, kinds)
+  } by {
+    true_reason_settles(skip.reason, set_of(skip.output, candidates), chosen.files, kinds)
+  }
+
+  (chosen, skipped)
+}
+
 // Ties go by name, so that the order of the history's pages doesn't matter.
 fn newest_sets_first(candidates: [Output]) -> List<FileSet> {
-  var sets = candidates.group_by(file => file.attempt.id()).map((_, files) => FileSet.of(files))
+  claim is_permutation(all_files(result), candidates)
+  claim every set in result { is_one_set(set, candidates) }
+  claim every i in 0..result.size {
+    every j in i..result.size { result[i].attempt.is_at_least_as_new(result[j].attempt) }
+  }
+
+  var sets = by_attempt(candidates)
+  spec unsorted = sets
   sets.sort_by(set => set.first_name[..])
   sets.sort_with((a, b) => a.attempt.recency() > b.attempt.recency())
+  proof sorting_keeps_files(unsorted, sets)
+  sets
+}
+
+fn by_attempt(candidates: [Output]) -> List<FileSet> {
+  claim is_permutation(all_files(result), candidates)
+  claim every set in result { is_one_set(set, candidates) }
+
+  groups = candidates.group_by(file => file.attempt.id())
+  sets = groups.map((_, files) => FileSet.of(files))
+  prove every wanted: Output {
+    all_files(sets).count_of(wanted) == candidates.count_of(wanted)
+  } by {
+    grouping_keeps_file(candidates, groups, sets, wanted)
+  }
+
+  prove every id, group in groups {
+    every member in group { member.attempt.id() == id }
+  }
+
+  prove every id, group in groups {
+    every member in group { group == set_of(member, candidates) }
+  } by {
+    filter_same(
+      candidates,
+      file => file.attempt.id() == id,
+      file => are_one_attempt(file.attempt, member.attempt),
+    )
+  }
+
   sets
 }
 
 fn FileSet.of(files: [Output]) -> FileSet {
+  claim result.files == files and any file in files { file.attempt == result.attempt }
+
   first = files.min_by(file => file.name[..]) else panic("a group is never empty")
   FileSet { attempt: first.attempt, first_name: first.name, files }
 }
 
 // The files of the sets that are selected so far.
-data Chosen { files: List<Output>, coverage: Coverage }
+type Chosen { files: List<Output>, coverage: Coverage }
+  // The coverage has just the files' blocks, and knows a file that has each.
+  claim every block: Block { @coverage.has(block) == is_covered(@files, block) }
+  claim every file: Size {
+    every block: Block {
+      if @coverage.gives(file, block) { file < @files.size and @files[file].has(block) }
+    }
+  }
 
 fn Chosen.find_obstacle(self, set: [Output]) -> Reason? {
+  claim if result is some(reason) {
+    any file in @files {
+      reason == :set_overlaps(file.name) and any member in set { share_a_block(file, member) }
+    }
+  } else {
+    every block: Block { not (is_covered(set, block) and is_covered(@files, block)) }
+  }
+
   winner = try @coverage.find_overlap(blocks_of(set))
   :set_overlaps(@files[winner].name)
 }
 
 // Any one kind of a complete set has each of the set's blocks once, so `lead` stands for them all.
 fn Chosen.add(edit self, set: [Output], lead: Kind) {
-  for file in set {
+  proved require is_disjoint(lead, set)
+  proved require every block: Block {
+    if is_covered(set, block) {
+      kind_covers(lead, set, block) and not is_covered(@files, block)
+    }
+  }
+
+  claim @files == old @files + set
+
+  for at, file in set {
+    invariant @files == old @files + set[..at]
+    invariant every block: Block {
+      @coverage.has(block) == (is_covered(old @files, block) or kind_covers(lead, set[..at], block))
+    }
+
+    invariant every other: Size {
+      every block: Block {
+        if @coverage.gives(other, block) { other < @files.size and @files[other].has(block) }
+      }
+    }
+
     if lead.matches(file.name) { @coverage.add(@files.size, file.blocks()) }
     @files.push(file)
   }
@@ -72,12 +276,15 @@ fn Chosen.add(edit self, set: [Output], lead: Kind) {
 
 // Returns why these files aren't a complete set, or none if they are.
 fn find_flaw(files: [Output], kinds: [Kind]) -> Reason? {
+  claim (result is none) == is_complete(files, kinds)
+  claim if result is some(reason) { is_first_flaw(reason, files, kinds) }
+
   for kind in kinds {
     if not files.any(file => kind.matches(file.name)) { return :kind_missing(kind.name) }
   }
 
   for kind in kinds {
-    if has_overlap(kind.files_among(files)) { return :kind_overlaps(kind.name) }
+    if has_overlap(kind, files) { return :kind_overlaps(kind.name) }
   }
 
   whole = blocks_of(files)
@@ -88,9 +295,15 @@ fn find_flaw(files: [Output], kinds: [Kind]) -> Reason? {
   none
 }
 
-fn has_overlap(files: [Output]) -> Bool {
+fn has_overlap(kind: Kind, files: [Output]) -> Bool {
+  claim result == not is_disjoint(kind, files)
+
   var coverage = Coverage.new()
   for at, file in files {
+    invariant is_disjoint(kind, files[..at])
+    invariant every block: Block { coverage.has(block) == kind_covers(kind, files[..at], block) }
+
+    if not kind.matches(file.name) { continue }
     contents = file.blocks()
     if coverage.find_overlap(contents) is not none { return true }
     coverage.add(at, contents)
@@ -100,5 +313,124 @@ fn has_overlap(files: [Output]) -> Bool {
 }
 
 fn blocks_of(files: [Output]) -> BlockSet {
-  BlockSet.of(files.flat_map(file => file.blocks().spans))
+  claim every block: Block { result.has(block) == is_covered(files, block) }
+
+  var spans = List<Span>()
+  for at, file in files {
+    invariant every block: Block { covers(spans, block) == is_covered(files[..at], block) }
+
+    spans.extend(file.blocks().spans)
+  }
+
+  BlockSet.of(spans)
+}
+
+// ## The terms of the claims
+
+pub spec fn has_a_kind(file: Output, kinds: [Kind]) -> Bool {
+  any kind in kinds { kind.matches(file.name) }
+}
+
+spec fn is_eligible(file: Output, approval: Approval, kinds: [Kind]) -> Bool {
+  has_a_kind(file, kinds) and selection.is_usable(file, approval)
+}
+
+spec fn set_of(file: Output, eligible: [Output]) -> [Output] {
+  eligible.filter(other => are_one_attempt(other.attempt, file.attempt))
+}
+
+spec fn is_present(kind: Kind, files: [Output]) -> Bool {
+  any file in files { kind.matches(file.name) }
+}
+
+spec fn kind_covers(kind: Kind, files: [Output], block: Block) -> Bool {
+  any file in files { kind.matches(file.name) and file.has(block) }
+}
+
+spec fn is_disjoint(kind: Kind, files: [Output]) -> Bool {
+  every i in 0..files.size {
+    every j in 0..i {
+      not (kind.matches(files[i].name)
+        and kind.matches(files[j].name)
+        and share_a_block(files[i], files[j]))
+    }
+  }
+}
+
+// True if a block that any of the files has is in a file of each kind.
+spec fn kinds_agree(files: [Output], kinds: [Kind]) -> Bool {
+  every kind in kinds {
+    every block: Block {
+      if is_covered(files, block) { kind_covers(kind, files, block) }
+    }
+  }
+}
+
+spec fn has_one_source_per_block(files: [Output]) -> Bool {
+  every a in files {
+    every b in files {
+      if share_a_block(a, b) { are_one_attempt(a.attempt, b.attempt) }
+    }
+  }
+}
+
+spec fn is_complete(set: [Output], kinds: [Kind]) -> Bool {
+  (every kind in kinds { is_present(kind, set) and is_disjoint(kind, set) })
+    and kinds_agree(set, kinds)
+}
+
+spec fn is_taken_whole(set: [Output], selected: [Output], kinds: [Kind]) -> Bool {
+  opaque
+
+  is_complete(set, kinds) and every member in set { selected.has(member) }
+}
+
+spec fn displaces(file: Output, set: [Output]) -> Bool {
+  any member in set {
+    share_a_block(file, member) and is_at_least_as_new(file, member)
+  }
+}
+
+// True unless the set is complete and was passed over with nothing in its way.
+spec fn is_settled(set: [Output], selected: [Output], kinds: [Kind]) -> Bool {
+  opaque
+
+  not is_complete(set, kinds)
+    or is_taken_whole(set, selected, kinds)
+    or any file in selected { displaces(file, set) }
+}
+
+// Having no kind comes ahead of any other reason, and being left out of a success comes next.
+spec fn is_true_of_file(reason: Reason, file: Output, approval: Approval, kinds: [Kind]) -> Bool {
+  if not has_a_kind(file, kinds) { return reason is :no_kind }
+  if selection.is_unusable_for(:left_out, file, approval) { return reason is :left_out }
+  selection.is_unusable_for(reason, file, approval)
+}
+
+spec fn is_true_of_set(reason: Reason, set: [Output], selected: [Output], kinds: [Kind]) -> Bool {
+  opaque
+
+  if reason is :set_overlaps(name) {
+    is_complete(set, kinds) and any file in selected { file.name == name and displaces(file, set) }
+  } else {
+    is_first_flaw(reason, set, kinds)
+  }
+}
+
+spec fn is_first_flaw(reason: Reason, set: [Output], kinds: [Kind]) -> Bool {
+  if kinds.find_where(kind => not is_present(kind, set)) is some(at) {
+    reason is :kind_missing(name) and name == kinds[at].name
+  } else if kinds.find_where(kind => not is_disjoint(kind, set)) is some(at) {
+    reason is :kind_overlaps(name) and name == kinds[at].name
+  } else {
+    reason is :kinds_differ and not kinds_agree(set, kinds)
+  }
+}
+
+spec fn all_files(sets: [FileSet]) -> [Output] { sets.flat_map(set => set.files) }
+
+spec fn is_one_set(set: FileSet, eligible: [Output]) -> Bool {
+  every file in set.files {
+    are_one_attempt(file.attempt, set.attempt) and identical(set.files, set_of(file, eligible))
+  }
 }
