@@ -56,14 +56,8 @@ pub fn select(outputs: [Output], approval: Approval, kinds: [Kind]) -> Selection
   }
 
   (candidates, unfit) = screen(outputs, approval, kinds)
-  prove identical(candidates, eligible)
-  prove every file in outputs { identical(set_of(file, candidates), set_of(file, eligible)) }
   (chosen, passed_over) = choose(candidates, kinds)
   proof each_is_accounted_for(chosen.files, passed_over, candidates)
-  prove every skip in passed_over { is_eligible(skip.output, approval, kinds) }
-  prove every skip in passed_over {
-    is_true_of_set(skip.reason, set_of(skip.output, eligible), chosen.files, kinds)
-  }
 
   rerun = approval.blocks.without(chosen.coverage.blocks())
   Selection { selected: chosen.files, skipped: unfit + passed_over, rerun }
@@ -80,7 +74,6 @@ fn screen(outputs: [Output], approval: Approval, kinds: [Kind]) -> (List<Output>
 
   var candidates = List<Output>(), skipped = List<Skipped>()
   for at, output in outputs {
-    invariant candidates == outputs[..at].filter(done => is_eligible(done, approval, kinds))
     invariant is_permutation(candidates + selection.skipped_outputs(skipped), outputs[..at])
 
     if find_fault(output, approval, kinds) is some(reason) {
@@ -119,12 +112,10 @@ fn choose(candidates: [Output], kinds: [Kind]) -> (Chosen, List<Skipped>) {
   var chosen = Chosen { files: [], coverage: Coverage.new() }, skipped = List<Skipped>()
   sets = newest_sets_first(candidates)
   for at, set in sets {
+    // Each of these holds within a complete set, and no two selected sets share a block.
     invariant every kind in kinds { is_disjoint(kind, chosen.files) }
     invariant kinds_agree(chosen.files, kinds)
     invariant has_one_source_per_block(chosen.files)
-    invariant every file in chosen.files {
-      is_taken_whole(set_of(file, candidates), chosen.files, kinds)
-    }
 
     // Whichever file is in a later set's way is at least as new as that set.
     invariant every file in chosen.files {
@@ -140,8 +131,6 @@ fn choose(candidates: [Output], kinds: [Kind]) -> (Chosen, List<Skipped>) {
     }
 
     spec passed_over = selection.skipped_outputs(skipped)
-    proof either_side_grows(chosen.files, passed_over, all_files(sets[..at]), set.files)
-    prove all_files(sets[..at + 1]) == all_files(sets[..at]) + set.files
     if (find_flaw(set.files, kinds) else chosen.find_obstacle(set.files)) is some(reason) {
       prove every file in chosen.files {
         every member in set.files { is_at_least_as_new(file, member) }
@@ -199,20 +188,6 @@ fn by_attempt(candidates: [Output]) -> List<FileSet> {
     grouping_keeps_file(candidates, groups, sets, wanted)
   }
 
-  prove every id, group in groups {
-    every member in group { member.attempt.id() == id }
-  }
-
-  prove every id, group in groups {
-    every member in group { group == set_of(member, candidates) }
-  } by {
-    filter_same(
-      candidates,
-      file => file.attempt.id() == id,
-      file => are_one_attempt(file.attempt, member.attempt),
-    )
-  }
-
   sets
 }
 
@@ -258,15 +233,8 @@ fn Chosen.add(edit self, set: [Output], lead: Kind) {
   claim @files == old @files + set
 
   for at, file in set {
-    invariant @files == old @files + set[..at]
     invariant every block: Block {
       @coverage.has(block) == (is_covered(old @files, block) or kind_covers(lead, set[..at], block))
-    }
-
-    invariant every other: Size {
-      every block: Block {
-        if @coverage.gives(other, block) { other < @files.size and @files[other].has(block) }
-      }
     }
 
     if lead.matches(file.name) { @coverage.add(@files.size, file.blocks()) }

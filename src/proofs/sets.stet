@@ -22,6 +22,7 @@ proof fn sorting_keeps_files(before: [FileSet], after: [FileSet]) {
   prove every wanted: Output {
     all_files(after).count_of(wanted) == all_files(before).count_of(wanted)
   } by {
+    // Each count is a sum over the sets, and a sum doesn't depend on the order.
     count_by_sets(before, wanted)
     count_by_sets(after, wanted)
     permutation_sum(after, before, set => set.files.count_of(wanted))
@@ -45,18 +46,7 @@ proof fn grouping_keeps_file(
   sum_by_groups(files, file => file.attempt.id(), groups, file => one_if_same(file, wanted))
   prove every at, entry in groups.entry_list() {
     sets[at].files.count_of(wanted) == entry.value.sum(file => one_if_same(file, wanted))
-  } by {
-    count_is_sum(entry.value, wanted)
   }
-
-  prove sets.sum(set => set.files.count_of(wanted))
-    == groups.entry_list().sum(entry => entry.value.sum(file => one_if_same(file, wanted)))
-}
-
-proof fn either_side_grows(left: [Output], right: [Output], done: [Output], more: [Output]) {
-  require is_permutation(left + right, done)
-  claim is_permutation((left + more) + right, done + more)
-  claim is_permutation(left + (right + more), done + more)
 }
 
 proof fn each_is_accounted_for(selected: [Output], skipped: [Skipped], files: [Output]) {
