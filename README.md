@@ -35,7 +35,29 @@ and creates or replaces the folder lists/:
   list before you've set the servers up. A message about a run's ranges gives the run's number.
 - It exits with 0 if it saved the lists, even with blocks left to run, 1 if a server failed, 2 for a
   wrong option, setting or approved list, and 3 if it couldn't save. After 3 the lists are the old ones,
-  or all three are new if the disk failed at the very end.
+  or all of them are new if the disk failed at the very end.
+
+### A list for each kind of output
+If each job writes several files with the same blocks, give `--kind NAME=PATTERN` once for each kind:
+
+    out/collisions --approved approved.json --out lists \
+        --kind 'tree=*/t*.root' --kind 'hist=*/h*.root' zpeak
+
+In place of files.txt, that writes files-tree.txt and files-hist.txt, which have exactly the same
+blocks. The summary counts each block once, and gains a line for each kind, such as
+`Kind tree: 3 selected`.
+
+- NAME is 1 to 32 characters from a–z, 0–9 and `_`. PATTERN has to match a file's whole name, and case
+  matters. Only `*` is special. It stands for any characters, including `/`, so `*/t*.root` also matches
+  /store/tmp/h1.root.
+- If a job names a file that matches two kinds, the command exits with 2 and keeps your lists. A file of
+  no kind, such as a log, is skipped.
+- An attempt's usable files of those kinds are its *set*, which is selected or skipped whole, newest
+  first. It has to be *complete*: it has a file of each kind, no two files of one kind overlap, and every
+  kind has the same blocks.
+- If a kind matches no file, there's a warning. No set is then complete, so every block is to be run again.
+- The save removes an old files.txt. If `--out` holds the list of a kind that you don't give now, it's
+  refused, so remove that list or use another folder.
 
 ## What it asks the servers
 Both have to answer with the status 200. Any other, even 202 or 206, is a failure.
@@ -59,19 +81,31 @@ has to answer for each one, with a `status` of `available`, `unavailable` or `un
 
 ## What's proved and what's tested
 These are **proved** of the lists that the command saves. The proofs begin with the approved list, the
-history's pages and the catalog's replies once they've been read from JSON, and end with the three texts
+history's pages and the catalog's replies once they've been read from JSON, and end with the texts
 that are handed over to be saved.
 
 Of the selection:
-- No block is in two selected files.
 - Every approved block is either in a selected file or among those to run again, and never both. No
   other block is to be run again.
 - A selected file is usable: its attempt succeeded and listed it, the catalog has it as available, and
   it has an approved block. It has no unapproved one, unless you allowed that.
-- A usable file is only passed over for a selected one that overlaps it and is at least as new.
 - Every file that a job names is either selected or skipped, just once, and no other file is. The
   reason for skipping it is true. It says queued or running only of an attempt that's never listed as
   finished.
+
+Without `--kind`:
+- No block is in two selected files.
+- A usable file is only passed over for a selected one that overlaps it and is at least as new.
+
+With `--kind`, given which names each kind matches:
+- No block is in two selected files of one kind.
+- Every kind's list has exactly the same blocks, and takes each from the same attempt. An approved block
+  is in all of them or on the rerun list, never both.
+- A set is selected whole or not at all, and only if it's complete. A complete set is only passed over
+  for a selected one that overlaps it and is at least as new.
+- A file of no kind is skipped for that, ahead of any other reason. An incomplete set's files get the
+  first of its flaws, for the first kind that has it.
+- Nothing is saved if a job names a file of two kinds, and each selected file is in just one kind's list.
 
 Of what it's made from:
 - Nothing is saved until each task's pages have been followed to one that says it's the last, and the
@@ -85,10 +119,10 @@ Of what it's made from:
   files, whichever it lists.
 
 Of the texts:
-- files.txt has a line for each selected file's name, and no other. skipped.txt has one line for each
-  skipped file, which begins with its name.
+- files.txt has a line for each selected file's name, and no other. So has a kind's list, for the files
+  of that kind. skipped.txt has one line for each skipped file, which begins with its name.
 - rerun.json has each range to run again once, under its own run's number.
-- There's at most one save, which gets all three, and nothing else in the program changes a file.
+- There's at most one save, which gets all of them, and nothing else in the program changes a file.
 - A run that isn't killed and doesn't crash exits with 0 if its save succeeded, and only then. That
   leaves out one that ends at its command line, as with `--help`.
 
@@ -98,19 +132,22 @@ These are **only tested**:
 - Making the HTTP calls, and reading the replies and the approved list from JSON. That includes that a
   failed call or a reply that's cut short is an error, and isn't read as an empty one, and that a
   missing `next` isn't read as a null.
+- Reading each `--kind`, and which names its pattern matches.
 - That the command saves anything at all when its servers work, and each failure's code and message.
-- Which of two equally new files that overlap is selected, the order of the lines, how a line of
-  skipped.txt words its attempt and its reason, the summary and the warning. So is that rerun.json reads
+- Which of two equally new files or sets that overlap is selected, the order of the lines, how a line of
+  skipped.txt words its attempt and its reason, the summary and the warnings. So is that rerun.json reads
   back as an approved list.
 - The save itself: that each text goes to its own file in `--out`, that no other file is replaced, and
-  that the three are all old or all new, with simulated kills, power cuts and two runs at once.
+  that the lists are all old or all new, with simulated kills, power cuts and two runs at once.
 
-The whole command is compared with a plain model on generated histories, and is run against servers that
-fail, answer late or answer only some of its calls.
+The whole command is compared with a plain model on generated histories, with and without kinds, and is
+run against servers that fail, answer late or answer only some of its calls.
 
 Nothing checks that the servers tell the truth, or that the history's pages leave no record out. The
 command can't see a file being written over by an attempt that never lists it. If the catalog has that
 file as available, it may still be selected as the older attempt's.
 
 A script checks the built program on 108,000 attempts over 500,000 blocks, which takes about 3 s and
-190 MB. Ten times as much took 33 s and 1.6 GB. It has only been run against stand-ins for the servers.
+190 MB. Ten times as much took 33 s and 1.6 GB. The script then adds trees and logs, for 378,000 files, and
+gives two kinds, which takes about 9 s and 480 MB. Six times as much took 55 s and 2.8 GB. It has only
+been run against stand-ins for the servers.
