@@ -1,7 +1,10 @@
 # Notes
 
 ## Open questions
-None.
+- With `--kind`, should a listed file survive a retry that writes over another file of its set? Say that
+  I list only t1, and a retry names h1 again. Then h1 is the retry's (rule 9), and t1's set is incomplete
+  (rule 13). Selecting t1 would take its blocks from two attempts (rule 12), so it's skipped with a
+  warning, though I've listed no file of that retry. That's the one exception to rule 14.
 
 ## Rules that must always hold
 1. No collision is counted twice: no block is in two selected files. With `--kind`, no block is in two
@@ -9,8 +12,10 @@ None.
 2. Every approved block is either in a selected file or on the rerun list, and never both. Nothing
    else is on the rerun list.
 3. A file is selected only if the catalog says that it's available, whatever its job claims.
-4. A usable file is passed over only for a selected one that overlaps it and is at least as new. With
-   `--kind`, that holds of a complete set in place of a usable file.
+4. A usable file is passed over only for a selected one that overlaps it and ranks at least as high. A
+   file that `--keep` lists ranks above one that it doesn't, and otherwise the newer one does. With
+   `--kind`, that holds of a complete set in place of a usable file, and a set is listed if any of its
+   files is.
 5. No unapproved block gets into my analysis, unless I allow it.
 6. A server that fails or answers only in part never passes for missing data: I get an error, and
    keep the lists that I had.
@@ -25,6 +30,9 @@ None.
 12. Every kind's list has exactly the same blocks, and takes each from the same attempt. An approved
     block is in all of them or on the rerun list, never both.
 13. With `--kind`, an attempt's set is selected or skipped whole, and is selected only if it's complete.
+14. A retry that I haven't listed a file of never pushes out a file that I keep.
+15. If I keep the file lists that were just saved, and nothing else has changed, the same files are
+    selected again.
 
 ## Other rules
 - The two servers have the APIs that README.md gives.
@@ -39,7 +47,7 @@ None.
 - An older attempt is taken never to write over a newer one's file. So a retry's file is selected even
   while an older attempt that names it is still running.
 - A newer attempt wins even if an older one covers more. If a job was split and only one half succeeded,
-  that half is selected and the other is run again, though the old file has both.
+  that half is selected and the other is run again, though the old file has both, unless that's listed.
 - The newer attempt is the one submitted later, and then the one with the higher attempt number.
   Times are compared to the microsecond. Between files that still tie, the name that sorts first wins.
 - A file that several attempts name belongs to the newest, which may have written over it. So it's
@@ -67,6 +75,19 @@ None.
   of no kind isn't in the set, so its name doesn't count.
 - In `its attempt overlaps FILE`, FILE is the selected file of the first kind that has the lowest block
   that the set shares with those already selected.
+- `--keep` only changes which file or set wins an overlap. A listed file that's unusable, of no kind or
+  in an incomplete set is skipped for its usual reason. That includes one whose name a newer attempt
+  that hasn't succeeded uses again. If that attempt has succeeded, the name is selected as its file.
+- Between listed files or sets that overlap, the newer wins, and ties go as usual. It doesn't matter how
+  many of a set's files are listed, or in which FILE.
+- Listing one file of a set selects all of it, but `Kept:` counts only listed names. A listed file that's
+  unusable or of no kind isn't in its attempt's set, so it does nothing for that set.
+- A line of a FILE is blank if it has only whitespace. Just one carriage return is dropped from a line's
+  end. A byte-order mark is part of the first name, since a file's name may begin with one.
+- The warnings about listed names come after any others, in the order of the names' bytes. Each shows
+  the whole name, with control characters escaped.
+- Each FILE is read once, before the servers are asked. What another command saves to it after that
+  isn't kept.
 - A queued or running job covers nothing. If there's one and the rerun list isn't empty, a warning on
   standard error says so.
 - Run and block numbers are whole numbers from 0 to 2^63 - 1. Ranges that are read may overlap and
