@@ -1,0 +1,25 @@
+import ./outputs { Attempt, Name }
+
+test "blank lines are ignored, and so is a carriage return at a line's end" {
+  expect parse(each("", "\n", "\r\n", "\r", " \t\r\n\n")).is_empty()
+  expect parse(each("a\nb\n", "a\nb", "a\r\n\r\nb\r", "\na\n \nb\n\n")) == ["a", "b"]
+}
+
+test "otherwise a line is the exact name" {
+  name: Str = each(" a", "a ", "b c", "#a", "*", "a\tb", "a\rb", "a\r", "\u{feff}a", "é")
+  expect parse("{name}\r\n") == [name]
+}
+
+test "any names that are written one to a line read back" (names: List<Name>) {
+  expect parse(names.map(name => "{name}\n").join("")) == names.map(name => "{name}")
+}
+
+fn file(name: Str) -> Output {
+  attempt = Attempt { task: "t", job: "1", number: 0, submitted: Moment.epoch(), state: :succeeded }
+  Output { name, attempt, listing: :unknown }
+}
+
+test "the names that weren't selected are sorted, and each comes once" {
+  listed = Set.of(parse("z\nb\na\nB\nz\n"))
+  expect not_selected(listed, [file("c"), file("b")]) == ["B", "a", "z"]
+}
