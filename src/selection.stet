@@ -29,9 +29,9 @@ pub data Skipped { output: Output, reason: Reason }
 
 pub data Selection { selected: List<Output>, skipped: List<Skipped>, rerun: BlockSet }
 
-// Takes the outputs from newest to oldest, and keeps each usable one that overlaps none kept so
-// far.
-pub fn select(outputs: [Output], approval: Approval) -> Selection {
+// Takes the outputs that `keep` names and then the rest, each from newest to oldest, and selects
+// each usable one that overlaps none selected so far.
+pub fn select(outputs: [Output], approval: Approval, keep: Set<Text> = Set()) -> Selection {
   // No block is in two selected files.
   claim are_disjoint(result.selected)
 
@@ -44,16 +44,16 @@ pub fn select(outputs: [Output], approval: Approval) -> Selection {
   // Each selected file is one of the outputs, and is fit to use.
   claim every file in result.selected { outputs.has(file) and is_usable(file, approval) }
 
-  // A usable file only gives way to one that overlaps it and is at least as new.
+  // A usable file only gives way to one that overlaps it and ranks at least as high.
   claim every output in outputs {
-    if is_usable(output, approval) { is_represented(output, result.selected) }
+    if is_usable(output, approval) { is_represented(output, result.selected, keep) }
   }
 
   // Each output is selected or skipped, once, and nothing else is.
   claim is_permutation(result.selected + skipped_outputs(result.skipped), outputs)
 
   // The reason that's given for skipping a file is true.
-  claim every skip in result.skipped { is_true(skip, result.selected, approval) }
+  claim every skip in result.skipped { is_true(skip, result.selected, approval, keep) }
 
   // A file that a success left out is skipped for that, whatever the catalog says.
   claim every skip in result.skipped {
@@ -61,7 +61,7 @@ pub fn select(outputs: [Output], approval: Approval) -> Selection {
   }
 
   var selected = List<Output>(), skipped = List<Skipped>(), coverage = Coverage.new()
-  candidates = newest_first(outputs)
+  candidates = by_rank(outputs, keep)
   for at, output in candidates {
     // The coverage has just the selected files' blocks, and knows which file has each.
     invariant every block: Block { coverage.has(block) == is_covered(selected, block) }
@@ -71,20 +71,20 @@ pub fn select(outputs: [Output], approval: Approval) -> Selection {
       }
     }
 
-    // Whichever file is in a later output's way is at least as new as that output.
+    // Whichever file is in a later output's way ranks at least as high as that output.
     invariant every file in selected {
-      every later in candidates[at..] { is_at_least_as_new(file, later) }
+      every later in candidates[at..] { ranks_as_high(file, later, keep) }
     }
 
     // Each usable output so far was selected, or gave way to a file that was.
     invariant every done in candidates[..at] {
-      if is_usable(done, approval) { is_represented(done, selected) }
+      if is_usable(done, approval) { is_represented(done, selected, keep) }
     }
 
     invariant is_permutation(selected + skipped_outputs(skipped), candidates[..at])
 
     // A selected file stays selected, so a reason that names it stays true.
-    invariant every skip in skipped { is_true(skip, selected, approval) }
+    invariant every skip in skipped { is_true(skip, selected, approval, keep) }
 
     match assess(output, approval) {
       :unusable(reason) => skipped.push(Skipped { output, reason })
@@ -101,14 +101,17 @@ pub fn select(outputs: [Output], approval: Approval) -> Selection {
 }
 
 // Ties go by name, so that the order of the history's pages doesn't matter.
-fn newest_first(outputs: [Output]) -> List<Output> {
+fn by_rank(outputs: [Output], keep: Set<Text>) -> List<Output> {
   claim is_permutation(result, outputs)
   claim every i in 0..result.size {
-    every j in i..result.size { is_at_least_as_new(result[i], result[j]) }
+    every j in i..result.size { ranks_as_high(result[i], result[j], keep) }
   }
 
   var in_order = outputs.sorted_by(output => output.name[..])
-  in_order.sort_with((a, b) => a.attempt.recency() > b.attempt.recency())
+  in_order.sort_with((a, b) => {
+    (keep.has(a.name), a.attempt.recency()) > (keep.has(b.name), b.attempt.recency())
+  })
+
   in_order
 }
 
@@ -163,21 +166,26 @@ pub spec fn is_at_least_as_new(a: Output, b: Output) -> Bool {
   a.attempt.is_at_least_as_new(b.attempt)
 }
 
+// A listed file ranks above one that isn't, and otherwise the newer one does.
+spec fn ranks_as_high(a: Output, b: Output, keep: Set<Text>) -> Bool {
+  if keep.has(a.name) == keep.has(b.name) { is_at_least_as_new(a, b) } else { keep.has(a.name) }
+}
+
 // True if the output is among the files, or gave way to one of them.
-pub spec fn is_represented(output: Output, files: [Output]) -> Bool {
+pub spec fn is_represented(output: Output, files: [Output], keep: Set<Text>) -> Bool {
   any file in files {
-    share_a_block(file, output) and is_at_least_as_new(file, output)
+    share_a_block(file, output) and ranks_as_high(file, output, keep)
   }
 }
 
 pub spec fn skipped_outputs(skipped: [Skipped]) -> [Output] { skipped.map(skip => skip.output) }
 
-spec fn is_true(skip: Skipped, selected: [Output], approval: Approval) -> Bool {
+spec fn is_true(skip: Skipped, selected: [Output], approval: Approval, keep: Set<Text>) -> Bool {
   if skip.reason is :overlaps(name) {
     is_usable(skip.output, approval) and any file in selected {
       file.name == name
         and share_a_block(file, skip.output)
-        and is_at_least_as_new(file, skip.output)
+        and ranks_as_high(file, skip.output, keep)
     }
   } else {
     is_unusable_for(skip.reason, skip.output, approval)

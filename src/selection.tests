@@ -75,15 +75,49 @@ test "where unapproved blocks are allowed, two files still can't share one" {
   expect selection.rerun == in_run_1([(6, 9)])
 }
 
+fn select_keeping(files: [Output], names: [Text]) -> Selection {
+  select(files, first_hundred(), Set.of(names))
+}
+
+test "a listed file displaces a newer one, which then doesn't stand in another's way" {
+  files = [
+    output("a", 0, holding(1, 10)),
+    output("b", 1, holding(11, 20)),
+    output("wide", 2, holding(1, 30)),
+  ]
+  selection = select_keeping(files, ["a"])
+  expect selection.names() == ["a", "b"] and selection.reasons() == [:overlaps("a")]
+  expect selection.rerun == in_run_1([(21, 100)])
+}
+
+test "of two listed files that overlap, only the newer or the first by name is selected" {
+  files = [
+    output("b", 1, holding(10, 20)),
+    output("c", each(0, 1), holding(1, 10)),
+    output("retry", 2, holding(1, 20)),
+  ]
+  selection = select_keeping(files, ["c", "b"])
+  expect selection.names() == ["b"] and selection.reasons() == [:overlaps("b"), :overlaps("b")]
+}
+
+test "listing a file that can't be used changes nothing" {
+  unusable = each(
+    output("listed", 0, holding(1, 9), state: :failed),
+    output("listed", 0, holding(1, 9), state: :running),
+    Output { ..output("listed", 0, holding(1, 9)), was_left_out: true },
+    output("listed", 0, :unknown),
+    output("listed", 0, :unavailable),
+    output("listed", 0, holding(101, 110)),
+    output("listed", 0, holding(1, 101)),
+  )
+  files = [unusable, output("retry", 5, holding(1, 9))]
+  expect select_keeping(files, ["listed"]) == select(files, first_hundred())
+}
+
 type Minute = Int where 0 <= it <= 3
 data SmallFile { minute: Minute, span: SmallSpan, extra: SmallSpan? }
 
-test "one rerun of the listed blocks finishes the work, and displaces nothing" (
-  files: List<SmallFile>,
-  approved: List<SmallSpan>,
-  allows_others: Bool,
-) {
-  approval = Approval { blocks: as_block_set(approved), allows_others }
+fn history_of(files: [SmallFile]) -> List<Output> {
   var history = List<Output>()
   for at, file in files {
     var spans: List<SmallSpan> = [file.span]
@@ -91,6 +125,16 @@ test "one rerun of the listed blocks finishes the work, and displaces nothing" (
     history.push(output("file {at}", file.minute, :available(as_block_set(spans))))
   }
 
+  history
+}
+
+test "one rerun of the listed blocks finishes the work, and displaces nothing" (
+  files: List<SmallFile>,
+  approved: List<SmallSpan>,
+  allows_others: Bool,
+) {
+  approval = Approval { blocks: as_block_set(approved), allows_others }
+  var history = history_of(files)
   first = select(history, approval)
   expect first.selected.size + first.skipped.size == history.size
   expect select(history.reversed(), approval) == first
@@ -99,4 +143,14 @@ test "one rerun of the listed blocks finishes the work, and displaces nothing" (
   second = select(history, approval)
   expect second.rerun.is_empty()
   expect second.names().filter(name => name != "rerun") == first.names()
+}
+
+test "files that were selected and are kept stay selected, whatever comes later" (
+  files: List<SmallFile>,
+  later: List<SmallFile>,
+) {
+  approval = Approval { blocks: in_run_1([(0, 100)]), allows_others: true }
+  analysed = select(history_of(files), approval).names()
+  expect Set.of(select(history_of(files + later), approval, Set.of(analysed)).names())
+    .has_all(Set.of(analysed))
 }
