@@ -7,18 +7,27 @@ import ./blocks { Block, BlockSet, Span, covers }
 import ./coverage { Coverage }
 import ./kinds { Kind }
 import ./outputs { Attempt, AttemptId, Name, Output }
-import ./selection {
-  Approval, Reason, Selection, Skipped, is_at_least_as_new, is_covered, share_a_block,
+import ./selection { Approval, Reason, Selection, Skipped, is_covered, share_a_block }
+
+data FileSet {
+  attempt: Attempt,
+  is_listed: Bool,   // whether any of the files is one to keep
+  first_name: Name,  // the name among the files that sorts first
+  files: List<Output>,
 }
 
-// `first_name` is the name among `files` that sorts first.
-data FileSet { attempt: Attempt, first_name: Name, files: List<Output> }
-
-// Takes the sets from newest to oldest, and keeps each complete one that overlaps none kept so far.
-pub fn select(outputs: [Output], approval: Approval, kinds: [Kind]) -> Selection {
+// Takes the sets that have a file that `keep` names and then the rest, each from newest to oldest,
+// and selects each complete one that overlaps none selected so far.
+pub fn select(
+  outputs: [Output],
+  approval: Approval,
+  kinds: [Kind],
+  keep: Set<Text> = Set(),
+) -> Selection {
   require not kinds.is_empty()
 
   spec eligible = outputs.filter(output => is_eligible(output, approval, kinds))
+  spec listed = listed_among(eligible, keep)
 
   // No block is in two selected files of one kind.
   claim every kind in kinds { is_disjoint(kind, result.selected) }
@@ -40,8 +49,10 @@ pub fn select(outputs: [Output], approval: Approval, kinds: [Kind]) -> Selection
     eligible.has(file) and is_taken_whole(set_of(file, eligible), result.selected, kinds)
   }
 
-  // A complete set only gives way to one that overlaps it and is at least as new.
-  claim every file in eligible { is_settled(set_of(file, eligible), result.selected, kinds) }
+  // A complete set only gives way to one that overlaps it and ranks at least as high.
+  claim every file in eligible {
+    is_settled(set_of(file, eligible), result.selected, kinds, listed)
+  }
 
   // Each output is selected or skipped, once, and nothing else is.
   claim is_permutation(result.selected + selection.skipped_outputs(result.skipped), outputs)
@@ -49,14 +60,14 @@ pub fn select(outputs: [Output], approval: Approval, kinds: [Kind]) -> Selection
   // The reason that's given for skipping a file is true.
   claim every skip in result.skipped {
     if is_eligible(skip.output, approval, kinds) {
-      is_true_of_set(skip.reason, set_of(skip.output, eligible), result.selected, kinds)
+      is_true_of_set(skip.reason, set_of(skip.output, eligible), result.selected, kinds, listed)
     } else {
       is_true_of_file(skip.reason, skip.output, approval, kinds)
     }
   }
 
   (candidates, unfit) = screen(outputs, approval, kinds)
-  (chosen, passed_over) = choose(candidates, kinds)
+  (chosen, passed_over) = choose(candidates, kinds, keep)
   proof each_is_accounted_for(chosen.files, passed_over, candidates)
 
   rerun = approval.blocks.without(chosen.coverage.blocks())
@@ -95,31 +106,37 @@ fn find_fault(output: Output, approval: Approval, kinds: [Kind]) -> Reason? {
   if selection.assess(output, approval) is :unusable(reason) { reason } else { none }
 }
 
-fn choose(candidates: [Output], kinds: [Kind]) -> (Chosen, List<Skipped>) {
+fn choose(candidates: [Output], kinds: [Kind], keep: Set<Text>) -> (Chosen, List<Skipped>) {
   require not kinds.is_empty()
+
+  spec listed = listed_among(candidates, keep)
+
   claim every kind in kinds { is_disjoint(kind, result.0.files) }
   claim kinds_agree(result.0.files, kinds) and has_one_source_per_block(result.0.files)
   claim every file in result.0.files {
     is_taken_whole(set_of(file, candidates), result.0.files, kinds)
   }
 
-  claim every file in candidates { is_settled(set_of(file, candidates), result.0.files, kinds) }
+  claim every file in candidates {
+    is_settled(set_of(file, candidates), result.0.files, kinds, listed)
+  }
+
   claim is_permutation(result.0.files + selection.skipped_outputs(result.1), candidates)
   claim every skip in result.1 {
-    is_true_of_set(skip.reason, set_of(skip.output, candidates), result.0.files, kinds)
+    is_true_of_set(skip.reason, set_of(skip.output, candidates), result.0.files, kinds, listed)
   }
 
   var chosen = Chosen { files: [], coverage: Coverage.new() }, skipped = List<Skipped>()
-  sets = newest_sets_first(candidates)
+  sets = sets_by_rank(candidates, keep)
   for at, set in sets {
     // Each of these holds within a complete set, and no two selected sets share a block.
     invariant every kind in kinds { is_disjoint(kind, chosen.files) }
     invariant kinds_agree(chosen.files, kinds)
     invariant has_one_source_per_block(chosen.files)
 
-    // Whichever file is in a later set's way is at least as new as that set.
+    // Whichever file is in a later set's way ranks at least as high as that set.
     invariant every file in chosen.files {
-      every later in sets[at..] { file.attempt.is_at_least_as_new(later.attempt) }
+      every later in sets[at..] { ranks_as_high(file.attempt, later.attempt, listed) }
     }
 
     invariant is_permutation(
@@ -127,17 +144,17 @@ fn choose(candidates: [Output], kinds: [Kind]) -> (Chosen, List<Skipped>) {
       all_files(sets[..at]),
     )
     invariant every skip in skipped {
-      is_true_of_set(skip.reason, set_of(skip.output, candidates), chosen.files, kinds)
+      is_true_of_set(skip.reason, set_of(skip.output, candidates), chosen.files, kinds, listed)
     }
 
     spec passed_over = selection.skipped_outputs(skipped)
     if (find_flaw(set.files, kinds) else chosen.find_obstacle(set.files)) is some(reason) {
       prove every file in chosen.files {
-        every member in set.files { is_at_least_as_new(file, member) }
+        every member in set.files { ranks_as_high(file.attempt, member.attempt, listed) }
       }
 
-      prove is_true_of_set(reason, set.files, chosen.files, kinds) by {
-        reason_is_true(reason, set.files, chosen.files, kinds)
+      prove is_true_of_set(reason, set.files, chosen.files, kinds, listed) by {
+        reason_is_true(reason, set.files, chosen.files, kinds, listed)
       }
 
       skipped.append(set.files.map(output => Skipped { output, reason }))
@@ -152,36 +169,41 @@ fn choose(candidates: [Output], kinds: [Kind]) -> (Chosen, List<Skipped>) {
 
   proof each_is_accounted_for(chosen.files, skipped, candidates)
   prove every skip in skipped {
-    is_settled(set_of(skip.output, candidates), chosen.files, kinds)
+    is_settled(set_of(skip.output, candidates), chosen.files, kinds, listed)
   } by {
-    true_reason_settles(skip.reason, set_of(skip.output, candidates), chosen.files, kinds)
+    true_reason_settles(skip.reason, set_of(skip.output, candidates), chosen.files, kinds, listed)
   }
 
   (chosen, skipped)
 }
 
 // Ties go by name, so that the order of the history's pages doesn't matter.
-fn newest_sets_first(candidates: [Output]) -> List<FileSet> {
+fn sets_by_rank(candidates: [Output], keep: Set<Text>) -> List<FileSet> {
   claim is_permutation(all_files(result), candidates)
   claim every set in result { is_one_set(set, candidates) }
   claim every i in 0..result.size {
-    every j in i..result.size { result[i].attempt.is_at_least_as_new(result[j].attempt) }
+    every j in i..result.size {
+      ranks_as_high(result[i].attempt, result[j].attempt, listed_among(candidates, keep))
+    }
   }
 
-  var sets = by_attempt(candidates)
+  var sets = by_attempt(candidates, keep)
   spec unsorted = sets
   sets.sort_by(set => set.first_name[..])
-  sets.sort_with((a, b) => a.attempt.recency() > b.attempt.recency())
+  sets.sort_with((a, b) => (a.is_listed, a.attempt.recency()) > (b.is_listed, b.attempt.recency()))
   proof sorting_keeps_files(unsorted, sets)
   sets
 }
 
-fn by_attempt(candidates: [Output]) -> List<FileSet> {
+fn by_attempt(candidates: [Output], keep: Set<Text>) -> List<FileSet> {
   claim is_permutation(all_files(result), candidates)
   claim every set in result { is_one_set(set, candidates) }
+  claim every set in result {
+    set.is_listed == is_listed(set.attempt, listed_among(candidates, keep))
+  }
 
   groups = candidates.group_by(file => file.attempt.id())
-  sets = groups.map((_, files) => FileSet.of(files))
+  sets = groups.map((_, files) => FileSet.of(files, keep))
   prove every wanted: Output {
     all_files(sets).count_of(wanted) == candidates.count_of(wanted)
   } by {
@@ -191,11 +213,17 @@ fn by_attempt(candidates: [Output]) -> List<FileSet> {
   sets
 }
 
-fn FileSet.of(files: [Output]) -> FileSet {
+fn FileSet.of(files: [Output], keep: Set<Text>) -> FileSet {
   claim result.files == files and any file in files { file.attempt == result.attempt }
+  claim result.is_listed == any file in files { keep.has(file.name) }
 
   first = files.min_by(file => file.name[..]) else panic("a group is never empty")
-  FileSet { attempt: first.attempt, first_name: first.name, files }
+  FileSet {
+    attempt: first.attempt,
+    is_listed: files.any(file => keep.has(file.name)),
+    first_name: first.name,
+    files,
+  }
 }
 
 // The files of the sets that are selected so far.
@@ -353,19 +381,37 @@ spec fn is_taken_whole(set: [Output], selected: [Output], kinds: [Kind]) -> Bool
   is_complete(set, kinds) and every member in set { selected.has(member) }
 }
 
-spec fn displaces(file: Output, set: [Output]) -> Bool {
+spec fn listed_among(eligible: [Output], keep: Set<Text>) -> [Output] {
+  eligible.filter(file => keep.has(file.name))
+}
+
+// True if the attempt's set has one of the listed files.
+spec fn is_listed(attempt: Attempt, listed: [Output]) -> Bool {
+  any file in listed { are_one_attempt(file.attempt, attempt) }
+}
+
+// A listed set ranks above one that isn't, and otherwise the newer one does.
+spec fn ranks_as_high(a: Attempt, b: Attempt, listed: [Output]) -> Bool {
+  if is_listed(a, listed) == is_listed(b, listed) {
+    a.is_at_least_as_new(b)
+  } else {
+    is_listed(a, listed)
+  }
+}
+
+spec fn displaces(file: Output, set: [Output], listed: [Output]) -> Bool {
   any member in set {
-    share_a_block(file, member) and is_at_least_as_new(file, member)
+    share_a_block(file, member) and ranks_as_high(file.attempt, member.attempt, listed)
   }
 }
 
 // True unless the set is complete and was passed over with nothing in its way.
-spec fn is_settled(set: [Output], selected: [Output], kinds: [Kind]) -> Bool {
+spec fn is_settled(set: [Output], selected: [Output], kinds: [Kind], listed: [Output]) -> Bool {
   opaque
 
   not is_complete(set, kinds)
     or is_taken_whole(set, selected, kinds)
-    or any file in selected { displaces(file, set) }
+    or any file in selected { displaces(file, set, listed) }
 }
 
 // Having no kind comes ahead of any other reason, and being left out of a success comes next.
@@ -375,11 +421,18 @@ spec fn is_true_of_file(reason: Reason, file: Output, approval: Approval, kinds:
   selection.is_unusable_for(reason, file, approval)
 }
 
-spec fn is_true_of_set(reason: Reason, set: [Output], selected: [Output], kinds: [Kind]) -> Bool {
+spec fn is_true_of_set(
+  reason: Reason,
+  set: [Output],
+  selected: [Output],
+  kinds: [Kind],
+  listed: [Output],
+) -> Bool {
   opaque
 
   if reason is :set_overlaps(name) {
-    is_complete(set, kinds) and any file in selected { file.name == name and displaces(file, set) }
+    is_complete(set, kinds)
+      and any file in selected { file.name == name and displaces(file, set, listed) }
   } else {
     is_first_flaw(reason, set, kinds)
   }

@@ -35,11 +35,12 @@ test "the kinds differ if either has a block that the other lacks" {
   expect flaw_of([("h", 1, 9), ("ta", 1, 4), ("tb", 6, 9)]) == :kinds_differ
 }
 
-fn select_from(outputs: [Output], allows_others: Bool = false) -> Selection {
+fn select_from(outputs: [Output], allows_others: Bool = false, keep: [Text] = []) -> Selection {
   select(
     outputs,
     Approval { blocks: in_run_1([(1, 20), (22, 30)]), allows_others },
     tree_and_hist(),
+    Set.of(keep),
   )
 }
 
@@ -97,4 +98,32 @@ test "where unapproved blocks are allowed, two sets still can't share one" {
     + written_by("2", 1, [("h2", 21, 30), ("t2", 21, 30)])
   made = select_from(outputs, allows_others: true)
   expect names(made) == ["h2", "t2"] and made.rerun == in_run_1([(1, 20)])
+}
+
+// Each has a log, which is of no kind, and a tree that's unusable.
+fn first_try_and_retry() -> List<Output> {
+  written_by("1", 0, [("h1", 1, 9), ("t1", 1, 9), ("t1x", 40, 50), ("log1", 1, 9)])
+    + written_by("2", 5, [("h2", 1, 9), ("t2", 1, 9), ("t2x", 40, 50), ("log2", 1, 9)])
+}
+
+test "listing any file of a set selects all of it, ahead of a newer set" {
+  keep: [Text] = each(["h1"], ["t1"], ["h1", "t1"])
+  made = select_from(first_try_and_retry(), keep: keep)
+  expect names(made) == ["h1", "t1"] and reason_for(each("h2", "t2"), made) == :set_overlaps("t1")
+}
+
+test "of two listed sets that overlap, the newer is selected, however little of it is listed" {
+  made = select_from(first_try_and_retry(), keep: ["h1", "t1", "h2"])
+  expect names(made) == ["h2", "t2"] and reason_for(each("h1", "t1"), made) == :set_overlaps("t2")
+}
+
+test "a listed file that's unusable or of no kind does nothing for its attempt's set" {
+  expect names(select_from(first_try_and_retry(), keep: ["t1x", "log1"])) == ["h2", "t2"]
+  expect names(select_from(first_try_and_retry(), keep: ["t1", "t2x", "log2"])) == ["h1", "t1"]
+}
+
+test "a listed set that's incomplete is skipped, and doesn't stand in another's way" {
+  outputs = written_by("1", 0, [("t1", 1, 9)]) + written_by("2", 5, [("h2", 1, 9), ("t2", 1, 9)])
+  made = select_from(outputs, keep: ["t1"])
+  expect names(made) == ["h2", "t2"] and reason_for("t1", made) == :kind_missing("hist")
 }

@@ -58,9 +58,15 @@ proof fn each_is_accounted_for(selected: [Output], skipped: [Skipped], files: [O
   }
 }
 
-proof fn true_reason_settles(reason: Reason, set: [Output], selected: [Output], kinds: [Kind]) {
-  require is_true_of_set(reason, set, selected, kinds)
-  claim is_settled(set, selected, kinds)
+proof fn true_reason_settles(
+  reason: Reason,
+  set: [Output],
+  selected: [Output],
+  kinds: [Kind],
+  listed: [Output],
+) {
+  require is_true_of_set(reason, set, selected, kinds, listed)
+  claim is_settled(set, selected, kinds, listed)
 }
 
 proof fn stays_whole(selected: [Output], set: FileSet, eligible: [Output], kinds: [Kind]) {
@@ -71,9 +77,15 @@ proof fn stays_whole(selected: [Output], set: FileSet, eligible: [Output], kinds
   }
 }
 
-proof fn reason_is_true(reason: Reason, set: [Output], selected: [Output], kinds: [Kind]) {
+proof fn reason_is_true(
+  reason: Reason,
+  set: [Output],
+  selected: [Output],
+  kinds: [Kind],
+  listed: [Output],
+) {
   require every file in selected {
-    every member in set { is_at_least_as_new(file, member) }
+    every member in set { ranks_as_high(file.attempt, member.attempt, listed) }
   }
 
   require is_first_flaw(reason, set, kinds)
@@ -81,5 +93,5 @@ proof fn reason_is_true(reason: Reason, set: [Output], selected: [Output], kinds
       reason == :set_overlaps(file.name) and any member in set { share_a_block(file, member) }
     })
 
-  claim is_true_of_set(reason, set, selected, kinds)
+  claim is_true_of_set(reason, set, selected, kinds, listed)
 }
