@@ -1,4 +1,5 @@
-// collisions --approved FILE --out FOLDER [--allow-unapproved] [--kind NAME=PATTERN]... TASK...
+// collisions --approved FILE --out FOLDER [--allow-unapproved] [--kind NAME=PATTERN]...
+//            [--keep FILE]... TASK...
 //
 // Joins a grid's job history to its file catalog, and selects outputs that cover the approved
 // blocks without counting any twice. JOBS_URL and CATALOG_URL say where the two servers are.
@@ -7,11 +8,13 @@ import error
 import io
 import json
 import settings
+import system
 import web
 import ./attempts { Entry }
 import ./block_lists
 import ./catalog { Catalog }
 import ./history { History }
+import ./keep_lists
 import ./kinds { Kind }
 import ./out_folder
 import ./outputs { Name, Output }
@@ -44,6 +47,7 @@ data Options {
   out: cli.File,             // the folder for the file lists, rerun.json and skipped.txt
   allow_unapproved: Bool,    // also use files that mix approved and unapproved blocks
   kinds: List<cli.AnyText>,  // list these files in files-NAME.txt, where * is any characters
+  keep: List<cli.File>,      // prefer the files named here, one to a line, to newer ones
   tasks: Tasks,
 }
 
@@ -54,6 +58,7 @@ Options is cli.Cli {
   approved as "--approved FILE",
   out as "--out FOLDER",
   kinds as "--kind NAME=PATTERN",
+  keep as "--keep FILE",
   tasks as "TASK"
 }
 
@@ -82,6 +87,12 @@ fn read_approval(options: Options) -> Approval {
 
   source = io.read(options.approved.path())
   Approval { blocks: block_lists.parse(source), allows_others: options.allow_unapproved }
+}
+
+fn read_keep_lists(lists: [cli.File]) -> Set<Text> {
+  var names = Set<Text>()
+  for list in lists { names.extend(keep_lists.parse(io.read_text(list.path()))) }
+  names
 }
 
 fn check_out_folder(options: Options, wanted: [Kind]) {
@@ -148,9 +159,9 @@ spec fn is_join_of(files: [Output], entries: [Entry]) -> Bool {
     }
 }
 
-fn select(found: [Output], approval: Approval, wanted: [Kind]) -> Selection {
-  claim if wanted.is_empty() { result == selection.select(found, approval) }
-  claim if not wanted.is_empty() { result == sets.select(found, approval, wanted) }
+fn select(found: [Output], approval: Approval, wanted: [Kind], keep: Set<Text>) -> Selection {
+  claim if wanted.is_empty() { result == selection.select(found, approval, keep) }
+  claim if not wanted.is_empty() { result == sets.select(found, approval, wanted, keep) }
 
   // These hold with kinds and without.
   claim is_permutation(result.selected + selection.skipped_outputs(result.skipped), found)
@@ -168,9 +179,9 @@ fn select(found: [Output], approval: Approval, wanted: [Kind]) -> Selection {
   }
 
   if wanted.is_empty() {
-    selection.select(found, approval)
+    selection.select(found, approval, keep)
   } else {
-    sets.select(found, approval, wanted)
+    sets.select(found, approval, wanted, keep)
   }
 }
 
@@ -182,12 +193,13 @@ fn run(options: Options) {
   // Nothing is saved until the whole history has been read and each of its files looked up. What's
   // saved is the report on a selection from those files, for the approved list that was read.
   claim before out_folder.save(_, lists) {
-    any select(outputs, used, used_kinds) returned made {
+    any select(outputs, used, used_kinds, keep) returned made {
       (any report.of(reported, listed_kinds) returned written {
         reported == made and listed_kinds == used_kinds and written == lists
       })
         and (any read_approval(_) returned given { given == used })
         and (any kinds.parse(_) returned given { given == used_kinds })
+        and (any read_keep_lists(_) returned given { given == keep })
         and used_kinds.size == options.kinds.size
         and used.allows_others == options.allow_unapproved
         and history.were_read_to_the_end(options.tasks)
@@ -249,6 +261,10 @@ fn run(options: Options) {
     fail Failure { problem: :bad_input, message: "can't read the approved list: {e}" }
   }
 
+  to_keep = read_keep_lists(options.keep) catch e {
+    fail Failure { problem: :bad_input, message: "can't read a list of files to keep: {e}" }
+  }
+
   (jobs, files) = connect() catch e { fail Failure { problem: :bad_input, message: "{e}" } }
   check_out_folder(options, wanted) catch e {
     fail Failure { problem: :bad_input, message: "can't use --out: {e}" }
@@ -259,12 +275,18 @@ fn run(options: Options) {
     fail Failure { problem: :bad_input, message: "can't use --kind: {e}" }
   }
 
-  chosen = select(look_up_outputs(files, entries), approval, wanted)
+  chosen = select(look_up_outputs(files, entries), approval, wanted, to_keep)
   out_folder.save(options.out.path(), report.of(chosen, wanted)) catch e {
     fail Failure { problem: :not_saved, message: "can't save the lists: {e}" }
   }
 
-  io.write_stdout("{report.summary(chosen, approval.blocks, wanted)}\n") catch e {
+  summary = report.summary(
+    chosen,
+    approval.blocks,
+    wanted,
+    if options.keep.is_empty() { none } else { to_keep },
+  )
+  io.write_stdout("{summary}\n") catch e {
     Log.line("collisions: saved the lists, but can't print the summary: {e}")
   }
 
@@ -276,6 +298,10 @@ fn run(options: Options) {
 
   if not chosen.rerun.is_empty() and attempts.is_any_unfinished(entries) {
     Log.line("collisions: some jobs haven't finished, so the rerun list may have their blocks too")
+  }
+
+  for name in keep_lists.not_selected(to_keep, chosen.selected) {
+    Log.line("collisions: listed to keep, but not selected: {system.unquoted_line(name)}")
   }
 }
 

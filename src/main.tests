@@ -810,3 +810,144 @@ test "two commands with different kinds act as if one ran after the other"
     check_concurrent(each(command, tree_only), both_kinds, busy: ["busy", refused_late])
   })
 }
+
+// ## Keeping files
+
+const keeping = "{command} --keep analysed.txt"
+
+fn with_thirty_blocks(story: fn()) {
+  with_grid(() => {
+    write_file("approved.json", `{"7": [[1, 30]]}`)
+    story()
+  })
+}
+
+fn write_list(path: Str, short_names: [Str]) {
+  write_file(path, short_names.map(name => "{stored(name)}\n").join(""))
+}
+
+fn not_kept(name: Str) -> Text { "collisions: listed to keep, but not selected: {name}\n" }
+
+fn add_two_retried_jobs() {
+  add_success("1", [("a", 1, 10)])
+  add_success("1", [("ar", 1, 10)], attempt: 1, minute: 60)
+  add_success("2", [("b", 11, 20)], minute: 120)
+  add_success("2", [("br", 11, 20)], attempt: 1, minute: 180)
+}
+
+const two_of_four = """
+  Files: 4 named by jobs, 2 selected
+  Blocks: 30 approved, 20 covered, 10 to run again
+  """
+
+fn expect_lists_that_keep_a() {
+  expect read_file("lists/files.txt") == "/store/a.root\n/store/br.root\n"
+  expect rerun_ranges() == `{"7":[[21,30]]}`
+  expect reasons() == ["ar: it overlaps /store/a.root", "b: it overlaps /store/br.root"]
+}
+
+test "the first list that can't be read is named, after the approved list and before a setting" {
+  (right, wrong) = (`{"7": [[1, 30]]}`, `{"380115": [[9, 3]]}`)
+  (list, given, shown): (Str, Str, Str) = each(
+    (right, "--keep analysed.txt", "analysed.txt"),
+    (right, "--keep monday.txt --keep tuesday.txt --keep wednesday.txt", "tuesday.txt"),
+    (wrong, "--keep analysed.txt", "380115"),
+    (right, "--keep lists/files.txt --keep empty.txt", "JOBS_URL"),
+    (right, "--keep latin1.txt --keep wednesday.txt", "latin1.txt"),
+    (right, "--keep lists --keep wednesday.txt", `"lists"`),
+  )
+  scenarios.run(main, autostart: false, files: [("approved.json", list)], () => {
+    write_list("monday.txt", ["a"])
+    write_file("lists/files.txt", "/store/a.root\r\n\n/store/b c.root\n/store/a.root")
+    write_file("empty.txt", "")
+    write_file("latin1.txt", concat(["/store/caf", [0xe9], ".root\n"]))
+    run = run_command("--approved approved.json --out lists {given} zpeak")
+    expect run.exit_code == 2 and run.stdout == "" and run.stderr.lines().size == 1
+    expect run.stderr.contains(shown) and not run.stderr.contains("wednesday.txt")
+  })
+}
+
+test "a listed file is selected ahead of its retry" with Peers = empty_grid() {
+  with_thirty_blocks(() => {
+    add_two_retried_jobs()
+    write_list("analysed.txt", ["a"])
+    expect run_command(keeping)
+      == CommandResult { stdout: "{two_of_four}\nKept: 1 listed, 1 selected\n" }
+    expect_lists_that_keep_a()
+
+    write_list("analysed.txt", [])
+    expect run_command(keeping)
+      == CommandResult { stdout: "{two_of_four}\nKept: 0 listed, 0 selected\n" }
+    expect read_file("lists/files.txt") == "/store/ar.root\n/store/br.root\n"
+  })
+}
+
+test "a name counts once, and one that no job names gets a warning" with Peers = empty_grid() {
+  with_thirty_blocks(() => {
+    add_two_retried_jobs()
+    write_file("analysed.txt", "/store/a.root\n\n/store/typo.root\n/store/a.root\r\n")
+    expect run_command(each(keeping, "{keeping} --keep analysed.txt")) == CommandResult {
+      stdout: "{two_of_four}\nKept: 2 listed, 1 selected\n",
+      stderr: not_kept("/store/typo.root"),
+    }
+
+    expect_lists_that_keep_a()
+  })
+}
+
+test "the list in --out is read before the save replaces it" with Peers = empty_grid() {
+  with_thirty_blocks(() => {
+    add_success("1", [("a", 1, 10)])
+    expect run_command(command).exit_code == 0
+    add_success("2", [("w", 1, 20)], minute: 60)
+    add_success("3", [("c", 21, 30)], minute: 120)
+    for count in [1, 2] {
+      run = run_command("{command} --keep lists/files.txt")
+      expect run.exit_code == 0 and run.stderr == ""
+      expect run.stdout.ends_with("\nKept: {count} listed, {count} selected\n")
+      expect read_file("lists/files.txt") == "/store/a.root\n/store/c.root\n"
+      expect rerun_ranges() == `{"7":[[11,20]]}` and reasons() == ["w: it overlaps /store/a.root"]
+    }
+  })
+}
+
+test "a listed set is selected ahead of its retry" with Peers = empty_grid() {
+  with_thirty_blocks(() => {
+    add_success("1", [("h1", 1, 30), ("t1", 1, 30)])
+    add_success("1", [("h1r", 1, 30), ("t1r", 1, 30)], attempt: 1, minute: 60)
+    write_list("trees.txt", ["t1"])
+    write_list("hists.txt", ["h1"])
+    expect run_command("{both_kinds} --keep trees.txt --keep hists.txt") == CommandResult {
+      stdout: """
+        Files: 4 named by jobs, 2 selected
+        Blocks: 30 approved, 30 covered, 0 to run again
+        Kind tree: 1 selected
+        Kind hist: 1 selected
+        Kept: 2 listed, 2 selected
+
+        """,
+    }
+
+    expect kind_lists() == ["/store/t1.root\n", "/store/h1.root\n"] and rerun_ranges() == `{}`
+    expect reasons() == ["h1r", "t1r"].map(name => "{name}: its attempt overlaps /store/t1.root")
+  })
+}
+
+test "each warning is one line with the whole name, and they're sorted" {
+  with_grid(() => {
+    long = "x".repeat(5000)
+    write_file("analysed.txt", "{long}\nplain\nplain \nlost\na\rb\u{1b}[0m\n\"é\"\n")
+    run = run_command(keeping)
+    expect run.exit_code == 0 and run.stdout.ends_with("Kept: 6 listed, 1 selected\n")
+    shown: [Str] = [`"é"`, `a\x0db\x1b[0m`, "lost", "plain ", long]
+    expect run.stderr == shown.map(name => not_kept(name)).join("")
+  })
+}
+
+test "there's no warning about a listed name unless the lists are saved" {
+  with_grid(() => {
+    write_list("analysed.txt", ["typo"])
+    expect run_command("--approved approved.json --out no/lists --keep analysed.txt zpeak")
+      == refusal(3, `can't save the lists: "no/lists": no such file or folder`)
+  })
+}

@@ -114,7 +114,13 @@ fn skipped_line(skipped: Skipped) -> Text {
   "{skipped.output.name}\tjob {attempt.job}, attempt {attempt.number}\t{why}"
 }
 
-pub fn summary(selection: Selection, approved: BlockSet, kinds: [Kind] = []) -> Text {
+// `keep` is none if no list of files to keep was given, not even an empty one.
+pub fn summary(
+  selection: Selection,
+  approved: BlockSet,
+  kinds: [Kind] = [],
+  keep: Set<Text>? = none,
+) -> Text {
   selected = selection.selected.size
   (total, rerun) = (approved.count(), selection.rerun.count())
   var text = """
@@ -124,6 +130,11 @@ pub fn summary(selection: Selection, approved: BlockSet, kinds: [Kind] = []) -> 
   for kind in kinds {
     count = selection.selected.count(file => kind.matches(file.name))
     text.add("\nKind {kind.name}: {count} selected")
+  }
+
+  if keep is some(listed) {
+    count = selection.selected.count(file => listed.has(file.name))
+    text.add("\nKept: {listed.size} listed, {count} selected")
   }
 
   text
