@@ -951,3 +951,53 @@ test "there's no warning about a listed name unless the lists are saved" {
       == refusal(3, `can't save the lists: "no/lists": no such file or folder`)
   })
 }
+
+test "a listed file is judged by a retry that may have written over it" with Peers = empty_grid() {
+  with_thirty_blocks(() => {
+    add_success("1", [("a", 1, 30)])
+    state = each(State.queued, State.running, State.failed, State.killed)
+    Peers.add_record("zpeak", record("1", 60, state, stored("a")))
+    write_list("analysed.txt", ["a"])
+    run = run_command(keeping)
+    expect run.exit_code == 0 and run.stderr.ends_with(not_kept("/store/a.root"))
+    expect read_file("lists/files.txt") == "" and reasons() == ["a: its attempt's state is {state}"]
+  })
+}
+
+test "a listed tree isn't paired with a histogram that a retry wrote over"
+    with Peers = empty_grid() {
+  with_thirty_blocks(() => {
+    add_success("1", [("h1", 1, 30), ("t1", 1, 30)])
+    add_success("1", [("h1", 1, 30), ("t1r", 1, 30)], attempt: 1, minute: 60)
+    write_list("analysed.txt", ["t1"])
+    run = run_command("{both_kinds} --keep analysed.txt")
+    expect run.exit_code == 0 and run.stderr == not_kept("/store/t1.root")
+    expect kind_lists() == ["/store/t1r.root\n", "/store/h1.root\n"]
+    expect reasons() == ["t1: its attempt has no usable hist file"]
+  })
+}
+
+const keeping_saved = "{command} --keep lists/files.txt"
+
+fn save_a_before_its_retry() {
+  add_success("1", [("a", 1, 10)])
+  expect run_command(command).exit_code == 0
+  add_success("1", [("ar", 1, 10)], attempt: 1, minute: 60)
+  add_success("2", [("b", 11, 20)], minute: 120)
+}
+
+test "a kill, a power cut or a failing disk doesn't lose the list in --out that's kept"
+    with Peers = empty_grid() {
+  with_thirty_blocks(() => {
+    save_a_before_its_retry()
+    check_all_or_nothing(keeping_saved)
+  })
+}
+
+test "two commands that keep the list in --out act as if one ran after the other"
+    with Peers = empty_grid() {
+  with_thirty_blocks(() => {
+    save_a_before_its_retry()
+    check_concurrent(keeping_saved, keeping_saved, busy: ["busy"])
+  })
+}
