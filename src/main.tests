@@ -292,27 +292,60 @@ test "the kinds' lists match a plain model's where complete sets compete" (rival
   expect_as_modeled(model.contest(rivals), each_choice_of_kinds())
 }
 
+fn chosen_files(is_chosen: [Bool; 6]) -> List<Int> {
+  List.filled_by(6, file => file).filter(file => is_chosen[file])
+}
+
+fn each_choice_of_kinds_or_none() -> List<FileKind> {
+  if each(false, true) { each_choice_of_kinds() } else { [] }
+}
+
+test "the lists match a plain model's when files are kept" (world: World, is_listed: [Bool; 6])
+    with Peers = world.grid() {
+  expect_as_modeled(world, each_choice_of_kinds_or_none(), chosen_files(is_listed))
+}
+
+test "the lists match a plain model's where kept files compete" (
+  rivals: [model.Rival; 3],
+  is_listed: [Bool; 6],
+) with Peers = model.contest(rivals).grid() {
+  expect_as_modeled(model.contest(rivals), each_choice_of_kinds_or_none(), chosen_files(is_listed))
+}
+
 fn file_lines(files: [Int]) -> Text { files.map(file => "{model.file_name(file)}\n").join("") }
 
-fn expect_as_modeled(world: World, wanted: [FileKind]) {
+fn expect_as_modeled(world: World, wanted: [FileKind], keep: List<Int>? = none) {
   with_grid(() => {
     write_file("approved.json", model.ranges(world.approved))
     flag = if world.allows_unapproved { " --allow-unapproved" } else { "" }
     given = wanted.map(kind => " --kind '{kind}=*.{kind}'").join("")
-    run = run_command("{command} recovery{flag}{given}")
-    expected = if wanted.is_empty() { world.expected() } else { world.expected_with(wanted) }
+    listed = keep else []
+    write_file("analysed.txt", file_lines(listed))
+    run = run_command("{if keep is none { command } else { keeping }} recovery{flag}{given}")
+    expected = if wanted.is_empty() {
+      world.expected(listed)
+    } else {
+      world.expected_with(wanted, listed)
+    }
+
     named = (expected.selected + expected.skipped.keys()).map(file => model.kind_of(file))
     warnings = wanted.count(kind => not named.has(kind)) + if expected.has_warning { 1 } else { 0 }
-    expect run.exit_code == 0 and run.stderr.lines().size == warnings
+    lost = listed.filter(file => not expected.selected.has(file))
+    expect run.exit_code == 0 and run.stderr.lines().size == warnings + lost.size
+    expect run.stderr.ends_with(lost.map(file => not_kept(model.file_name(file))).join(""))
     if wanted.is_empty() {
       expect read_file("lists/files.txt") == file_lines(expected.selected)
     }
 
-    var kind_lines = List<Text>()
+    var last_lines = List<Text>()
     for kind in wanted {
       files = expected.selected.filter(file => model.kind_of(file) == kind)
       expect read_file("lists/files-{kind}.txt") == file_lines(files)
-      kind_lines.push("Kind {kind}: {files.size} selected")
+      last_lines.push("Kind {kind}: {files.size} selected")
+    }
+
+    if keep is not none {
+      last_lines.push("Kept: {listed.size} listed, {listed.size - lost.size} selected")
     }
 
     expect rerun_ranges() == model.ranges(expected.rerun)
@@ -329,8 +362,24 @@ fn expect_as_modeled(world: World, wanted: [FileKind]) {
       "Files: {selected + expected.skipped.size} named by jobs, {selected} selected",
       "Blocks: {approved_count} approved, {approved_count - left} covered, {left} to run again",
     ]
-    expect run.stdout.lines()[2..] == kind_lines.map(line => line[..])
+    expect run.stdout.lines()[2..] == last_lines.map(line => line[..])
+    if keep is not none {
+      expect_same_when_kept("{command} recovery{flag}{given}", wanted)
+    }
   })
+}
+
+// Runs the command again, keeping the file lists that were just saved.
+fn expect_same_when_kept(first_command: Str, wanted: [FileKind]) {
+  paths: List<Text> = if wanted.is_empty() {
+    ["lists/files.txt"]
+  } else {
+    wanted.map(kind => "lists/files-{kind}.txt")
+  }
+
+  before = paths.map(path => read_file(path))
+  expect run_command(first_command + paths.map(path => " --keep {path}").join("")).exit_code == 0
+  expect paths.map(path => read_file(path)) == before
 }
 
 // ## Failures

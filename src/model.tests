@@ -53,20 +53,23 @@ pub data World { jobs: List<Job>, files: [Stored; 6], approved: Bits, allows_una
 // `skipped` has each skipped file's line, up to the number of any file that it overlaps.
 pub data Expected { selected: List<Int>, skipped: Map<Int, Text>, rerun: Bits, has_warning: Bool }
 
-pub fn World.expected(self) -> Expected {
+// `listed` has the files to keep, in order.
+pub fn World.expected(self, listed: [Int]) -> Expected {
   var selected = List<Int>(), skipped = Map<Int, Text>(), covered: Bits = 0
-  for minute in reverse 0..3 {
-    for attempt in reverse 0..3 {
-      for file in 0..6 {
-        since =
-          @jobs.filter(job => job.names(file) and (job.minute, job.attempt) >= (minute, attempt))
-        if since.is_empty() or selected.has(file) or skipped.has(file) { continue }
-        owner = @owner(file, since)
-        if @objection(file, owner, covered) is some(why) {
-          skipped[file] = skipped_line(file, owner, why)
-        } else if @files[file] is :kept(contents) {
-          selected.push(file)
-          covered = covered | contents
+  for files in [listed, [0, 1, 2, 3, 4, 5]] {
+    for minute in reverse 0..3 {
+      for attempt in reverse 0..3 {
+        for file in files {
+          since =
+            @jobs.filter(job => job.names(file) and (job.minute, job.attempt) >= (minute, attempt))
+          if since.is_empty() or selected.has(file) or skipped.has(file) { continue }
+          owner = @owner(file, since)
+          if @objection(file, owner, covered) is some(why) {
+            skipped[file] = skipped_line(file, owner, why)
+          } else if @files[file] is :kept(contents) {
+            selected.push(file)
+            covered = covered | contents
+          }
         }
       }
     }
@@ -75,7 +78,7 @@ pub fn World.expected(self) -> Expected {
   @outcome(selected, skipped, covered)
 }
 
-pub fn World.expected_with(self, kinds: [FileKind]) -> Expected {
+pub fn World.expected_with(self, kinds: [FileKind], listed: [Int]) -> Expected {
   var selected = List<Int>()
   var skipped = Map<Int, Text>()
   var covered: Bits = 0
@@ -93,7 +96,7 @@ pub fn World.expected_with(self, kinds: [FileKind]) -> Expected {
     }
   }
 
-  while waiting.max_by(one => (one.owner.minute, one.owner.attempt, -one.file)) is some(next) {
+  while next_to_try(waiting, listed) is some(next) {
     set = waiting.filter(member => member.owner.is_same_attempt(next.owner))
     waiting.retain(member => not set.has(member))
     if objection_to_set(set, kinds, covered) is some(why) {
@@ -113,6 +116,13 @@ pub fn World.expected_with(self, kinds: [FileKind]) -> Expected {
 
 // A usable file of some kind.
 data Member { file: Int, owner: Job, bits: Bits }
+
+fn next_to_try(waiting: [Member], listed: [Int]) -> Member? {
+  kept = waiting.filter(member => listed.has(member.file))
+  in_kept_sets = waiting.filter(member => kept.any(one => one.owner.is_same_attempt(member.owner)))
+  rivals: [Member] = if kept.is_empty() { waiting } else { in_kept_sets }
+  rivals.max_by(one => (one.owner.minute, one.owner.attempt, -one.file))
+}
 
 fn objection_to_set(set: [Member], kinds: [FileKind], covered: Bits) -> Text? {
   if kinds.first_where(kind => copies(set, kind).sum() == 0) is some(kind) {
