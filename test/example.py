@@ -48,6 +48,12 @@ for approved in ["approved.json", "<(cat approved.json)"]:
     assert (result.returncode, result.stdout, result.stderr) == (0, summary, ""), result
     check_lists()
 
+# A list to keep may be in the folder that's replaced, or may come through a pipe.
+result = run("--keep lists/files.txt --keep <(echo /store/out_2.root) zpeak")
+assert (result.returncode, result.stdout) == (0, summary + "Kept: 2 listed, 1 selected\n"), result
+assert result.stderr == "collisions: listed to keep, but not selected: /store/out_2.root\n", result
+check_lists()
+
 result = run("mistyped")
 assert (result.returncode, result.stdout) == (1, ""), result
 check_lists()

@@ -2,7 +2,8 @@
 """Runs the built program, $PROGRAM, on a large history, and checks its lists a block at a time.
 
 All of the blocks are in one run, and each file's are scattered, which is the costliest case.
-It runs once without kinds, and then with trees and a log beside each attempt's file.
+It runs without kinds, and then with trees and a log beside each attempt's file. Each time it runs
+again with half of the files listed to keep.
 """
 import datetime
 import json
@@ -67,7 +68,9 @@ def select(newest_first):
     return selected, covered
 
 
-selected, covered = select(reversed(usable))
+def listed_first(newest_first, listed):
+    return sorted(newest_first, key=lambda file: file[0] not in listed)
+
 
 rng.shuffle(records)
 settings = {**os.environ, **grid.serve(int(os.environ["PORT"]), {"zpeak": records}, files)}
@@ -77,14 +80,33 @@ pathlib.Path("approved.json").write_text(json.dumps(as_ranges(approved)))
 def run(*options):
     began = time.monotonic()
     command = [os.environ["PROGRAM"], "--approved", "approved.json", "--out", "lists", *options, "zpeak"]
-    subprocess.run(command, env=settings, check=True, timeout=120)
+    result = subprocess.run(command, env=settings, capture_output=True, text=True, timeout=120)
+    assert result.returncode == 0, result.stderr
     print(f"{len(records)} attempts over {len(blocks)} blocks took {time.monotonic() - began:.1f} s")
+    return result
+
+
+def run_keeping(listed, selected, *options):
+    pathlib.Path("analysed.txt").write_text("".join(f"{name}\n" for name in listed))
+    result = run("--keep", "analysed.txt", *options)
+    lost = sorted(listed.difference(selected))
+    assert result.stdout.endswith(f"Kept: {len(listed)} listed, {len(listed) - len(lost)} selected\n")
+    assert [line.split()[-1] for line in result.stderr.splitlines()] == lost
+
+
+def check_lists(selected, covered):
+    assert pathlib.Path("lists/files.txt").read_text().splitlines() == sorted(selected)
+    assert json.loads(pathlib.Path("lists/rerun.json").read_text()) == as_ranges(approved - covered)
+    assert len(pathlib.Path("lists/skipped.txt").read_text().splitlines()) == len(records) - len(selected)
 
 
 run()
-assert pathlib.Path("lists/files.txt").read_text().splitlines() == sorted(selected)
-assert json.loads(pathlib.Path("lists/rerun.json").read_text()) == as_ranges(approved - covered)
-assert len(pathlib.Path("lists/skipped.txt").read_text().splitlines()) == len(records) - len(selected)
+check_lists(*select(reversed(usable)))
+
+listed = {record["outputs"][0] for record in records[::2]}
+selected, covered = select(listed_first(reversed(usable), listed))
+run_keeping(listed, selected)
+check_lists(selected, covered)
 
 usable_blocks, trees, complete = dict(usable), {}, set()
 for record in records:
@@ -98,14 +120,29 @@ for record in records:
         if stored == trees[name]:
             complete.add(name)
 
-selected, covered = select((name, contents) for name, contents in reversed(usable) if name in complete)
-selected_trees = [tree for name in selected for tree in trees[name]]
+sets = [(name, contents) for name, contents in reversed(usable) if name in complete]
 named = sum(len(record["outputs"]) for record in records)
+kinds = ["--kind", "tree=*.tree", "--kind", "hist=*/out_*.root"]
 
-run("--kind", "tree=*.tree", "--kind", "hist=*/out_*.root")
-assert sorted(os.listdir("lists")) == ["files-hist.txt", "files-tree.txt", "rerun.json", "skipped.txt"]
-assert pathlib.Path("lists/files-hist.txt").read_text().splitlines() == sorted(selected)
-assert pathlib.Path("lists/files-tree.txt").read_text().splitlines() == sorted(selected_trees)
-assert json.loads(pathlib.Path("lists/rerun.json").read_text()) == as_ranges(approved - covered)
-skipped = pathlib.Path("lists/skipped.txt").read_text().splitlines()
-assert len(skipped) == named - len(selected) - len(selected_trees)
+
+def trees_of(selected):
+    return [tree for name in selected for tree in trees[name]]
+
+
+def check_kind_lists(selected, covered):
+    selected_trees = trees_of(selected)
+    assert sorted(os.listdir("lists")) == ["files-hist.txt", "files-tree.txt", "rerun.json", "skipped.txt"]
+    assert pathlib.Path("lists/files-hist.txt").read_text().splitlines() == sorted(selected)
+    assert pathlib.Path("lists/files-tree.txt").read_text().splitlines() == sorted(selected_trees)
+    assert json.loads(pathlib.Path("lists/rerun.json").read_text()) == as_ranges(approved - covered)
+    skipped = pathlib.Path("lists/skipped.txt").read_text().splitlines()
+    assert len(skipped) == named - len(selected) - len(selected_trees)
+
+
+run(*kinds)
+check_kind_lists(*select(sets))
+
+# Just one file of each set is listed.
+selected, covered = select(listed_first(sets, listed))
+run_keeping({trees[name][0] for name in listed}, trees_of(selected), *kinds)
+check_kind_lists(selected, covered)
