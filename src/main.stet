@@ -34,6 +34,10 @@ claim before out_folder.save(_, _) {
 // No server's address is looked at until the approved list has been found to be right.
 claim before settings.url(_) { read_approval returned _ }
 
+// The lists of files to keep are read after the approved list, and ahead of the settings.
+claim before read_keep_lists(_) { read_approval returned _ }
+claim before settings.url(_) { read_keep_lists returned _ }
+
 // No call takes in more than could be parsed.
 claim before web.Client.request(_, _, call) { call.max_body <= json.max_size }
 
@@ -90,10 +94,22 @@ fn read_approval(options: Options) -> Approval {
 }
 
 fn read_keep_lists(lists: [cli.File]) -> Set<Text> {
+  // It has the names in each of the lists, and no other.
+  claim if succeeds {
+    (every list in lists {
+      any read_keep_list(read) returned _ { read == list }
+    })
+      and every name: Text {
+        result.has(name) == any read_keep_list(_) returned listed { listed.has(name) }
+      }
+  }
+
   var names = Set<Text>()
-  for list in lists { names.extend(keep_lists.parse(io.read_text(list.path()))) }
+  for list in lists { names.extend(read_keep_list(list)) }
   names
 }
+
+fn read_keep_list(list: cli.File) -> List<Text> { keep_lists.parse(io.read_text(list.path())) }
 
 fn check_out_folder(options: Options, wanted: [Kind]) {
   names = wanted.map(kind => kind.name)
@@ -199,7 +215,7 @@ fn run(options: Options) {
       })
         and (any read_approval(_) returned given { given == used })
         and (any kinds.parse(_) returned given { given == used_kinds })
-        and (any read_keep_lists(_) returned given { given == keep })
+        and (any read_keep_lists(paths) returned given { paths == options.keep and given == keep })
         and used_kinds.size == options.kinds.size
         and used.allows_others == options.allow_unapproved
         and history.were_read_to_the_end(options.tasks)

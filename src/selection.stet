@@ -49,6 +49,15 @@ pub fn select(outputs: [Output], approval: Approval, keep: Set<Text> = Set()) ->
     if is_usable(output, approval) { is_represented(output, result.selected, keep) }
   }
 
+  // Only another listed file can push out a listed one that's usable.
+  claim every output in outputs {
+    if keep.has(output.name) and is_usable(output, approval) {
+      result.selected.has(output) or any file in result.selected {
+        file != output and keep.has(file.name) and share_a_block(file, output)
+      }
+    }
+  }
+
   // Each output is selected or skipped, once, and nothing else is.
   claim is_permutation(result.selected + skipped_outputs(result.skipped), outputs)
 
@@ -98,6 +107,47 @@ pub fn select(outputs: [Output], approval: Approval, keep: Set<Text> = Set()) ->
   }
 
   Selection { selected, skipped, rerun: approval.blocks.without(coverage.blocks()) }
+}
+
+// Keeping just the files that were selected selects the same ones again.
+pub proof fn keeping_selects_the_same(
+  outputs: [Output],
+  approval: Approval,
+  keep: Set<Text>,
+  saved: Set<Text>,
+) {
+  require outputs.all_distinct(output => output.name)
+  claim if select(outputs, approval, keep) returns first
+      and select(outputs, approval, saved) returns second
+      and are_names_of(saved, first.selected) {
+    every file: Output { second.selected.has(file) == first.selected.has(file) }
+  }
+
+  if select(outputs, approval, keep) returns first
+      and select(outputs, approval, saved) returns second
+      and are_names_of(saved, first.selected) {
+    names_pick_out(saved, first.selected, outputs)
+    overlapping_are_one(first.selected)
+    overlapping_are_one(second.selected)
+    prove every file in first.selected { second.selected.has(file) }
+    prove every file in second.selected { is_represented(file, first.selected, keep) }
+    prove every file in second.selected { first.selected.has(file) }
+  }
+}
+
+proof fn overlapping_are_one(files: [Output]) {
+  require are_disjoint(files)
+  claim every a in files {
+    every b in files {
+      if share_a_block(a, b) { a == b }
+    }
+  }
+}
+
+pub proof fn names_pick_out(names: Set<Text>, files: [Output], outputs: [Output]) {
+  require outputs.all_distinct(output => output.name) and are_names_of(names, files)
+  require every file in files { outputs.has(file) }
+  claim every output in outputs { names.has(output.name) == files.has(output) }
 }
 
 // Ties go by name, so that the order of the history's pages doesn't matter.
@@ -175,6 +225,12 @@ spec fn ranks_as_high(a: Output, b: Output, keep: Set<Text>) -> Bool {
 pub spec fn is_represented(output: Output, files: [Output], keep: Set<Text>) -> Bool {
   any file in files {
     share_a_block(file, output) and ranks_as_high(file, output, keep)
+  }
+}
+
+pub spec fn are_names_of(names: Set<Text>, files: [Output]) -> Bool {
+  every name: Text {
+    names.has(name) == any file in files { file.name == name }
   }
 }
 

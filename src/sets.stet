@@ -1,6 +1,6 @@
 // An attempt's usable files of every kind are its set, which is selected or skipped whole. That's
 // what keeps each kind's list over the same blocks.
-part proofs/sets
+part proofs/sets, proofs/kept_sets
 
 import ./attempts { are_one_attempt }
 import ./blocks { Block, BlockSet, Span, covers }
@@ -54,6 +54,13 @@ pub fn select(
     is_settled(set_of(file, eligible), result.selected, kinds, listed)
   }
 
+  // Only an attempt with a listed file of its own can push out a listed file of a complete set.
+  claim every file in eligible {
+    if keep.has(file.name) and is_complete(set_of(file, eligible), kinds) {
+      result.selected.has(file) or has_listed_rival(file, result.selected, eligible, keep)
+    }
+  }
+
   // Each output is selected or skipped, once, and nothing else is.
   claim is_permutation(result.selected + selection.skipped_outputs(result.skipped), outputs)
 
@@ -69,9 +76,65 @@ pub fn select(
   (candidates, unfit) = screen(outputs, approval, kinds)
   (chosen, passed_over) = choose(candidates, kinds, keep)
   proof each_is_accounted_for(chosen.files, passed_over, candidates)
+  prove every file in eligible {
+    if keep.has(file.name) and is_complete(set_of(file, eligible), kinds) {
+      chosen.files.has(file) or has_listed_rival(file, chosen.files, eligible, keep)
+    }
+  } by {
+    if keep.has(file.name) and is_complete(set_of(file, eligible), kinds) {
+      only_listed_sets_displace(file, chosen.files, eligible, kinds, keep)
+    }
+  }
 
   rerun = approval.blocks.without(chosen.coverage.blocks())
   Selection { selected: chosen.files, skipped: unfit + passed_over, rerun }
+}
+
+// Keeping just the files that were selected selects the same ones again.
+pub proof fn keeping_selects_the_same(
+  outputs: [Output],
+  approval: Approval,
+  kinds: [Kind],
+  keep: Set<Text>,
+  saved: Set<Text>,
+) {
+  require not kinds.is_empty() and outputs.all_distinct(output => output.name)
+  claim if select(outputs, approval, kinds, keep) returns first
+      and select(outputs, approval, kinds, saved) returns second
+      and selection.are_names_of(saved, first.selected) {
+    every file: Output { second.selected.has(file) == first.selected.has(file) }
+  }
+
+  if select(outputs, approval, kinds, keep) returns first
+      and select(outputs, approval, kinds, saved) returns second
+      and selection.are_names_of(saved, first.selected) {
+    spec eligible = outputs.filter(output => is_eligible(output, approval, kinds))
+    selection.names_pick_out(saved, first.selected, outputs)
+    prove are_whole_sets(first.selected, eligible, kinds)
+    prove are_whole_sets(second.selected, eligible, kinds)
+    prove every file in eligible { saved.has(file.name) == first.selected.has(file) }
+    prove every file in first.selected { second.selected.has(file) } by {
+      prove eligible.has(file) and saved.has(file.name)
+      prove is_settled(
+        set_of(file, eligible),
+        second.selected,
+        kinds,
+        listed_among(eligible, saved),
+      )
+      saved_file_stays(file, first.selected, second.selected, eligible, kinds, saved)
+    }
+
+    prove every file in second.selected { first.selected.has(file) } by {
+      no_file_joins(
+        file,
+        first.selected,
+        second.selected,
+        eligible,
+        kinds,
+        listed_among(eligible, keep),
+      )
+    }
+  }
 }
 
 // Separates the files that are in sets from those that are unusable or of no kind.
@@ -379,6 +442,26 @@ spec fn is_taken_whole(set: [Output], selected: [Output], kinds: [Kind]) -> Bool
   opaque
 
   is_complete(set, kinds) and every member in set { selected.has(member) }
+}
+
+spec fn overlap(a: [Output], b: [Output]) -> Bool {
+  any one in a {
+    any other in b { share_a_block(one, other) }
+  }
+}
+
+// True if a listed file of another attempt is selected, and its set overlaps this file's.
+spec fn has_listed_rival(
+  file: Output,
+  selected: [Output],
+  eligible: [Output],
+  keep: Set<Text>,
+) -> Bool {
+  any rival in selected {
+    keep.has(rival.name)
+      and not are_one_attempt(rival.attempt, file.attempt)
+      and overlap(set_of(rival, eligible), set_of(file, eligible))
+  }
 }
 
 spec fn listed_among(eligible: [Output], keep: Set<Text>) -> [Output] {
