@@ -11,9 +11,9 @@ fn is_one_line(text: Str) -> Bool {
 }
 
 pub proof fn name_is_one_field(name: Name) {
-  claim not name.has('\n') and not name.has('\t')
+  claim not name.has('\n') and not name.has('\r') and not name.has('\t')
 
-  if name.bytes.find_where(byte => byte == '\n' or byte == '\t') is some(at) {
+  if name.bytes.find_where(byte => byte == '\n' or byte == '\r' or byte == '\t') is some(at) {
     prove name.char_list().map(char => Int(char)) == utf8_chars(name)
   }
 }

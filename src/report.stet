@@ -47,7 +47,7 @@ fn name_lines(files: [Output]) -> Text {
   sorted_lines(files.map(file => file.name))
 }
 
-spec fn names_just(text: [u8], files: [Output]) -> Bool {
+pub spec fn names_just(text: [u8], files: [Output]) -> Bool {
   has_lines(text, files.map(file => file.name))
 }
 
