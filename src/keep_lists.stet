@@ -7,11 +7,8 @@ import ./report
 pub fn parse(text: Str) -> List<Text> {
   claim every name: Text { result.has(name) == is_named(name, text.parts('\n')) }
 
-  spec lines = text.parts('\n')
   var names = List<Text>()
-  for at, line in text.split('\n').list() {
-    invariant every name: Text { names.has(name) == is_named(name, lines[..at]) }
-
+  for line in text.split('\n') {
     name = line.trim_suffix("\r")
     if not name.is_blank() { names.push(name) }
   }

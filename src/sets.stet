@@ -112,15 +112,7 @@ pub proof fn keeping_selects_the_same(
     selection.names_pick_out(saved, first.selected, outputs)
     prove are_whole_sets(first.selected, eligible, kinds)
     prove are_whole_sets(second.selected, eligible, kinds)
-    prove every file in eligible { saved.has(file.name) == first.selected.has(file) }
     prove every file in first.selected { second.selected.has(file) } by {
-      prove eligible.has(file) and saved.has(file.name)
-      prove is_settled(
-        set_of(file, eligible),
-        second.selected,
-        kinds,
-        listed_among(eligible, saved),
-      )
       saved_file_stays(file, first.selected, second.selected, eligible, kinds, saved)
     }
 

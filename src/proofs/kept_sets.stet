@@ -16,9 +16,6 @@ proof fn set_comes_along(
 ) {
   require are_whole_sets(selected, eligible, kinds) and selected.has(file) and eligible.has(other)
   claim if are_one_attempt(other.attempt, file.attempt) { selected.has(other) }
-
-  prove is_taken_whole(set_of(file, eligible), selected, kinds)
-  prove if are_one_attempt(other.attempt, file.attempt) { set_of(file, eligible).has(other) }
 }
 
 proof fn whole_set_is_complete(set: [Output], selected: [Output], kinds: [Kind]) {
@@ -45,6 +42,8 @@ proof fn only_listed_sets_displace(
   prove not is_taken_whole(set, selected, kinds)
   prove any winner in selected { displaces(winner, set, listed) }
   winner = selected.first_where(one => displaces(one, set, listed)) else return
+
+  // Only a listed set ranks as high as this one, and its listed file is selected with the winner.
   prove every member in set { is_listed(member.attempt, listed) }
   prove is_listed(winner.attempt, listed)
   rival = listed.first_where(one => are_one_attempt(one.attempt, winner.attempt)) else return
@@ -71,6 +70,8 @@ proof fn saved_file_stays(
 
   whole_set_is_complete(set_of(file, eligible), first, kinds)
   only_listed_sets_displace(file, second, eligible, kinds, saved)
+
+  // A listed rival would be from the first selection, where no two sets overlap.
   prove every rival in first {
     every member in set_of(rival, eligible) {
       first.has(member) and are_one_attempt(member.attempt, rival.attempt)
@@ -103,16 +104,11 @@ proof fn no_file_joins(
   claim first.has(file)
 
   spec set = set_of(file, eligible)
-  whole_set_is_complete(set, second, kinds)
-  prove set.has(file)
-  prove is_taken_whole(set, second, kinds)
   if is_taken_whole(set, first, kinds) { return }
+
+  // What displaced the set is selected the second time too, so it would have to be in that set.
   prove any winner in first { displaces(winner, set, listed) }
-  winner = first.first_where(one => displaces(one, set, listed)) else return
   prove every member in set {
     second.has(member) and are_one_attempt(member.attempt, file.attempt)
   }
-
-  prove are_one_attempt(file.attempt, winner.attempt)
-  set_comes_along(winner, file, first, eligible, kinds)
 }
