@@ -109,7 +109,13 @@ fn read_keep_lists(lists: [cli.File]) -> Set<Text> {
   names
 }
 
-fn read_keep_list(list: cli.File) -> List<Text> { keep_lists.parse(io.read_text(list.path())) }
+fn read_keep_list(list: cli.File) -> List<Text> {
+  claim if succeeds {
+    any io.read_text(_, _) returned text { result == keep_lists.parse(text) }
+  }
+
+  keep_lists.parse(io.read_text(list.path()))
+}
 
 fn check_out_folder(options: Options, wanted: [Kind]) {
   names = wanted.map(kind => kind.name)
