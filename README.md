@@ -34,8 +34,8 @@ and creates or replaces the folder lists/:
 - A mistake in the approved list is reported ahead of a missing or wrong setting, so you can check a
   list before you've set the servers up. A message about a run's ranges gives the run's number.
 - It exits with 0 if it saved the lists, even with blocks left to run, 1 if a server failed, 2 for a
-  wrong option, setting or approved list, and 3 if it couldn't save. After 3 the lists are the old ones,
-  or all of them are new if the disk failed at the very end.
+  wrong option, setting, approved list or list to keep, and 3 if it couldn't save. After 3 the lists are
+  the old ones, or all of them are new if the disk failed at the very end.
 
 ### A list for each kind of output
 If each job writes several files with the same blocks, give `--kind NAME=PATTERN` once for each kind:
@@ -58,6 +58,25 @@ blocks. The summary counts each block once, and gains a line for each kind, such
 - If a kind matches no file, there's a warning. No set is then complete, so every block is to be run again.
 - The save removes an old files.txt. If `--out` holds the list of a kind that you don't give now, it's
   refused, so remove that list or use another folder.
+
+### Keeping the files that you've analysed
+So that a late retry doesn't take the place of a file that's already in your sums, list that file with
+`--keep FILE`, which you may give several times. FILE may be a list from the last run:
+
+    out/collisions --approved approved.json --out lists --keep lists/files.txt zpeak
+
+A listed file is selected however old its attempt is, and a file that overlaps it is skipped. The summary
+ends with a line such as `Kept: 3 listed, 2 selected`.
+
+- FILE is UTF-8 text with one exact name to a line. Blank lines are ignored, and so is a carriage return
+  at a line's end. A FILE that can't be read is reported after a mistake in the approved list, and ahead
+  of a missing or wrong setting.
+- A listed file still has to be usable. It's skipped if the catalog has lost it, say, or if a retry that
+  hasn't succeeded uses its name again. Of two listed files that overlap, the newer is selected.
+- Each listed name that isn't selected gets a warning, and the exit code is still 0. If a job names it,
+  skipped.txt says why.
+- With `--kind`, listing any file of a set keeps all of that set, so long as it's complete. It no longer
+  is if a retry writes over a file that it needs.
 
 ## What it asks the servers
 Both have to answer with the status 200. Any other, even 202 or 206, is a failure.
@@ -95,17 +114,26 @@ Of the selection:
 
 Without `--kind`:
 - No block is in two selected files.
-- A usable file is only passed over for a selected one that overlaps it and is at least as new.
+- A usable file is only passed over for a selected one that overlaps it and ranks at least as high. A
+  file that `--keep` lists ranks above one that it doesn't, and otherwise the newer one does. So only
+  another listed file can push out a listed one that's usable.
 
 With `--kind`, given which names each kind matches:
 - No block is in two selected files of one kind.
 - Every kind's list has exactly the same blocks, and takes each from the same attempt. An approved block
   is in all of them or on the rerun list, never both.
 - A set is selected whole or not at all, and only if it's complete. A complete set is only passed over
-  for a selected one that overlaps it and is at least as new.
+  for a selected one that overlaps it and ranks at least as high, where a set is listed if any of its
+  files is. So only another listed set can push out a listed one that's complete.
 - A file of no kind is skipped for that, ahead of any other reason. An incomplete set's files get the
   first of its flaws, for the first kind that has it.
 - Nothing is saved if a job names a file of two kinds, and each selected file is in just one kind's list.
+
+With `--keep`, given each FILE's text:
+- The listed names are just its lines, less a carriage return at the end and those that are blank. A file
+  list that was saved reads back as just its files' names.
+- If you list just the files that were selected, and the jobs' files, the catalog's answers, the approved
+  list and the other options are the same, so are the files that are selected.
 
 Of what it's made from:
 - Nothing is saved until each task's pages have been followed to one that says it's the last, and the
@@ -133,6 +161,7 @@ These are **only tested**:
   failed call or a reply that's cut short is an error, and isn't read as an empty one, and that a
   missing `next` isn't read as a null.
 - Reading each `--kind`, and which names its pattern matches.
+- Getting each `--keep` FILE's text from the disk, even where it's a list in `--out`.
 - That the command saves anything at all when its servers work, and each failure's code and message.
 - Which of two equally new files or sets that overlap is selected, the order of the lines, how a line of
   skipped.txt words its attempt and its reason, the summary and the warnings. So is that rerun.json reads
@@ -140,8 +169,8 @@ These are **only tested**:
 - The save itself: that each text goes to its own file in `--out`, that no other file is replaced, and
   that the lists are all old or all new, with simulated kills, power cuts and two runs at once.
 
-The whole command is compared with a plain model on generated histories, with and without kinds, and is
-run against servers that fail, answer late or answer only some of its calls.
+The whole command is compared with a plain model on generated histories, with and without kinds and
+files to keep, and is run against servers that fail, answer late or answer only some of its calls.
 
 Nothing checks that the servers tell the truth, or that the history's pages leave no record out. The
 command can't see a file being written over by an attempt that never lists it. If the catalog has that
@@ -149,5 +178,6 @@ file as available, it may still be selected as the older attempt's.
 
 A script checks the built program on 108,000 attempts over 500,000 blocks, which takes about 3 s and
 190 MB. Ten times as much took 33 s and 1.6 GB. The script then adds trees and logs, for 378,000 files, and
-gives two kinds, which takes about 9 s and 480 MB. Six times as much took 55 s and 2.8 GB. It has only
-been run against stand-ins for the servers.
+gives two kinds, which takes about 9 s and 480 MB. Six times as much took 55 s and 2.8 GB. It runs each
+again with `--keep` and a file from half of the attempts, which takes about the same time and memory. The
+program has only been run against stand-ins for the servers.
