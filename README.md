@@ -106,53 +106,62 @@ that are handed over to be saved.
 Of the selection:
 - Every approved block is either in a selected file or among those to run again, and never both. No
   other block is to be run again.
-- A selected file is usable: its attempt succeeded and listed it, the catalog has it as available, and
-  it has an approved block. It has no unapproved one, unless you allowed that.
-- Every file that a job names is either selected or skipped, just once, and no other file is. The
-  reason for skipping it is true. It says queued or running only of an attempt that's never listed as
-  finished.
+- A selected file is *usable*: its attempt succeeded with it as an output, the catalog has it as
+  available, and it has an approved block. It has no unapproved one, unless you allowed that.
+- Every file that a job names is either selected or skipped, just once, and no other file is.
+- The reason for skipping a file is true. An attempt is only called queued or running if the history
+  never shows it as finished.
+
+Below, a file is *listed* if `--keep` names it, and a set is listed if any of its files is. One that's
+listed *ranks* above one that isn't. Otherwise the newer ranks higher, which is the one whose attempt was
+submitted later, or at the same time with a higher number.
 
 Without `--kind`:
 - No block is in two selected files.
-- A usable file is only passed over for a selected one that overlaps it and ranks at least as high. A
-  file that `--keep` lists ranks above one that it doesn't, and otherwise the newer one does. So only
-  another listed file can push out a listed one that's usable.
+- A usable file is only passed over for a selected one that overlaps it and ranks at least as high. So
+  a listed file that's still usable only gives way to another listed file.
 
 With `--kind`, given which names each kind matches:
 - No block is in two selected files of one kind.
 - Every kind's list has exactly the same blocks, and takes each from the same attempt. An approved block
   is in all of them or on the rerun list, never both.
 - A set is selected whole or not at all, and only if it's complete. A complete set is only passed over
-  for a selected one that overlaps it and ranks at least as high, where a set is listed if any of its
-  files is. So only another listed set can push out a listed one that's complete.
-- A file of no kind is skipped for that, ahead of any other reason. An incomplete set's files get the
-  first of its flaws, for the first kind that has it.
-- Nothing is saved if a job names a file of two kinds, and each selected file is in just one kind's list.
+  for a selected one that overlaps it and ranks at least as high. So a listed set that's still complete
+  only gives way to another listed set.
+- A file of no kind is skipped for that, ahead of any other reason. An incomplete set is skipped for the
+  first of these that's true: a kind is missing, one kind's files overlap, or the kinds' blocks differ.
+  If several kinds are missing or overlap, the reason names the first.
+- Each selected file is in just one kind's list. Nothing is saved if a job names a file of two kinds.
 
 With `--keep`, given each FILE's text:
-- The listed names are just its lines, less a carriage return at the end and those that are blank. A file
-  list that was saved reads back as just its files' names.
-- If you list just the files that were selected, and the jobs' files, the catalog's answers, the approved
-  list and the other options are the same, so are the files that are selected.
+- The listed names are exactly its lines that aren't blank, each without a carriage return at its end.
+- A file list that was saved reads back as exactly its files' names.
+- If you list just the files that were selected, and nothing else has changed, the same files are
+  selected again. The proof takes the history to be the same, down to its records' states and order.
 
-Of what it's made from:
+None of that promises that a file you've analysed stays selected, or stays the same. A retry that reuses a
+name, even one that's only queued, can make a listed file unusable or its set incomplete. If a retry
+succeeds under a listed name, that name may be selected with the new contents, and no warning. And once a
+run drops a file, the list that it saves no longer keeps that file.
+
+Of the history and the catalog:
 - Nothing is saved until each task's pages have been followed to one that says it's the last, and the
-  catalog has answered for every file that they name. No record is lost or made up, and each success has
-  listed its outputs.
+  catalog has answered for every file that they name. No record is lost or made up, and each success
+  says what its outputs are.
 - Nothing is saved from a reply whose status isn't 200, and every call has a limit of 1 GiB on its reply.
 - Each file gets an answer that the catalog gave for its own name, however the calls are batched.
-- Each file belongs to the newest attempt that names it. It's only usable if each equally
-  new one that names it succeeded too. A queued or running record doesn't count against a file that a
-  finished record of the same attempt names. A failed or killed one counts against all of its attempt's
-  files, whichever it lists.
+- Each file belongs to the newest attempt that names it. If several tie for newest, it's only usable if
+  they all succeeded.
+- An attempt may have several records. If any says failed or killed, none of its files is usable. A record
+  that says queued or running is ignored for a file that the attempt's finished record names too.
 
 Of the texts:
 - files.txt has a line for each selected file's name, and no other. So has a kind's list, for the files
   of that kind. skipped.txt has one line for each skipped file, which begins with its name.
 - rerun.json has each range to run again once, under its own run's number.
 - There's at most one save, which gets all of them, and nothing else in the program changes a file.
-- A run that isn't killed and doesn't crash exits with 0 if its save succeeded, and only then. That
-  leaves out one that ends at its command line, as with `--help`.
+- The command exits with 0 if its save succeeded, and only then. That doesn't cover a run that's killed,
+  crashes or stops at its options, as with `--help`.
 
 It's **checked at run time** that each record, catalog entry and range is well formed.
 
@@ -163,9 +172,9 @@ These are **only tested**:
 - Reading each `--kind`, and which names its pattern matches.
 - Getting each `--keep` FILE's text from the disk, even where it's a list in `--out`.
 - That the command saves anything at all when its servers work, and each failure's code and message.
-- Which of two equally new files or sets that overlap is selected, the order of the lines, how a line of
-  skipped.txt words its attempt and its reason, the summary and the warnings. So is that rerun.json reads
-  back as an approved list.
+- Which of two overlapping files or sets is selected when they rank the same.
+- The order of the lines, the wording of skipped.txt, the summary and the warnings.
+- That rerun.json reads back as an approved list.
 - The save itself: that each text goes to its own file in `--out`, that no other file is replaced, and
   that the lists are all old or all new, with simulated kills, power cuts and two runs at once.
 
