@@ -1050,3 +1050,30 @@ test "two commands that keep the list in --out act as if one ran after the other
     check_concurrent(keeping_saved, keeping_saved, busy: ["busy"])
   })
 }
+
+fn written_over(name: Str) -> Text {
+  "collisions: listed to keep, but may have been written over: {name}\n"
+}
+
+test "a kept name that two attempts succeeded with gets a warning" with Peers = empty_grid() {
+  with_thirty_blocks(() => {
+    add_success("1", [("a", 1, 5)])
+    add_success("1", [("a", 1, 5)], attempt: 1, minute: 60)
+    Peers.add_record("zpeak", record("2", 120, :failed, stored("b")))
+    for _ in 0..2 { add_success("2", [("b", 11, 20)], attempt: 1, minute: 180) }
+    write_list("analysed.txt", ["typo", "b", "a"])
+    expect run_command(keeping) == CommandResult {
+      stdout: """
+        Files: 2 named by jobs, 2 selected
+        Blocks: 30 approved, 15 covered, 15 to run again
+        Kept: 3 listed, 2 selected
+
+        """,
+      stderr: written_over("/store/a.root") + not_kept("/store/typo.root"),
+    }
+
+    expect read_file("lists/files.txt") == "/store/a.root\n/store/b.root\n"
+    expect rerun_ranges() == `{"7":[[6,10],[21,30]]}`
+    expect run_command(command).stderr == ""
+  })
+}
