@@ -312,6 +312,12 @@ test "the lists match a plain model's where kept files compete" (
   expect_as_modeled(model.contest(rivals), each_choice_of_kinds_or_none(), chosen_files(is_listed))
 }
 
+test "the lists and warnings match a plain model's where attempts reuse a kept name" (
+  reuses: [model.Reuse; 4],
+) with Peers = model.reuse_of_names(reuses).grid() {
+  expect_as_modeled(model.reuse_of_names(reuses), each_choice_of_kinds_or_none(), [0, 1])
+}
+
 fn file_lines(files: [Int]) -> Text { files.map(file => "{model.file_name(file)}\n").join("") }
 
 fn expect_as_modeled(world: World, wanted: [FileKind], keep: List<Int>? = none) {
@@ -331,8 +337,13 @@ fn expect_as_modeled(world: World, wanted: [FileKind], keep: List<Int>? = none) 
     named = (expected.selected + expected.skipped.keys()).map(file => model.kind_of(file))
     warnings = wanted.count(kind => not named.has(kind)) + if expected.has_warning { 1 } else { 0 }
     lost = listed.filter(file => not expected.selected.has(file))
-    expect run.exit_code == 0 and run.stderr.lines().size == warnings + lost.size
-    expect run.stderr.ends_with(lost.map(file => not_kept(model.file_name(file))).join(""))
+    doubts = listed.filter(file => lost.has(file) or world.has_two_successes(file)).map(file => {
+      name = model.file_name(file)
+      if lost.has(file) { not_kept(name) } else { written_over(name) }
+    })
+
+    expect run.exit_code == 0 and run.stderr.lines().size == warnings + doubts.size
+    expect run.stderr.ends_with(doubts.join(""))
     if wanted.is_empty() {
       expect read_file("lists/files.txt") == file_lines(expected.selected)
     }

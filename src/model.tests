@@ -181,6 +181,12 @@ fn World.state_for(self, file: Int, job: Job) -> State {
     else panic("the job names it")
 }
 
+// True if two different attempts succeeded with the file.
+pub fn World.has_two_successes(self, file: Int) -> Bool {
+  writers = @jobs.filter(job => job.names(file) and @state_for(file, job) == :succeeded)
+  writers.any(job => not job.is_same_attempt(writers[0]))
+}
+
 fn World.objection(self, file: Int, owner: Job, covered: Bits) -> Text? {
   state = @state_for(file, owner)
   if state is :queued | :running and @records_of(owner).any(record => record.state == :succeeded) {
@@ -247,6 +253,26 @@ pub fn contest(rivals: [Rival; 3]) -> World {
   }
 
   world
+}
+
+// A job that names the first tree and the first histogram. It simply succeeds, unless `flaw` is 2.
+pub data Reuse { task: Task, name: JobName, minute: Small, attempt: Small, flaw: Small, seen: Seen }
+
+// A generated World seldom has several attempts with one usable file, and this one always does.
+pub fn reuse_of_names(reuses: [Reuse; 4]) -> World {
+  var files = [Stored.unknown; 6]
+  for file in 0..2 { files[file] = :kept(0x0f) }
+  jobs = reuses.map(reuse => Job {
+    task: reuse.task,
+    name: reuse.name,
+    minute: reuse.minute,
+    attempt: reuse.attempt,
+    seen: if reuse.flaw == 2 { reuse.seen } else { :finished(:succeeded) },
+    file: 0,
+    other_file: 1,
+  })
+
+  World { jobs, files, approved: 0xff, allows_unapproved: false }
 }
 
 pub fn World.grid(self) -> Grid {
