@@ -33,6 +33,7 @@
 14. A retry that I haven't listed a file of never pushes out a file that I keep.
 15. If I keep the file lists that were just saved, and nothing else has changed, the same files are
     selected again.
+16. If two attempts succeeded with a file that I keep, it's never selected without a warning.
 
 ## Other rules
 - The two servers have the APIs that README.md gives.
@@ -85,7 +86,9 @@
 - A line of a FILE is blank if it has only whitespace. Just one carriage return is dropped from a line's
   end. A byte-order mark is part of the first name, since a file's name may begin with one.
 - The warnings about listed names come after any others, in the order of the names' bytes. Each shows
-  the whole name, with control characters escaped.
+  the whole name, with control characters escaped. A name gets at most one.
+- For `may have been written over`, an attempt that's listed twice counts once, and one that's ever listed
+  as failed or killed doesn't count. A file that's only kept as part of a listed set gets no warning.
 - Each FILE is read once, before the servers are asked. What another command saves to it after that
   isn't kept.
 - A queued or running job covers nothing. If there's one and the rerun list isn't empty, a warning on

@@ -75,6 +75,9 @@ ends with a line such as `Kept: 3 listed, 2 selected`.
   hasn't succeeded uses its name again. Of two listed files that overlap, the newer is selected.
 - Each listed name that isn't selected gets a warning, and the exit code is still 0. If a job names it,
   skipped.txt says why.
+- A listed name that's selected gets the warning `listed to keep, but may have been written over` if more
+  than one attempt succeeded with it. The command can't tell which contents you analysed, so every run
+  warns. If yours were the older ones, analyse the file again, or its blocks may be counted twice or missed.
 - With `--kind`, listing any file of a set keeps all of that set, so long as it's complete. It no longer
   is if a retry writes over a file that it needs.
 
@@ -138,10 +141,11 @@ With `--keep`, given each FILE's text:
 - A file list that was saved reads back as exactly its files' names.
 - If you list just the files that were selected, and nothing else has changed, the same files are
   selected again. The proof takes the history to be the same, down to its records' states and order.
+- If two attempts succeeded with a listed file, a run that selects it and exits with 0 warns of that.
 
 None of that promises that a file you've analysed stays selected, or stays the same. A retry that reuses a
 name, even one that's only queued, can make a listed file unusable or its set incomplete. If a retry
-succeeds under a listed name, that name may be selected with the new contents, and no warning. And once a
+succeeds under a listed name, that name may be selected with the new contents. And once a
 run drops a file, the list that it saves no longer keeps that file.
 
 Of the history and the catalog:

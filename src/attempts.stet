@@ -158,7 +158,74 @@ pub fn is_any_unfinished(entries: [Entry]) -> Bool {
   entries.any(entry => not entry.attempt.is_finished() and not ended.has(entry.attempt.id()))
 }
 
+// The files among `names` that more than one attempt succeeded with.
+pub fn rewritten(names: Set<Text>, entries: [Entry]) -> Set<Name> {
+  claim every name: Name {
+    result.has(name) == (names.has(name) and is_rewritten(name, entries))
+  }
+
+  failed = failures(entries)
+  successes = entries.filter(entry => {
+    entry.attempt.state == :succeeded
+      and entry.outputs.any(name => names.has(name))
+      and not failed.has(entry.attempt.id())
+  })
+
+  prove every entry in entries {
+    failed.has(entry.attempt.id()) == has_failed(entry.attempt, entries)
+  }
+
+  named_by_several(successes).filter(name => names.has(name))
+}
+
+fn named_by_several(entries: [Entry]) -> Set<Name> {
+  claim every name: Name {
+    result.has(name) == any one in entries {
+      one.outputs.has(name) and any other in entries {
+        other.outputs.has(name) and not are_one_attempt(one.attempt, other.attempt)
+      }
+    }
+  }
+
+  one_writer = last_to_name(entries)
+  Set.of(entries.flat_map(entry => {
+    entry.outputs.filter(name => one_writer[name] != entry.attempt.id())
+  }))
+}
+
+fn last_to_name(entries: [Entry]) -> Map<Name, AttemptId> {
+  claim every name, id in result {
+    any entry in entries { entry.attempt.id() == id and entry.outputs.has(name) }
+  }
+
+  claim every entry in entries {
+    every name in entry.outputs { result.has(name) }
+  }
+
+  var by_file = Map<Name, AttemptId>()
+  for entry in entries {
+    for name in entry.outputs { by_file[name] = entry.attempt.id() }
+  }
+
+  by_file
+}
+
 // ## The terms of the claims
+
+// True if two different attempts succeeded with the file.
+pub spec fn is_rewritten(name: Name, entries: [Entry]) -> Bool {
+  any one in entries {
+    is_success_with(one, name, entries) and any other in entries {
+      is_success_with(other, name, entries) and not are_one_attempt(one.attempt, other.attempt)
+    }
+  }
+}
+
+spec fn is_success_with(entry: Entry, name: Name, entries: [Entry]) -> Bool {
+  entry.attempt.state == :succeeded
+    and not has_failed(entry.attempt, entries)
+    and entry.outputs.has(name)
+}
 
 // True if no newer attempt names the file, and both its state and `was_left_out` are right.
 pub spec fn is_writer(writer: Attempt, was_left_out: Bool, name: Name, entries: [Entry]) -> Bool {

@@ -80,3 +80,18 @@ test "in a tie, a success that left the file out ranks by the state in which it 
   winner = each(entry("3", 0, :queued, ["a"]), entry("2", 0, :running, ["a"], task: "zz"))
   expect writers([early, success, winner])["a"] == Writer { attempt: winner.attempt }
 }
+
+test "a file is rewritten just if a second attempt succeeded with it" {
+  first = entry("1", 0, :succeeded, ["a", "b"])
+  (others, is_rewritten): (List<Entry>, Bool) = each(
+    ([entry("1", 1, :succeeded, ["a", "b"])], true),
+    ([entry("2", 0, :succeeded, ["a"])], true),
+    ([entry("1", 0, :succeeded, ["a"], task: "recovery")], true),
+    ([first], false),
+    ([entry("1", 1, :failed, ["a"])], false),
+    ([entry("1", 1, :running, ["a"]), entry("1", 1, :succeeded, [])], false),
+    ([entry("1", 1, :succeeded, ["a"]), entry("1", 1, :killed, [])], false),
+  )
+  expect rewritten(Set.of<Text>(["a"]), others + [first]).keys()
+    == if is_rewritten { ["a"] } else { [] }
+}

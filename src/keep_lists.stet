@@ -1,4 +1,5 @@
 // The lists of files that are already analysed, which are selected ahead of newer ones.
+import ./attempts { Entry }
 import ./outputs { Output }
 import ./report
 
@@ -39,7 +40,45 @@ pub fn not_selected(listed: Set<Text>, selected: [Output]) -> List<Text> {
   listed.difference(found).keys().sorted()
 }
 
+// Why a listed file may not be in the new lists as it was when it was analysed.
+pub table Doubt | wording: LogLine {
+  not_selected  | "not selected"
+  written_over  | "may have been written over"
+}
+
+pub data Warning { name: Text, doubt: Doubt }
+
+// Returns the warnings about listed names, in the order of the names.
+pub fn warnings(listed: Set<Text>, selected: [Output], entries: [Entry]) -> List<Warning> {
+  claim every warning: Warning {
+    result.has(warning) == (listed.has(warning.name) and is_called_for(warning, selected, entries))
+  }
+
+  rewritten = attempts.rewritten(listed, entries)
+  changed = selected.filter(file => rewritten.has(file.name))
+  prove every file in changed {
+    selected.has(file) and listed.has(file.name) and attempts.is_rewritten(file.name, entries)
+  }
+
+  unsorted = not_selected(listed, selected).map(name => Warning { name, doubt: :not_selected })
+    + changed.map(file => Warning { name: file.name, doubt: :written_over })
+  prove every warning in unsorted {
+    listed.has(warning.name) and is_called_for(warning, selected, entries)
+  }
+
+  unsorted.sorted_by(warning => warning.name[..])
+}
+
 // ## The terms of the claims
+
+spec fn is_called_for(warning: Warning, selected: [Output], entries: [Entry]) -> Bool {
+  match warning.doubt {
+    :not_selected => not any file in selected { file.name == warning.name }
+    :written_over => any file in selected {
+      file.name == warning.name and attempts.is_rewritten(file.name, entries)
+    }
+  }
+}
 
 spec fn is_named(name: Text, lines: [List<u8>]) -> Bool {
   not name.is_blank() and any line in lines { without_return(line) == name.bytes }

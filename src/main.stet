@@ -14,7 +14,7 @@ import ./attempts { Entry }
 import ./block_lists
 import ./catalog { Catalog }
 import ./history { History }
-import ./keep_lists
+import ./keep_lists { Warning }
 import ./kinds { Kind }
 import ./out_folder
 import ./outputs { Name, Output }
@@ -211,6 +211,38 @@ spec fn is_wanted(file: Output, wanted: [Kind]) -> Bool {
   wanted.is_empty() or sets.has_a_kind(file, wanted)
 }
 
+fn warn_of_listed_names(listed: Set<Text>, selected: [Output], entries: [Entry]) {
+  claim warns_of_rewritten(listed, selected, entries)
+
+  warnings = keep_lists.warnings(listed, selected, entries)
+  for at, warning in warnings {
+    invariant every done in warnings[..at] {
+      any warn(given) returned _ { given == done }
+    }
+
+    warn(warning)
+  }
+
+  prove every file in selected {
+    if listed.has(file.name) and attempts.is_rewritten(file.name, entries) {
+      warnings.has(Warning { name: file.name, doubt: :written_over })
+    }
+  }
+}
+
+spec fn warns_of_rewritten(listed: Set<Text>, selected: [Output], entries: [Entry]) -> Bool {
+  every file in selected {
+    if listed.has(file.name) and attempts.is_rewritten(file.name, entries) {
+      any warn(given) returned _ { given.name == file.name and given.doubt is :written_over }
+    }
+  }
+}
+
+fn warn(warning: Warning) {
+  name = system.unquoted_line(warning.name)
+  Log.line("collisions: listed to keep, but {warning.doubt.wording}: {name}")
+}
+
 fn run(options: Options) {
   // Nothing is saved until the whole history has been read and each of its files looked up. What's
   // saved is the report on a selection from those files, for the approved list that was read.
@@ -269,6 +301,13 @@ fn run(options: Options) {
     }
   }
 
+  // A listed file that two attempts succeeded with is never selected without a warning.
+  claim if succeeds {
+    any select(_, _, _, keep) returned made {
+      any read_history(_, _) returned listed { warns_of_rewritten(keep, made.selected, listed) }
+    }
+  }
+
   // The lists are saved together, and it succeeds just if they were. A print through Console would
   // get around that, since it ends the program with a code of its own if the output is lost.
   claim out_folder.save.calls.size <= 1
@@ -322,9 +361,7 @@ fn run(options: Options) {
     Log.line("collisions: some jobs haven't finished, so the rerun list may have their blocks too")
   }
 
-  for name in keep_lists.not_selected(to_keep, chosen.selected) {
-    Log.line("collisions: listed to keep, but not selected: {system.unquoted_line(name)}")
-  }
+  warn_of_listed_names(to_keep, chosen.selected, entries)
 }
 
 fn main() -> u8 {

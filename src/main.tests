@@ -1088,3 +1088,23 @@ test "a kept name that two attempts succeeded with gets a warning" with Peers = 
     expect run_command(command).stderr == ""
   })
 }
+
+test "the two warnings about listed names are sorted together, and every run gives them"
+    with Peers = empty_grid() {
+  with_thirty_blocks(() => {
+    for attempt in 0..2 {
+      add_success("1", [("b", 1, 10), ("d", 11, 20), ("e", 11, 20)], attempt)
+    }
+
+    write_list("analysed.txt", ["e", "c", "b", "a"])
+    for _ in 0..2 {
+      expect run_command(keeping).stderr
+        == not_kept("/store/a.root")
+          + written_over("/store/b.root")
+          + not_kept("/store/c.root")
+          + written_over("/store/e.root")
+    }
+
+    expect reasons() == ["d: it overlaps /store/e.root"]
+  })
+}
