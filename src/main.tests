@@ -1,8 +1,9 @@
 // These tests run the real main on a simulated machine, against a fake grid.
 import server/scenarios {
   Behavior, CommandResult, Peers, check_all_or_nothing, check_concurrent, set_peer,
-  set_peer_behavior, checkpoint, peer_address, read_file, run_command, write_file,
+  set_peer_behavior, checkpoint, main_host, peer_address, read_file, run_command, write_file,
 }
+import file_details
 import tasks
 import ./fake_grid { Grid, Trouble, record }
 import ./history { Record }
@@ -1106,5 +1107,62 @@ test "the two warnings about listed names are sorted together, and every run giv
     }
 
     expect reasons() == ["d: it overlaps /store/e.root"]
+  })
+}
+
+// ## Keeping a list that the save replaces
+
+fn refusal_to_drop(lost: [Text]) -> CommandResult {
+  advice = "nothing was saved, so take those names out of the list, or keep a copy outside --out"
+  lines = lost.map(loss => "collisions: can't keep {loss}\n")
+  CommandResult { exit_code: 2, stderr: "{lines.join("")}collisions: {advice}\n" }
+}
+
+test "a bad run doesn't erase a name from the list in --out that's kept" with Peers = empty_grid() {
+  with_thirty_blocks(() => {
+    add_success("1", [("a", 1, 10)])
+    expect run_command(command).exit_code == 0
+    before = saved_lists()
+    add_success("1", [("ar", 1, 10)], attempt: 1, minute: 60)
+    Peers.set_unavailable(stored("a"))
+    main_host().edit_disk(disk => {
+      with Fs, Disk, FileInfo, FileControl = edit disk {
+        file_details.make_symlink("lists/files.txt", "link.txt")
+        file_details.make_symlink("lists", "linked")
+      }
+    })
+
+    path: Str =
+      each("lists/files.txt", "link.txt", "linked/files.txt", "./lists/../lists/files.txt")
+    expect run_command("{command} --keep {path}")
+      == refusal_to_drop(["/store/a.root: the catalog says it's unavailable"])
+    expect saved_lists() == before
+
+    Peers.set_blocks(stored("a"), `{"7": [[1, 10]]}`)
+    run = run_command("{command} --keep {path}")
+    expect run.exit_code == 0 and run.stderr == ""
+    expect read_file("lists/files.txt") == "/store/a.root\n"
+    expect reasons() == ["ar: it overlaps /store/a.root"]
+
+    Peers.set_unavailable(stored("a"))
+    write_list("analysed.txt", ["a"])
+    copied = run_command(keeping)
+    expect copied.exit_code == 0 and copied.stderr == not_kept("/store/a.root")
+    expect read_file("lists/files.txt") == "/store/ar.root\n"
+  })
+}
+
+test "a mistyped pattern doesn't empty the kinds' lists that are kept" with Peers = empty_grid() {
+  with_thirty_blocks(() => {
+    add_success("1", [("h1", 1, 30), ("t1", 1, 30)])
+    expect run_command(both_kinds).exit_code == 0
+    before = saved_lists() + kind_lists()
+    mistyped = both_kinds.replace("h*.root", "h*.rot")
+    expect run_command("{mistyped} --keep lists/files-tree.txt --keep lists/files-hist.txt")
+      == refusal_to_drop([
+        "/store/h1.root: it matches no kind",
+        "/store/t1.root: its attempt has no usable hist file",
+      ])
+    expect saved_lists() + kind_lists() == before
   })
 }
