@@ -1,4 +1,5 @@
 // These tests run the real main on a simulated machine, against a fake grid.
+import arrays
 import server/scenarios {
   Behavior, CommandResult, Peers, check_all_or_nothing, check_concurrent, set_peer,
   set_peer_behavior, checkpoint, main_host, peer_address, read_file, run_command, write_file,
@@ -1165,4 +1166,62 @@ test "a mistyped pattern doesn't empty the kinds' lists that are kept" with Peer
       ])
     expect saved_lists() + kind_lists() == before
   })
+}
+
+// Where a list to keep has a file's name.
+type Listed = nowhere | in_out | elsewhere | in_both
+
+// Keeps a list in --out and another outside it, and expects a save just if the first loses no name.
+fn expect_no_name_dropped(world: World, places: [Listed; 6]) {
+  wanted = each_choice_of_kinds_or_none()
+  in_out = chosen_files(arrays.map(places, place => place is :in_out | :in_both))
+  elsewhere = chosen_files(arrays.map(places, place => place is :elsewhere | :in_both))
+  listed = chosen_files(arrays.map(places, place => place is not :nowhere))
+  expected = if wanted.is_empty() {
+    world.expected(listed)
+  } else {
+    world.expected_with(wanted, listed)
+  }
+
+  lost = in_out.filter(file => not expected.selected.has(file))
+
+  // A save with kinds removes files.txt, and replaces a kind's list.
+  path: Str = if wanted.size == 2 { "lists/files-hist.txt" } else { "lists/files.txt" }
+  with_grid(() => {
+    write_file("approved.json", model.ranges(world.approved))
+    write_file(path, file_lines(in_out))
+    write_file("analysed.txt", file_lines(elsewhere))
+    before = saved_lists() + kind_lists()
+    flag = if world.allows_unapproved { " --allow-unapproved" } else { "" }
+    given = wanted.map(kind => " --kind '{kind}=*.{kind}'").join("")
+    run = run_command("{keeping} recovery --keep {path}{flag}{given}")
+    if lost.is_empty() {
+      saved = ([read_file("lists/files.txt")] + kind_lists()).map(text => text else "").join("")
+      expect run.exit_code == 0 and in_out.all(file => saved.lines().has(model.file_name(file)))
+      return
+    }
+
+    expect run.exit_code == 2 and run.stdout == "" and saved_lists() + kind_lists() == before
+    expect run.stderr.lines().size == lost.size + 1
+    for at, file in lost {
+      why = expected.skipped.get(file).map(line => copy line.split('\t').list()[2])
+        else "no job names it"
+      expect run.stderr.lines()[at]
+        .starts_with("collisions: can't keep {model.file_name(file)}: {why}")
+    }
+  })
+}
+
+test "each name in a list in --out is selected, or nothing is saved" (
+  world: World,
+  places: [Listed; 6],
+) with Peers = world.grid() {
+  expect_no_name_dropped(world, places)
+}
+
+test "each name in a list in --out is selected where kept files compete, or nothing is saved" (
+  rivals: [model.Rival; 3],
+  places: [Listed; 6],
+) with Peers = model.contest(rivals).grid() {
+  expect_no_name_dropped(model.contest(rivals), places)
 }
