@@ -34,6 +34,7 @@
 15. If I keep the file lists that were just saved, and nothing else has changed, the same files are
     selected again.
 16. If two attempts succeeded with a file that I keep, it's never selected without a warning.
+17. Every name that's read from a list to keep in `--out` is selected, or nothing is saved.
 
 ## Other rules
 - The two servers have the APIs that README.md gives.
@@ -89,6 +90,9 @@
   the whole name, with control characters escaped. A name gets at most one.
 - For `may have been written over`, an attempt that's listed twice counts once, and one that's ever listed
   as failed or killed doesn't count. A file that's only kept as part of a listed set gets no warning.
+- A hard link to a list in `--out` counts as that list. What comes through a pipe doesn't.
+- A run that refuses to drop a name prints `can't keep NAME: REASON` for each, and then its advice. It
+  gives no warnings, not even about names in other FILEs, since those come after a save.
 - Each FILE is read once, before the servers are asked. What another command saves to it after that
   isn't kept.
 - A queued or running job covers nothing. If there's one and the rerun list isn't empty, a warning on

@@ -73,8 +73,11 @@ ends with a line such as `Kept: 3 listed, 2 selected`.
   of a missing or wrong setting.
 - A listed file still has to be usable. It's skipped if the catalog has lost it, say, or if a retry that
   hasn't succeeded uses its name again. Of two listed files that overlap, the newer is selected.
-- Each listed name that isn't selected gets a warning, and the exit code is still 0. If a job names it,
-  skipped.txt says why.
+- If FILE is a list in `--out`, even through a link, it may be your only record of what you've analysed.
+  So unless all of its names are selected, nothing is saved. The command gives the reason for each that
+  isn't, and exits with 2. Take those names out of the list, or keep a copy outside `--out` instead.
+- Any other listed name that isn't selected gets a warning, and the exit code is still 0. If a job names
+  it, skipped.txt says why.
 - A listed name that's selected gets the warning `listed to keep, but may have been written over` if more
   than one attempt succeeded with it. The command can't tell which contents you analysed, so every run
   warns. If yours were the older ones, analyse the file again, or its blocks may be counted twice or missed.
@@ -141,12 +144,13 @@ With `--keep`, given each FILE's text:
 - A file list that was saved reads back as exactly its files' names.
 - If you list just the files that were selected, and nothing else has changed, the same files are
   selected again. The proof takes the history to be the same, down to its records' states and order.
+- Nothing is saved unless every name that was read from a list in `--out` is selected. Telling which
+  FILEs are in `--out` is only tested.
 - If two attempts succeeded with a listed file, a run that selects it and exits with 0 warns of that.
 
 None of that promises that a file you've analysed stays selected, or stays the same. A retry that reuses a
 name, even one that's only queued, can make a listed file unusable or its set incomplete. If a retry
-succeeds under a listed name, that name may be selected with the new contents. And once a
-run drops a file, the list that it saves no longer keeps that file.
+succeeds under a listed name, that name may be selected with the new contents.
 
 Of the history and the catalog:
 - Nothing is saved until each task's pages have been followed to one that says it's the last, and the

@@ -72,6 +72,9 @@ table Problem | exit_code: u8 {
   not_saved   | 3
 }
 
+// A FILE of --keep, with the names that were read from it.
+data KeepList { file: cli.File, names: List<Text> }
+
 data Failure { problem: Problem, message: LogLine }
 
 fn connect() -> (History, Catalog) {
@@ -93,20 +96,28 @@ fn read_approval(options: Options) -> Approval {
   Approval { blocks: block_lists.parse(source), allows_others: options.allow_unapproved }
 }
 
-fn read_keep_lists(lists: [cli.File]) -> Set<Text> {
-  // It has the names in each of the lists, and no other.
+fn read_keep_lists(files: [cli.File]) -> List<KeepList> {
   claim if succeeds {
-    (every list in lists {
-      any read_keep_list(read) returned _ { read == list }
-    })
-      and every name: Text {
-        result.has(name) == any read_keep_list(_) returned listed { listed.has(name) }
-      }
+    result.map(list => list.file) == files and every list in result {
+      any read_keep_list(read) returned names { read == list.file and names == list.names }
+    }
   }
 
+  files.map(file => KeepList { file, names: read_keep_list(file) })
+}
+
+fn names_in(lists: [KeepList]) -> Set<Text> {
+  claim are_names_in(result, lists)
+
   var names = Set<Text>()
-  for list in lists { names.extend(read_keep_list(list)) }
+  for list in lists { names.extend(list.names) }
   names
+}
+
+spec fn are_names_in(names: Set<Text>, lists: [KeepList]) -> Bool {
+  every name: Text {
+    names.has(name) == any list in lists { list.names.has(name) }
+  }
 }
 
 fn read_keep_list(list: cli.File) -> List<Text> {
@@ -118,10 +129,53 @@ fn read_keep_list(list: cli.File) -> List<Text> {
 }
 
 fn check_out_folder(options: Options, wanted: [Kind]) {
-  names = wanted.map(kind => kind.name)
-  out_folder.check_replaceable(options.out.path(), names)
-  if out_folder.is_own_list(options.out.path(), names, options.approved.path()) {
+  out_folder.check_replaceable(options.out.path(), wanted.map(kind => kind.name))
+  if is_replaced(options.approved, options, wanted) {
     fail error.other("the folder would be replaced, and it holds the approved list")
+  }
+}
+
+fn is_replaced(file: cli.File, options: Options, wanted: [Kind]) -> Bool {
+  out_folder.is_own_list(options.out.path(), wanted.map(kind => kind.name), file.path())
+}
+
+// The names in the lists that a save would replace or remove.
+fn names_at_stake(lists: [KeepList], options: Options, wanted: [Kind]) -> Set<Text> {
+  claim if succeeds {
+    every list in lists {
+      is_left_alone(list.file) or every name in list.names { result.has(name) }
+    }
+  }
+
+  var names = Set<Text>()
+  for list in lists {
+    if is_replaced(list.file, options, wanted) { names.extend(list.names) }
+  }
+
+  names
+}
+
+spec fn is_left_alone(file: cli.File) -> Bool {
+  any is_replaced(asked, _, _) returned answer { asked == file and not answer }
+}
+
+// A list in --out may be the only record of what was analysed, so a save mustn't drop its names.
+fn check_none_dropped(at_stake: Set<Text>, chosen: Selection) {
+  claim succeeds == every name in at_stake {
+    any file in chosen.selected { file.name == name }
+  }
+
+  dropped = keep_lists.not_selected(at_stake, chosen.selected)
+  if dropped.is_empty() { return }
+  reasons = Map.of(chosen.skipped, skip => (skip.output.name, report.why(skip)))
+  for name in dropped {
+    why = system.unquoted_line(reasons.get(name) else "no job names it")
+    Log.line("collisions: can't keep {system.unquoted_line(name)}: {why}")
+  }
+
+  fail Failure {
+    problem: :bad_input,
+    message: "nothing was saved, so take those names out of the list, or keep a copy outside --out",
   }
 }
 
@@ -253,7 +307,9 @@ fn run(options: Options) {
       })
         and (any read_approval(_) returned given { given == used })
         and (any kinds.parse(_) returned given { given == used_kinds })
-        and (any read_keep_lists(paths) returned given { paths == options.keep and given == keep })
+        and (any read_keep_lists(paths) returned given {
+          paths == options.keep and are_names_in(keep, given)
+        })
         and used_kinds.size == options.kinds.size
         and used.allows_others == options.allow_unapproved
         and history.were_read_to_the_end(options.tasks)
@@ -301,6 +357,20 @@ fn run(options: Options) {
     }
   }
 
+  // Every name that's read from a list that the save would replace is selected, or nothing is
+  // saved.
+  claim before out_folder.save(_, _) {
+    every select(_, _, _, _) returned made {
+      every read_keep_lists(_) returned given {
+        every list in given {
+          is_left_alone(list.file) or every name in list.names {
+            any file in made.selected { file.name == name }
+          }
+        }
+      }
+    }
+  }
+
   // A listed file that two attempts succeeded with is never selected without a warning.
   claim if succeeds {
     any select(_, _, _, keep) returned made {
@@ -322,7 +392,7 @@ fn run(options: Options) {
     fail Failure { problem: :bad_input, message: "can't read the approved list: {e}" }
   }
 
-  to_keep = read_keep_lists(options.keep) catch e {
+  keep_files = read_keep_lists(options.keep) catch e {
     fail Failure { problem: :bad_input, message: "can't read a list of files to keep: {e}" }
   }
 
@@ -331,12 +401,18 @@ fn run(options: Options) {
     fail Failure { problem: :bad_input, message: "can't use --out: {e}" }
   }
 
+  at_stake = names_at_stake(keep_files, options, wanted) catch e {
+    fail Failure { problem: :bad_input, message: "can't use --keep: {e}" }
+  }
+
+  to_keep = names_in(keep_files)
   entries = read_history(jobs, options.tasks)
   check_kinds(wanted, entries) catch e {
     fail Failure { problem: :bad_input, message: "can't use --kind: {e}" }
   }
 
   chosen = select(look_up_outputs(files, entries), approval, wanted, to_keep)
+  check_none_dropped(at_stake, chosen)
   out_folder.save(options.out.path(), report.of(chosen, wanted)) catch e {
     fail Failure { problem: :not_saved, message: "can't save the lists: {e}" }
   }

@@ -1225,3 +1225,33 @@ test "each name in a list in --out is selected where kept files compete, or noth
 ) with Peers = model.contest(rivals).grid() {
   expect_no_name_dropped(model.contest(rivals), places)
 }
+
+test "a refusal has a sorted line for each name in --out, and none for another list's"
+    with Peers = empty_grid() {
+  with_thirty_blocks(() => {
+    add_success("1", [("a", 1, 10), ("b", 1, 10)])
+    write_file("lists/files.txt", "z\n/store/b.root\na\rb\u{1b}[0m\n/store/a.root\nz\n")
+    write_list("analysed.txt", ["typo"])
+    expect run_command("{keeping} --keep lists/files.txt --keep lists/files.txt")
+      == refusal_to_drop([
+        "/store/b.root: it overlaps /store/a.root",
+        `a\x0db\x1b[0m: no job names it`,
+        "z: no job names it",
+      ])
+  })
+}
+
+test "a list in --out is known for one even while another command replaces it"
+    with Peers = empty_grid() {
+  with_thirty_blocks(() => {
+    add_success("1", [("a", 1, 10)])
+    Peers.add_record("recovery", record("1", 60, :succeeded, stored("ar")))
+    Peers.set_blocks(stored("ar"), `{"7": [[1, 10]]}`)
+    recover = "{command} recovery"
+    expect run_command(recover).exit_code == 0
+
+    // Without the second task no job names ar, which is in the list both before and after.
+    expect run_command(keeping_saved) == refusal_to_drop(["/store/ar.root: no job names it"])
+    check_concurrent(keeping_saved, recover, busy: ["busy"])
+  })
+}

@@ -31,8 +31,13 @@ pub fn check_replaceable(folder: Path, kinds: [KindName]) {
   }
 }
 
+// True if a save would replace or remove the file. Comparing files isn't enough, since another
+// command may save between the looks at the two paths.
 pub fn is_own_list(folder: Path, kinds: [KindName], path: Path) -> Bool {
-  own_lists(kinds).any(name => io.is_same_file(path, "{folder}/{name}"))
+  // The program may reach all of the folder, so a path that it can't follow, as to a pipe, isn't
+  // there.
+  is_inside = io.is_within(path, folder) catch io.Error { reason: :denied, .. } { false }
+  is_inside or own_lists(kinds).any(name => io.is_same_file(path, "{folder}/{name}"))
 }
 
 pub fn save(folder: Path, report: Report) {

@@ -96,8 +96,12 @@ fn skipped_line(skipped: Skipped) -> Text {
   }
 
   attempt = skipped.output.attempt
-  why = match skipped.reason {
-    :job_not_successful => "its attempt's state is {attempt.state}"
+  "{skipped.output.name}\tjob {attempt.job}, attempt {attempt.number}\t{why(skipped)}"
+}
+
+pub fn why(skipped: Skipped) -> Text {
+  match skipped.reason {
+    :job_not_successful => "its attempt's state is {skipped.output.attempt.state}"
     :left_out => "its attempt succeeded without listing it"
     :not_in_catalog => "the catalog doesn't know it"
     :unavailable => "the catalog says it's unavailable"
@@ -110,8 +114,6 @@ fn skipped_line(skipped: Skipped) -> Text {
     :kinds_differ => "its attempt's kinds have different blocks"
     :set_overlaps(other) => "its attempt overlaps {other}"
   }
-
-  "{skipped.output.name}\tjob {attempt.job}, attempt {attempt.number}\t{why}"
 }
 
 // `keep` is none if no list of files to keep was given, not even an empty one.

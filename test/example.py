@@ -54,6 +54,19 @@ assert (result.returncode, result.stdout) == (0, summary + "Kept: 2 listed, 1 se
 assert result.stderr == "collisions: listed to keep, but not selected: /store/out_2.root\n", result
 check_lists()
 
+# No save drops a name from a list in the folder, however that list is reached.
+pathlib.Path("lists/files.txt").write_text("/store/out_2.root\n")
+os.symlink("lists/files.txt", "symbolic.txt")
+os.link("lists/files.txt", "hard.txt")
+for path in ["lists/files.txt", "symbolic.txt", "hard.txt", "/dev/stdin < lists/files.txt"]:
+    result = run(f"zpeak --keep {path}")
+    assert (result.returncode, result.stdout, len(result.stderr.splitlines())) == (2, "", 2), result
+    assert "/store/out_2.root: the catalog says it's unavailable" in result.stderr, result
+    assert pathlib.Path("lists/files.txt").read_text() == "/store/out_2.root\n"
+os.remove("symbolic.txt")
+os.remove("hard.txt")
+assert run("zpeak").returncode == 0
+
 result = run("mistyped")
 assert (result.returncode, result.stdout) == (1, ""), result
 check_lists()
