@@ -1255,3 +1255,27 @@ test "a list in --out is known for one even while another command replaces it"
     check_concurrent(keeping_saved, recover, busy: ["busy"])
   })
 }
+
+// ## Options that may only be given once
+
+test "a repeated --approved or --out is refused, ahead of any file or setting" {
+  (right, wrong) = (`{"7": [[1, 30]]}`, `{"380115": [[9, 3]]}`)
+  (list, given, shown): (Str, Str, Str) = each(
+    (right, "--approved b.json --approved a.json --out lists zpeak", "--approved"),
+    (right, "--out lists --approved a.json --out=lists zpeak", "--out"),
+    (wrong, "--out lists --out other --approved=a.json --approved a.json zpeak", "--approved"),
+    (
+      right,
+      "--approved a.json --out lists --allow-unapproved --allow-unapproved --keep k.txt --keep k.txt"
+        + " --kind 'tree=*/t*.root' --kind 'hist=*/h*.root' zpeak recovery",
+      "JOBS_URL",
+    ),
+  )
+  scenarios.run(main, autostart: false, files: [("a.json", list)], () => {
+    write_file("b.json", `{"8": [[1, 50]]}`)
+    write_list("k.txt", ["t1"])
+    run = run_command(given)
+    expect run.exit_code == 2 and run.stdout == ""
+    expect run.stderr.contains(shown) and run.stderr.lines().size == 1
+  })
+}
