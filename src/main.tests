@@ -1279,3 +1279,36 @@ test "a repeated --approved or --out is refused, ahead of any file or setting" {
     expect run.stderr.contains(shown) and run.stderr.lines().size == 1
   })
 }
+
+table Words       | text: Str {
+  approved        | "--approved approved.json"
+  joined_approved | "--approved=missing.json"
+  out             | "--out lists"
+  joined_out      | "--out=other"
+  flag            | "--allow-unapproved"
+  keep            | "--keep=--approved"  // This names a file.
+  task            | "recovery"
+}
+
+test "no value on a command line is silently replaced by another" (extra: [Words?; 4]) {
+  given = extra.filter_map(words => words)
+  (before, after) = (given.first_items(2), given[min(2, given.size)..])
+  line = before.map(words => words.text) + [command[..]] + after.map(words => words.text)
+  scenarios.run(
+    main,
+    autostart: false,
+    files: [("approved.json", approved), ("--approved", "")],
+    () => {
+      expect run_command("{line.join(" ")} -- --out --approved") == refusal(
+        2,
+        if given.any(words => words is :approved | :joined_approved) {
+          "--approved was given twice (see --help)"
+        } else if given.any(words => words is :out | :joined_out) {
+          "--out was given twice (see --help)"
+        } else {
+          "JOBS_URL isn't set"
+        },
+      )
+    },
+  )
+}
