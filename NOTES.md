@@ -66,6 +66,8 @@
   selected.
 - Even with `--allow-unapproved`, unapproved blocks count whenever files or sets are compared, and a
   file with no approved block is skipped.
+- A repeated `--approved` or `--out` is refused even with the same value, and ahead of a wrong `--kind`. If
+  both are repeated, the message names `--approved`.
 - A wrong `--kind` is reported ahead of a mistake in the approved list or a setting, in one line that
   shows its NAME with escapes, up to 1,000 bytes. With no `=`, all of the value is the NAME.
 - A file that matches two kinds is refused whatever its attempt's state, before the catalog is asked.

@@ -30,6 +30,7 @@ and creates or replaces the folder lists/:
   same approved list.
 - A file that has any unapproved block is skipped. If your analysis filters by the approved list
   itself, pass `--allow-unapproved`.
+- `--approved` and `--out` can each be given only once. A repeat is refused ahead of any file or setting.
 - If a server needs a bearer token, set `JOBS_TOKEN` or `CATALOG_TOKEN`.
 - A mistake in the approved list is reported ahead of a missing or wrong setting, so you can check a
   list before you've set the servers up. A message about a run's ranges gives the run's number.

@@ -77,6 +77,29 @@ data KeepList { file: cli.File, names: List<Text> }
 
 data Failure { problem: Problem, message: LogLine }
 
+fn read_options() -> Options {
+  cli.read<Options>("collisions", reject_repeats: true) catch e {
+    // The parser stops at the first repeat, but one of --approved is named ahead of one of --out.
+    if e.reason is :repeated and count_uses("--approved") > 1 {
+      fail cli.invalid("collisions", "--approved was given twice")
+    }
+
+    fail e
+  }
+}
+
+// Only --kind takes a separate value that may look like an option.
+fn count_uses(option: Str) -> Int {
+  var count = 0, is_value = false
+  for word in Env.args() {
+    if not is_value and word == "--" { break }
+    if not is_value and word.cut('=').0 == option { count += 1 }
+    is_value = not is_value and word == "--kind"
+  }
+
+  count
+}
+
 fn connect() -> (History, Catalog) {
   jobs_url = settings.url("JOBS_URL") else fail error.other("JOBS_URL isn't set")
   catalog_url = settings.url("CATALOG_URL") else fail error.other("CATALOG_URL isn't set")
@@ -443,7 +466,7 @@ fn run(options: Options) {
 fn main() -> u8 {
   claim if run called { (result == 0) == (out_folder.save returned _) }
 
-  options = cli.read<Options>("collisions") catch e { return cli.report(e) }
+  options = read_options() catch e { return cli.report(e) }
   run(options) catch failure {
     return io.report(failure.problem.exit_code, "collisions: {failure.message}")
   }

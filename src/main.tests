@@ -1264,6 +1264,7 @@ test "a repeated --approved or --out is refused, ahead of any file or setting" {
     (right, "--approved b.json --approved a.json --out lists zpeak", "--approved"),
     (right, "--out lists --approved a.json --out=lists zpeak", "--out"),
     (wrong, "--out lists --out other --approved=a.json --approved a.json zpeak", "--approved"),
+    (right, "--out lists --out lists --kind --approved --approved a.json zpeak", "--out"),
     (
       right,
       "--approved a.json --out lists --allow-unapproved --allow-unapproved --keep k.txt --keep k.txt"
