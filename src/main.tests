@@ -1313,3 +1313,43 @@ test "no value on a command line is silently replaced by another" (extra: [Words
     },
   )
 }
+
+// ## A retry whose time is earlier than its job's success
+
+fn add_early_retry(job: Str, state: State, name: Str) {
+  Peers.add_record("zpeak", Record { ..record(job, 59, state, stored(name)), attempt: 1 })
+}
+
+test "a failed retry spoils its job's file, even if its time is earlier" with Peers = empty_grid() {
+  with_thirty_blocks(() => {
+    add_success("1", [("a", 1, 10)], minute: 60)
+    add_early_retry("1", :failed, "a")
+    write_list("analysed.txt", ["a"])
+    expect run_command(each(command, keeping)).exit_code == 0
+    expect read_file("lists/files.txt") == "" and rerun_ranges() == `{"7":[[1,30]]}`
+    expect read_file("lists/skipped.txt")
+      == "/store/a.root\tjob 1, attempt 1\tits attempt's state is failed\n"
+  })
+}
+
+test "an early attempt that succeeded, or is another job's, spoils nothing"
+    with Peers = empty_grid() {
+  with_thirty_blocks(() => {
+    add_success("1", [("a", 1, 10)], minute: 60)
+    (job, state): (Str, State) = each(("1", State.succeeded), ("2", State.failed))
+    add_early_retry(job, state, "a")
+    expect run_command(command).exit_code == 0
+    expect read_file("lists/files.txt") == "/store/a.root\n" and rerun_ranges() == `{"7":[[11,30]]}`
+  })
+}
+
+test "a failed retry with an earlier time leaves its job's set incomplete"
+    with Peers = empty_grid() {
+  with_thirty_blocks(() => {
+    add_success("1", [("h1", 1, 10), ("t1", 1, 10)], minute: 60)
+    add_early_retry("1", :failed, "t1")
+    expect run_command(both_kinds).exit_code == 0 and kind_lists() == ["", ""]
+    expect reasons()
+      == ["h1: its attempt has no usable tree file", "t1: its attempt's state is failed"]
+  })
+}
