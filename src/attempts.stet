@@ -33,6 +33,17 @@ pub fn writers(entries: [Entry]) -> Map<Name, Writer> {
     }
   }
 
+  // Nor does one that a retry of that success may have left half written, whatever their times.
+  claim every name, writer in result {
+    every entry in entries {
+      if entry.outputs.has(name) and is_retry_of(entry.attempt, writer.attempt) {
+        writer.attempt.state != :succeeded
+          or writer.was_left_out
+          or succeeded_with(entry.attempt, name, entries)
+      }
+    }
+  }
+
   ended = Set.of(late_endings(entries).map(entry => entry.attempt.id()))
   var by_file = Map<Name, Writer>()
   for name, attempt in newest_mentions(entries) {
@@ -225,6 +236,16 @@ spec fn is_success_with(entry: Entry, name: Name, entries: [Entry]) -> Bool {
   entry.attempt.state == :succeeded
     and not has_failed(entry.attempt, entries)
     and entry.outputs.has(name)
+}
+
+spec fn succeeded_with(attempt: Attempt, name: Name, entries: [Entry]) -> Bool {
+  any entry in entries {
+    are_one_attempt(entry.attempt, attempt) and is_success_with(entry, name, entries)
+  }
+}
+
+spec fn is_retry_of(retry: Attempt, first: Attempt) -> Bool {
+  retry.task == first.task and retry.job == first.job and retry.number > first.number
 }
 
 // True if no newer attempt names the file, and both its state and `was_left_out` are right.

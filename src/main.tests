@@ -320,6 +320,12 @@ test "the lists and warnings match a plain model's where attempts reuse a kept n
   expect_as_modeled(model.reuse_of_names(reuses), each_choice_of_kinds_or_none(), [0, 1])
 }
 
+test "the lists match a plain model's where a job's times and numbers disagree" (
+  reuses: [model.Reuse; 4],
+) with Peers = model.retries_of_a_job(reuses).grid() {
+  expect_as_modeled(model.retries_of_a_job(reuses), each_choice_of_kinds_or_none(), [0])
+}
+
 fn file_lines(files: [Int]) -> Text { files.map(file => "{model.file_name(file)}\n").join("") }
 
 fn expect_as_modeled(world: World, wanted: [FileKind], keep: List<Int>? = none) {

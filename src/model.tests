@@ -160,9 +160,25 @@ fn World.outcome(self, selected: [Int], skipped: Map<Int, Text>, covered: Bits) 
 // `newest` has the newest jobs that name the file.
 fn World.owner(self, file: Int, newest: [Job]) -> Job {
   doubtful = newest.filter(job => @state_for(file, job) != :succeeded)
-  rivals: [Job] = if doubtful.is_empty() { newest } else { doubtful }
-  rivals.max_by(job => (job.name.name, Int(@state_for(file, job)), job.task.name))
-    else panic("a job names it")
+  retries = @jobs.filter(job => {
+    job.names(file)
+      and @state_for(file, job) != :succeeded
+      and newest.any(
+        one => (one.task, one.name) == (job.task, job.name) and one.attempt < job.attempt
+      )
+  })
+
+  rivals: [Job] = if not doubtful.is_empty() {
+    doubtful
+  } else if retries.is_empty() {
+    newest
+  } else {
+    retries
+  }
+
+  rivals.max_by(job => {
+    (job.attempt, job.minute, job.name.name, Int(@state_for(file, job)), job.task.name)
+  }) else panic("a job names it")
 }
 
 // Each record of this job's attempt.
@@ -273,6 +289,20 @@ pub fn reuse_of_names(reuses: [Reuse; 4]) -> World {
   })
 
   World { jobs, files, approved: 0xff, allows_unapproved: false }
+}
+
+// The same, where the first three attempts are of one job, and the first has the latest time.
+pub fn retries_of_a_job(reuses: [Reuse; 4]) -> World {
+  var world = reuse_of_names(reuses)
+  for at in 0..3 {
+    edit job = world.jobs[at]
+    job.task = :zpeak
+    job.name = :a
+    job.seen = if at == 0 { :finished(:succeeded) } else { reuses[at].seen }
+  }
+
+  world.jobs[0].minute = 2
+  world
 }
 
 pub fn World.grid(self) -> Grid {
