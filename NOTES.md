@@ -24,6 +24,8 @@
    that's given for skipping it is true. It says queued or running only of an attempt that's never
    listed as finished.
 9. A file is judged by the catalog's answer for its own name, and by the newest attempt that names it.
+   Even if that succeeded with it, it's unusable if a higher-numbered attempt of the same task and job
+   names it and hasn't succeeded with it.
 10. A job that finishes while the history is read isn't run again just because it was also listed as
     unfinished.
 11. My lists are replaced only if each task's last page said that it was the last.
@@ -55,6 +57,9 @@
 - A file that several attempts name belongs to the newest, which may have written over it. So it's
   skipped if that attempt didn't succeed, or if one of several equally new ones didn't, or left it
   out of its success.
+- A file that's spoiled by a higher-numbered attempt with an earlier time (rule 9) is skipped as that
+  attempt's, with the reason that it would get if it were newest. Of several, that's the highest-numbered,
+  and then the newest. If jobs tie for newest, a retry of any of them counts.
 - Two records are of one attempt if they have the same task, job, number and time of submission. One
   that's ever listed as failed or killed ended that way, for every file that any of its records names.
   If it succeeded, a file that it only names while it's unfinished is skipped, whatever the catalog

@@ -161,6 +161,8 @@ Of the history and the catalog:
 - Each file gets an answer that the catalog gave for its own name, however the calls are batched.
 - Each file belongs to the newest attempt that names it. If several tie for newest, it's only usable if
   they all succeeded.
+- Even then, it's unusable if a higher-numbered attempt of the same task and job names it and hasn't
+  succeeded with it, whatever their times. It then belongs to the highest-numbered such attempt.
 - An attempt may have several records. If any says failed or killed, none of its files is usable. A record
   that says queued or running is ignored for a file that the attempt's finished record names too.
 

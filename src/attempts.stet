@@ -12,6 +12,8 @@ pub data Entry { attempt: Attempt, outputs: List<Name> }
 // unfinished, and then succeeded.
 pub data Writer { attempt: Attempt, was_left_out: Bool = false }
 
+data Mention { name: Name, attempt: Attempt }
+
 pub fn writers(entries: [Entry]) -> Map<Name, Writer> {
   // It has each file that an entry names, and no other.
   claim every entry in entries {
@@ -45,8 +47,12 @@ pub fn writers(entries: [Entry]) -> Map<Name, Writer> {
   }
 
   ended = Set.of(late_endings(entries).map(entry => entry.attempt.id()))
+  newest = newest_mentions(entries)
+  retries = highest_numbered(spoiling_retries(entries, newest))
   var by_file = Map<Name, Writer>()
-  for name, attempt in newest_mentions(entries) {
+  for name, mention in newest {
+    attempt = retries.get(name) else mention
+
     // An attempt that ended by failing already has that state.
     by_file[name] = if not attempt.is_finished() and ended.has(attempt.id()) {
       Writer { attempt: Attempt { ..attempt, state: :succeeded }, was_left_out: true }
@@ -89,6 +95,131 @@ fn newest_mentions(entries: [Entry]) -> Map<Name, Attempt> {
       if not attempt.is_finished() and outdated.has((attempt.id(), name)) { continue }
       edit writer = by_file.get_or_insert(name, attempt)
       if precedence(attempt) > precedence(writer) { writer = attempt }
+    }
+  }
+
+  by_file
+}
+
+// A job's retry comes after it, whatever their times say. So a newest attempt's success is spoiled
+// by a higher-numbered attempt of its job that names the file, and hasn't succeeded with it.
+fn spoiling_retries(entries: [Entry], newest: Map<Name, Attempt>) -> List<Mention> {
+  proved require every entry in entries {
+    every name in entry.outputs { newest.has(name) }
+  }
+
+  proved require every name, writer in newest { is_newest_mention(writer, name, entries) }
+
+  claim every retry in result {
+    is_unsuccessful(retry, entries)
+      and newest.get(retry.name) is some(writer)
+      and writer.state == :succeeded
+      and follows_newest(retry.attempt, retry.name, entries)
+  }
+
+  claim every entry in entries {
+    every name in entry.outputs {
+      if newest[name].state == :succeeded and spoils(entry, name, entries) {
+        is_among(entry.attempt, name, result)
+      }
+    }
+  }
+
+  jobs = newest_jobs(entries, newest)
+  prove every name, writer in newest {
+    every retry: Attempt {
+      follows_newest(retry, name, entries)
+        == (retry.number > writer.number and jobs.has((name, retry.task, retry.job)))
+    }
+  } by {
+    newest_are_tied(writer, name, entries)
+  }
+
+  unsuccessful_mentions(entries).filter(retry => {
+    writer = newest[retry.name]
+    writer.state == :succeeded
+      and retry.attempt.number > writer.number
+      and jobs.has((retry.name, retry.attempt.task, retry.attempt.job))
+  })
+}
+
+proof fn newest_are_tied(writer: Attempt, name: Name, entries: [Entry]) {
+  require is_newest_mention(writer, name, entries)
+  claim every entry in entries {
+    if entry.outputs.has(name) {
+      is_newest(entry.attempt, name, entries) == (entry.attempt.recency() == writer.recency())
+    }
+  }
+}
+
+// Has each file with the task and job of its newest attempt, or of each that ties for newest.
+fn newest_jobs(entries: [Entry], newest: Map<Name, Attempt>) -> Set<(Name, Text, Name)> {
+  claim every (name, task, job) in result {
+    any entry in entries {
+      entry.outputs.has(name)
+        and entry.attempt.task == task
+        and entry.attempt.job == job
+        and newest.get(name) is some(writer)
+        and entry.attempt.recency() == writer.recency()
+    }
+  }
+
+  claim every entry in entries {
+    every name in entry.outputs {
+      if newest.get(name) is some(writer) and entry.attempt.recency() == writer.recency() {
+        result.has((name, entry.attempt.task, entry.attempt.job))
+      }
+    }
+  }
+
+  var jobs = Set<(Name, Text, Name)>()
+  for entry in entries {
+    attempt = entry.attempt
+    for name in entry.outputs {
+      if attempt.recency() == newest[name].recency() { jobs.add((name, attempt.task, attempt.job)) }
+    }
+  }
+
+  jobs
+}
+
+// Each attempt that names a file and hasn't succeeded with it, in the state that `newest_mentions`
+// would give it.
+fn unsuccessful_mentions(entries: [Entry]) -> List<Mention> {
+  claim every mention in result { is_unsuccessful(mention, entries) }
+  claim every entry in entries {
+    every name in entry.outputs {
+      succeeded_with(entry.attempt, name, entries) or is_among(entry.attempt, name, result)
+    }
+  }
+
+  outdated = finished_since(entries)
+  failed = failures(entries)
+  var mentions = List<Mention>()
+  for entry in entries {
+    attempt = failed.get(entry.attempt.id()) else entry.attempt
+    if attempt.state == :succeeded { continue }
+    for name in entry.outputs {
+      if not attempt.is_finished() and outdated.has((attempt.id(), name)) { continue }
+      mentions.push(Mention { name, attempt })
+    }
+  }
+
+  mentions
+}
+
+fn highest_numbered(mentions: [Mention]) -> Map<Name, Attempt> {
+  claim every name, attempt in result { mentions.has(Mention { name, attempt }) }
+  claim every mention in mentions {
+    result.get(mention.name) is some(highest) and highest.number >= mention.attempt.number
+  }
+
+  var by_file = Map<Name, Attempt>()
+  for mention in mentions {
+    attempt = mention.attempt
+    edit highest = by_file.get_or_insert(mention.name, attempt)
+    if (attempt.number, precedence(attempt)) > (highest.number, precedence(highest)) {
+      highest = attempt
     }
   }
 
@@ -248,16 +379,66 @@ spec fn is_retry_of(retry: Attempt, first: Attempt) -> Bool {
   retry.task == first.task and retry.job == first.job and retry.number > first.number
 }
 
-// True if no newer attempt names the file, and both its state and `was_left_out` are right.
+// True if no attempt that names the file is newer than this one.
+spec fn is_newest(attempt: Attempt, name: Name, entries: [Entry]) -> Bool {
+  every entry in entries {
+    if entry.outputs.has(name) { attempt.is_at_least_as_new(entry.attempt) }
+  }
+}
+
+spec fn follows_newest(retry: Attempt, name: Name, entries: [Entry]) -> Bool {
+  any first in entries {
+    first.outputs.has(name)
+      and is_retry_of(retry, first.attempt)
+      and is_newest(first.attempt, name, entries)
+  }
+}
+
+// True if the entry is of a retry of the file's newest attempt, and names the file without success.
+spec fn spoils(entry: Entry, name: Name, entries: [Entry]) -> Bool {
+  entry.outputs.has(name)
+    and follows_newest(entry.attempt, name, entries)
+    and not succeeded_with(entry.attempt, name, entries)
+}
+
+spec fn is_unsuccessful(mention: Mention, entries: [Entry]) -> Bool {
+  is_current(mention.attempt, mention.name, entries) and mention.attempt.state != :succeeded
+}
+
+spec fn is_among(attempt: Attempt, name: Name, mentions: [Mention]) -> Bool {
+  any mention in mentions {
+    mention.name == name and are_one_attempt(mention.attempt, attempt)
+  }
+}
+
+// True if the file belongs to this attempt, and both its state and `was_left_out` are right.
 pub spec fn is_writer(writer: Attempt, was_left_out: Bool, name: Name, entries: [Entry]) -> Bool {
   has_true_state(writer, entries)
     and was_left_out == succeeded_without(writer, name, entries)
-    and if was_left_out {
-      every entry in entries {
-        if entry.outputs.has(name) { writer.is_at_least_as_new(entry.attempt) }
-      }
-    } else {
+    and if writer.state == :succeeded and not was_left_out {
       is_newest_mention(writer, name, entries)
+        and every entry in entries { not spoils(entry, name, entries) }
+    } else {
+      is_last_spoiler(writer, name, entries)
+        or if was_left_out {
+          is_newest(writer, name, entries)
+        } else {
+          is_newest_mention(writer, name, entries)
+        }
+    }
+}
+
+// True if the file's newest attempts succeeded with it, and this is the highest-numbered retry of
+// theirs that spoils it.
+spec fn is_last_spoiler(retry: Attempt, name: Name, entries: [Entry]) -> Bool {
+  (any entry in entries {
+    entry.attempt.state == :succeeded and is_newest_mention(entry.attempt, name, entries)
+  })
+    and (any entry in entries {
+      are_one_attempt(entry.attempt, retry) and spoils(entry, name, entries)
+    })
+    and every entry in entries {
+      if spoils(entry, name, entries) { entry.attempt.number <= retry.number }
     }
 }
 

@@ -95,3 +95,36 @@ test "a file is rewritten just if a second attempt succeeded with it" {
   expect rewritten(Set.of<Text>(["a"]), others + [first]).keys()
     == if is_rewritten { ["a"] } else { [] }
 }
+
+// A minute after the others.
+fn late_success(job: Str) -> Entry {
+  var success = entry(job, 0, :succeeded, ["a"])
+  success.attempt.submitted += 1m
+  success
+}
+
+test "an early retry that hasn't succeeded with a file gets it as if it were newest" {
+  retry: List<Entry> = each(
+    [entry("1", 2, each(State.queued, State.running, State.failed, State.killed), ["a"])],
+    [entry("1", 2, :running, ["a"]), entry("1", 2, each(State.succeeded, State.failed), [])],
+    [entry("1", 2, :succeeded, ["a"]), entry("1", 2, :killed, [])],
+  )
+  others: List<Entry> = [
+    late_success("1"),
+    late_success(each("0", "2")),  // Which of two tied jobs sorts first doesn't matter.
+    entry("1", 1, :failed, ["a"]),
+    entry("1", 3, :succeeded, ["a"]),
+    entry("1", 4, :failed, ["b"]),
+  ]
+  expect writers(each(others + retry, (others + retry).reversed()))["a"] == writers(retry)["a"]
+}
+
+test "an early attempt spoils nothing unless it's an unsuccessful retry of the newest" {
+  early: List<Entry> = each(
+    [entry("1", 0, :failed, ["a"])],
+    [entry("1", 1, :failed, ["a"], task: "recovery")],
+    [entry("2", 0, :succeeded, ["a"]), entry("2", 1, :failed, ["a"])],
+    [entry("1", 1, :running, ["a"]), entry("1", 1, :succeeded, ["a"])],
+  )
+  expect writers(early + [late_success("1")])["a"] == Writer { attempt: late_success("1").attempt }
+}
