@@ -9,12 +9,18 @@ const page_size = 2
 // What goes wrong with each catalog call that asks about a certain file.
 pub type Trouble = slow | refused | left_out | cut_short
 
+// A server answers the first `calls` in each period of `seconds`, and gives the rest 429.
+pub data RateLimit { calls: Int, seconds: Int = 1, retry_after: Int? = 1 }
+
 // `files` has the blocks of each file that the catalog knows, as JSON, or none if it's unavailable.
 pub shared data Grid {
   tasks: Map<Text, List<Record>> = Map(),
   files: Map<Text, Text?> = Map(),
   troubles: Map<Text, Trouble> = Map(),
   end_mark: Text = `, "next": null`,  // what follows the jobs on a task's last page
+  rate_limits: Map<Text, RateLimit> = Map(),
+  calls_by_period: Map<(Text, Int), Int> = Map(),
+  due: Map<Text, Moment> = Map(),  // when each call that got a 429 may be made again
 }
 
 pub fn record(job: Str, minute: Int, state: State, output: Str) -> Record {
@@ -33,8 +39,25 @@ pub fn Grid.set_trouble(edit self, file: Str, trouble: Trouble) { @troubles[file
 
 pub fn Grid.set_end_mark(edit self, mark: Str) { @end_mark = mark }
 
+pub fn Grid.set_rate_limit(edit self, peer: Str, limit: RateLimit) { @rate_limits[peer] = limit }
+
+fn Grid.refusal(edit self, request: PeerRequest) -> FakeResponse? {
+  limit = try @rate_limits.get(request.peer)
+  call = "{request.route} {request.query} {request.body}"
+  expect request.at >= (@due.get(call) else request.at)
+
+  edit count =
+    @calls_by_period.get_or_insert((request.peer, request.at.seconds() / limit.seconds), 0)
+  count += 1
+  if count <= limit.calls { return none }
+  seconds = limit.retry_after else return FakeResponse { status: 429 }
+  @due[call] = request.at + 1s * seconds
+  FakeResponse { status: 429, headers: [("retry-after", "{seconds}")] }
+}
+
 pub Grid is Peers {
   fn respond(edit self, request: PeerRequest) -> FakeResponse {
+    if @refusal(request) is some(refusal) { return refusal }
     match request.route {
       ["GET", "tasks", task, "jobs"] if request.peer == "jobs" => {
         records = @tasks.get(task) else return FakeResponse { status: 404 }

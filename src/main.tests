@@ -6,7 +6,7 @@ import server/scenarios {
 }
 import file_details
 import tasks
-import ./fake_grid { Grid, Trouble, record }
+import ./fake_grid { Grid, RateLimit, Trouble, record }
 import ./history { Record }
 import ./model { FileKind, World }
 import ./outputs { State }
@@ -1357,5 +1357,42 @@ test "a failed retry with an earlier time leaves its job's set incomplete"
     expect run_command(both_kinds).exit_code == 0 and kind_lists() == ["", ""]
     expect reasons()
       == ["h1: its attempt has no usable tree file", "t1: its attempt's state is failed"]
+  })
+}
+
+// ## Rate limits
+
+// File n has just block n. test/rate_limit.py gives each file a job of its own.
+fn grid_with_5000_files() -> Grid {
+  var files = Map<Text, Text?>()
+  for n in 1..=5000 { files["f{n}"] = "\{\"7\": [[{n}, {n}]]}" }
+  job = Record {
+    ..record("1", 0, :succeeded, "f1"),
+    outputs: List.filled_by(5000, n => "f{n + 1}"),
+  }
+
+  Grid { tasks: Map.of_pairs([("zpeak", [job])]), files }
+}
+
+test "a catalog that allows two calls a second is waited for" with Peers = grid_with_5000_files() {
+  with_grid(() => {
+    write_file("approved.json", `{"7": [[1, 5000]]}`)
+    Peers.set_rate_limit("catalog", RateLimit { calls: 2 })
+    run = run_command(command)
+    expect run.exit_code == 0 and run.stdout.starts_with("Files: 5000 named by jobs, 5000 selected")
+    expect rerun_ranges() == `{}`
+  })
+}
+
+test "a server that gives every call a 429 is given up on after two minutes" {
+  with_grid(() => {
+    expect run_command(command).exit_code == 0
+    before = saved_lists()
+    Peers.set_rate_limit(each("jobs", "catalog"), RateLimit { calls: 0 })
+    began = Clock.monotonic()
+    run = run_command("{command} recovery")
+    expect 2m <= Clock.monotonic() - began <= 2m + 2s
+    expect run.exit_code == 1 and run.stdout == "" and run.stderr.lines().size == 1
+    expect saved_lists() == before
   })
 }

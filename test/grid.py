@@ -1,17 +1,27 @@
 """A job history and a file catalog on one loopback port, for the scripts in this folder."""
+import collections
 import http.server
 import json
 import threading
+import time
 import urllib.parse
 
 PAGE_SIZE = 500
 
 
-def serve(port, tasks, files):
+def serve(port, tasks, files, lookups_per_second=None):
     """Serves until the script ends, and returns the settings that point the program at it.
 
     `tasks` has each task's records. `files` has each file's blocks, or None if it's unavailable.
+    The catalog gives 429 to the calls in each second that are over `lookups_per_second`.
     """
+    lookups, lock = collections.Counter(), threading.Lock()
+
+    def is_over_limit():
+        with lock:
+            second = int(time.monotonic())
+            lookups[second] += 1
+            return lookups_per_second is not None and lookups[second] > lookups_per_second
 
     def listing(name):
         if name not in files:
@@ -32,6 +42,11 @@ def serve(port, tasks, files):
 
         def do_POST(self):
             question = json.loads(self.rfile.read(int(self.headers["Content-Length"])))
+            if is_over_limit():
+                self.send_response(429)
+                self.send_header("Retry-After", "1")
+                self.send_header("Content-Length", "0")
+                return self.end_headers()
             self.reply({"files": [listing(name) for name in question["names"]]})
 
         def reply(self, value):
