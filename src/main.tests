@@ -1396,3 +1396,25 @@ test "a server that gives every call a 429 is given up on after two minutes" {
     expect saved_lists() == before
   })
 }
+
+// Each of these lets a call through at least every 100 s, and asks for no wait over two minutes.
+data FairLimit { calls: FewCalls, seconds: Period, retry_after: FairWait? }
+type FewCalls = Int where 1 <= it <= 3
+type Period = Int where 1 <= it <= 100
+type FairWait = Int where 0 <= it <= 120
+
+// The fake also expects that no call is made again sooner than it asked.
+test "a rate limit never changes the lists" (limits: [FairLimit; 2])
+    with Peers = grid_with_many_files() {
+  with_grid(() => {
+    _ = save_older_lists()
+    for at, peer in ["jobs", "catalog"] {
+      FairLimit { calls, seconds, retry_after } = limits[at]
+      Peers.set_rate_limit(peer, RateLimit { calls, seconds, retry_after })
+    }
+
+    run = run_command("{command} empty empty")
+    expect run.exit_code == 0 and run.stderr == ""
+    expect_lists_of_many_files()
+  })
+}
