@@ -37,6 +37,7 @@
     selected again.
 16. If two attempts succeeded with a file that I keep, it's never selected without a warning.
 17. Every name that's read from a list to keep in `--out` is selected, or nothing is saved.
+18. A rate limit never changes my lists.
 
 ## Other rules
 - The two servers have the APIs that README.md gives.
@@ -117,7 +118,12 @@
   in a URL's path, such as `./a`, `%2e%2e`, `~~a` or one with a control character, is a wrong option.
 - There's no limit on pages, so the command never ends if a server keeps giving new cursors. A cursor
   that a task's pages give twice is an error.
-- A call is tried up to five times, for up to 60 s each, and four catalog calls run at once.
+- A call is tried up to five times, for up to 60 s each, and four catalog calls run at once. A try that
+  gets a 429 doesn't count.
+- A server's two minutes run from its last 200, or else from its first call. They're checked at each 429,
+  once any other open calls to it have ended, so a wait that began within them is finished.
+- The wait after a 429 is at least a second. With no readable `Retry-After`, it doubles from 1 s to 15 s.
+  If the reply is so damaged that its headers are lost, it's two minutes.
 - A reply has to be under 1 GiB once it's unpacked.
 - `--out` is refused if it holds anything but files.txt, rerun.json, skipped.txt and the lists of the
   kinds that are given now, or if one of them is the approved list.

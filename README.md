@@ -86,7 +86,9 @@ ends with a line such as `Kept: 3 listed, 2 selected`.
   is if a retry writes over a file that it needs.
 
 ## What it asks the servers
-Both have to answer with the status 200. Any other, even 202 or 206, is a failure.
+Both have to answer with the status 200. Any other, even 202 or 206, is a failure, except that a 429 is
+waited out. The call is made again, no sooner than its `Retry-After` asks. A 429 only ends the command if
+that server has answered no call for two minutes, or asks for a longer wait than that.
 
 **The job history** gets `GET /tasks/TASK/jobs`, and then the same with `?cursor=` and each page's
 `next`, until that's null. Every page has to have `next`, even an empty one, and a page without it is
@@ -180,6 +182,9 @@ These are **only tested**:
 - Making the HTTP calls, and reading the replies and the approved list from JSON. That includes that a
   failed call or a reply that's cut short is an error, and isn't read as an empty one, and that a
   missing `next` isn't read as a null.
+- Waiting out a 429, and that a rate limit doesn't change the lists. Generated limits are tried on both
+  servers.
+- Refusing a repeated `--approved` or `--out`.
 - Reading each `--kind`, and which names its pattern matches.
 - Getting each `--keep` FILE's text from the disk, even where it's a list in `--out`.
 - That the command saves anything at all when its servers work, and each failure's code and message.

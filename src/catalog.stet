@@ -5,6 +5,7 @@ import tasks
 import web
 import ./block_lists
 import ./outputs { Listing, Name }
+import ./rate_limits { Contact, Server }
 import ./services
 
 const names_per_call = 100
@@ -30,7 +31,10 @@ pub fn Catalog.look_up(self, names: [Name]) -> List<Answer> {
   }
 
   batches = names.chunks(names_per_call).list()
-  replies = tasks.map(batches, max_tasks: calls_at_once, batch => @look_up_batch(batch))
+  replies = with Server = Contact.new() {
+    tasks.map(batches, max_tasks: calls_at_once, batch => @look_up_batch(batch))
+  }
+
   prove batches.flat_map(batch => batch) == names
   prove replies.flat_map(reply => reply).map(answer => answer.name)
     == batches.flat_map(batch => batch)

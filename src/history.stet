@@ -4,6 +4,7 @@ import json { Json }
 import web
 import ./attempts { Entry }
 import ./outputs { Attempt, Name, State }
+import ./rate_limits { Contact, Server }
 import ./services
 
 pub type History { api: web.Client }
@@ -65,7 +66,8 @@ fn History.page(self, task: Str, cursor: Text?) -> Page {
     "/tasks/{task}/jobs"
   }
 
-  services.fetch(@api, path).parse_json<Page>()
+  // Pages are read one at a time, so no other call can be answered while this one waits.
+  with Server = Contact.new() { services.fetch(@api, path).parse_json<Page>() }
 }
 
 fn Record.as_entry(self, task: Str) -> Entry {

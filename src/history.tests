@@ -1,3 +1,5 @@
+import time
+
 fn record(job: Str, attempt: Int, state: State, outputs: List<Name>) -> Record {
   Record { job, attempt, submitted: Moment.epoch(), state, outputs }
 }
@@ -24,7 +26,7 @@ test "pages are followed to the last, past an empty one and a passing failure" {
 }
 
 test "a server that's busy or failing is tried five times" {
-  (status, failures): (u16, Int) = (each(429, 500, 502, 503, 504), each(4, 5))
+  (status, failures): (u16, Int) = (each(500, 502, 503, 504), each(4, 5))
   var http = web.FakeHttp { replies: List.filled_by(failures, _ => web.reply(status)) + [page([])] }
   with Http = edit http {
     if failures < 5 { expect read_task().is_empty() } else { expect read_task() fails _ }
@@ -170,3 +172,45 @@ test "a job that succeeded has to say what it wrote, even if that's nothing" {
 }
 
 expect can_ask_for(each("zpeak", "270105_1000:ada_z.v2", "/ZPeak/Run2027", "z peak", "50%"))
+
+fn too_many(retry_after: Str) -> web.SendResult {
+  web.reply(429, headers: [("retry-after", retry_after)])
+}
+
+test "a 429 neither uses up a call's five tries nor gives it new ones" {
+  failures = each(4, 5)
+  var http = web.FakeHttp {}
+  for _ in 0..failures {
+    http.replies.extend([too_many("10"), too_many("10"), web.reply(503)])
+  }
+
+  http.replies.push(page([]))
+  with Http = edit http {
+    if failures < 5 { expect read_task().is_empty() } else { expect read_task() fails _ }
+  }
+
+  expect http.sent.size == if failures < 5 { 13 } else { 15 }
+}
+
+test "a call waits as long as a 429 asks, and at least a second" {
+  (refusal, wait) = each(
+    (too_many("120"), 2m),
+    (too_many(time.format_http(Clock.now() + 30s)), 30s),
+    (too_many("0"), 1s),
+    (too_many("soon"), 1s),
+    (web.reply(429), 1s),
+    (web.SendResult.truncated(429, :bad_gzip), 2m),
+  )
+  began = Clock.monotonic()
+  with Http = web.FakeHttp { replies: [refusal, page([])] } { expect read_task().is_empty() }
+  expect wait <= Clock.monotonic() - began <= wait + 1s
+}
+
+test "a 429 that asks for more than two minutes ends the call at once" {
+  began = Clock.monotonic()
+  with Http = web.FakeHttp { replies: [too_many(each("121", "99999999999999999999")), page([])] } {
+    expect read_task() fails _
+  }
+
+  expect Clock.monotonic() - began < 1s
+}

@@ -1418,3 +1418,26 @@ test "a rate limit never changes the lists" (limits: [FairLimit; 2])
     expect_lists_of_many_files()
   })
 }
+
+test "a call that waits over two minutes goes on while others are answered, however slowly"
+    with Peers = grid_with_many_files() {
+  with_grid(() => {
+    _ = save_older_lists()
+    Peers.set_trouble(each("f0", "f100", "f200", "f300"), :slow)
+    (seconds, retry_after) = each((60, 1), (120, 120))
+    Peers.set_rate_limit("catalog", RateLimit { calls: 1, seconds, retry_after })
+    expect run_command(command).exit_code == 0
+    expect_lists_of_many_files()
+  })
+}
+
+test "calls that are made at once are given up on two minutes after the last answer"
+    with Peers = grid_with_many_files() {
+  with_grid(() => {
+    older = save_older_lists()
+    Peers.set_rate_limit("catalog", RateLimit { calls: each(0, 2), seconds: 24 * 3600 })
+    began = Clock.monotonic()
+    expect run_command(command).exit_code == 1 and saved_lists() == older
+    expect 2m <= Clock.monotonic() - began <= 2m + 2s
+  })
+}

@@ -2,12 +2,13 @@
 import error
 import json
 import web
+import ./rate_limits { Patient }
 
-// Every call only reads, so one that fails can be made again.
+// Every call only reads, so one that fails can be made again. A 429 is left to `Patient`.
 pub fn client(url: Url, auth: web.Auth?) -> web.Client {
   retry = web.Retry {
     max_attempts: 5,
-    statuses: [429, 500, 502, 503, 504],
+    statuses: [500, 502, 503, 504],
     first_delay: 1s,
     max_delay: 15s,
   }
@@ -18,12 +19,8 @@ pub fn client(url: Url, auth: web.Auth?) -> web.Client {
 // Another 2xx, such as 202 or 206, may have well-formed JSON with only a part of the answer.
 pub fn fetch(api: web.Client, path: Url, call: web.Request = web.Request {}) -> web.Response {
   // The server chooses how long a page is, so a reply may have any size that can be parsed.
-  reply = api.request(path, web.Request {
-    ..call,
-    effect: :reads,
-    decompress: true,
-    max_body: json.max_size,
-  })
+  request = web.Request { ..call, effect: :reads, decompress: true, max_body: json.max_size }
+  reply = with Http = Patient {} { api.request(path, request) }
 
   if reply.status != 200 {
     fail error.other("it responded with {reply.status}, and only 200 is a whole answer")
