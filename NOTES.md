@@ -1,10 +1,7 @@
 # Notes
 
 ## Open questions
-- With `--kind`, should a listed file survive a retry that writes over another file of its set? Say that
-  I list only t1, and a retry names h1 again. Then h1 is the retry's (rule 9), and t1's set is incomplete
-  (rule 13). Selecting t1 would take its blocks from two attempts (rule 12), so it's skipped with a
-  warning, though I've listed no file of that retry. That's the one exception to rule 14.
+None.
 
 ## Rules that must always hold
 1. No collision is counted twice: no block is in two selected files. With `--kind`, no block is in two
@@ -32,7 +29,8 @@
 12. Every kind's list has exactly the same blocks, and takes each from the same attempt. An approved
     block is in all of them or on the rerun list, never both.
 13. With `--kind`, an attempt's set is selected or skipped whole, and is selected only if it's complete.
-14. A retry that I haven't listed a file of never pushes out a file that I keep.
+14. A retry that I haven't listed a file of never pushes out a file that I keep, so long as that file
+    is usable and, with `--kind`, in a complete set.
 15. If I keep the file lists that were just saved, and nothing else has changed, the same files are
     selected again.
 16. If two attempts succeeded with a file that I keep, it's never selected without a warning.
@@ -88,6 +86,8 @@
 - `--keep` only changes which file or set wins an overlap. A listed file that's unusable, of no kind or
   in an incomplete set is skipped for its usual reason. That includes one whose name a newer attempt
   that hasn't succeeded uses again. If that attempt has succeeded, the name is selected as its file.
+- With `--kind`, a listed file is skipped if a retry writes over another file that its set needs, even if
+  no file of that retry is listed.
 - Between listed files or sets that overlap, the newer wins, and ties go as usual. It doesn't matter how
   many of a set's files are listed, or in which FILE.
 - Listing one file of a set selects all of it, but `Kept:` counts only listed names. A listed file that's
@@ -113,7 +113,7 @@
 - A message about a list of blocks is one line, about the first mistake that's found. It gives the run
   and the place in it, counted from 0, as in `"380115[1]": ends before it begins`. A key that isn't a
   run's number, or is listed twice, is shown with escapes, up to 1,000 bytes. If the list isn't JSON at
-  all, the message gives the byte where that's found.
+  all, the message gives a byte's position or a line and column, or says that it ends too soon.
 - A task that the history doesn't know is an error. A task with no jobs isn't. A name that isn't safe
   in a URL's path, such as `./a`, `%2e%2e`, `~~a` or one with a control character, is a wrong option.
 - There's no limit on pages, so the command never ends if a server keeps giving new cursors. A cursor

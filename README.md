@@ -35,8 +35,9 @@ and creates or replaces the folder lists/:
 - A mistake in the approved list is reported ahead of a missing or wrong setting, so you can check a
   list before you've set the servers up. A message about a run's ranges gives the run's number.
 - It exits with 0 if it saved the lists, even with blocks left to run, 1 if a server failed, 2 for a
-  wrong option, setting, approved list or list to keep, and 3 if it couldn't save. After 3 the lists are
-  the old ones, or all of them are new if the disk failed at the very end.
+  wrong option, setting, approved list or list to keep, or if a save would drop a name that you keep in
+  `--out`, and 3 if it couldn't save. After 3 the lists are the old ones, or all of them are new if the
+  disk failed at the very end.
 
 ### A list for each kind of output
 If each job writes several files with the same blocks, give `--kind NAME=PATTERN` once for each kind:
