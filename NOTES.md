@@ -83,9 +83,9 @@ None.
   of no kind isn't in the set, so its name doesn't count.
 - In `its attempt overlaps FILE`, FILE is the selected file of the first kind that has the lowest block
   that the set shares with those already selected.
-- `--keep` only changes which file or set wins an overlap. A listed file that's unusable, of no kind or
-  in an incomplete set is skipped for its usual reason. That includes one whose name a newer attempt
-  that hasn't succeeded uses again. If that attempt has succeeded, the name is selected as its file.
+- In a selection, `--keep` only changes which file or set wins an overlap. A listed file that's unusable,
+  of no kind or in an incomplete set is skipped for its usual reason. That includes one whose name a newer
+  attempt that hasn't succeeded uses again. If that attempt has succeeded, the name is selected as its file.
 - With `--kind`, a listed file is skipped if a retry writes over another file that its set needs, even if
   no file of that retry is listed.
 - Between listed files or sets that overlap, the newer wins, and ties go as usual. It doesn't matter how
