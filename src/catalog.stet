@@ -35,6 +35,7 @@ pub fn Catalog.look_up(self, names: [Name]) -> List<Answer> {
     tasks.map(batches, max_tasks: calls_at_once, batch => @look_up_batch(batch))
   }
 
+  // The batches make up the names, and each reply follows its batch.
   prove batches.flat_map(batch => batch) == names
   prove replies.flat_map(reply => reply).map(answer => answer.name)
     == batches.flat_map(batch => batch)

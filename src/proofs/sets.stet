@@ -22,9 +22,11 @@ proof fn sorting_keeps_files(before: [FileSet], after: [FileSet]) {
   prove every wanted: Output {
     all_files(after).count_of(wanted) == all_files(before).count_of(wanted)
   } by {
-    // Each count is a sum over the sets, and a sum doesn't depend on the order.
+    // Each count is a sum over the sets.
     count_by_sets(before, wanted)
     count_by_sets(after, wanted)
+
+    // A sum doesn't depend on the order.
     permutation_sum(after, before, set => set.files.count_of(wanted))
   }
 }
