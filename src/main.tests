@@ -1,5 +1,4 @@
 // These tests run the real main on a simulated machine, against a fake grid.
-import arrays
 import server/scenarios {
   Behavior, CommandResult, Peers, check_all_or_nothing, check_concurrent, set_peer,
   set_peer_behavior, checkpoint, main_host, peer_address, read_file, run_command, write_file,
@@ -1180,9 +1179,10 @@ type Listed = nowhere | in_out | elsewhere | in_both
 // Keeps a list in --out and another outside it, and expects a save just if the first loses no name.
 fn expect_no_name_dropped(world: World, places: [Listed; 6]) {
   wanted = each_choice_of_kinds_or_none()
-  in_out = chosen_files(arrays.map(places, place => place is :in_out | :in_both))
-  elsewhere = chosen_files(arrays.map(places, place => place is :elsewhere | :in_both))
-  listed = chosen_files(arrays.map(places, place => place is not :nowhere))
+  files = List.filled_by(6, file => file)
+  in_out = files.filter(file => places[file] is :in_out | :in_both)
+  elsewhere = files.filter(file => places[file] is :elsewhere | :in_both)
+  listed = files.filter(file => places[file] is not :nowhere)
   expected = if wanted.is_empty() {
     world.expected(listed)
   } else {
