@@ -1116,6 +1116,37 @@ test "the two warnings about listed names are sorted together, and every run giv
   })
 }
 
+test "the warnings are of kinds, then of unfinished jobs, and then of listed names"
+    with Peers = empty_grid() {
+  with_thirty_blocks(() => {
+    add_success("1", [("t1", 1, 10)])
+    Peers.add_record("zpeak", Record { ..record("2", 0, :running, "a"), outputs: none })
+    write_list("analysed.txt", ["t1"])
+    run = run_command("{both_kinds} --keep analysed.txt")
+    expect run.exit_code == 0 and kind_lists() == ["", ""] and rerun_ranges() == `{"7":[[1,30]]}`
+    expect run.stderr == """
+      collisions: the kind hist matches no file
+      collisions: some jobs haven't finished, so the rerun list may have their blocks too
+      collisions: listed to keep, but not selected: /store/t1.root
+
+      """
+  })
+}
+
+test "a kept set's file that was written over only gets a warning if it's listed itself"
+    with Peers = empty_grid() {
+  with_thirty_blocks(() => {
+    add_success("1", [("t1", 1, 30), ("h1", 1, 30)])
+    add_success("1", [("t1r", 1, 30), ("h1", 1, 30)], attempt: 1, minute: 60)
+    (name, warning): (Str, Text) = each(("t1r", ""), ("h1", written_over("/store/h1.root")))
+    write_list("analysed.txt", [name])
+    run = run_command("{both_kinds} --keep analysed.txt")
+    expect run.exit_code == 0 and run.stderr == warning
+    expect run.stdout.ends_with("\nKept: 1 listed, 1 selected\n")
+    expect kind_lists() == ["/store/t1r.root\n", "/store/h1.root\n"]
+  })
+}
+
 // ## Keeping a list that the save replaces
 
 fn refusal_to_drop(lost: [Text]) -> CommandResult {
@@ -1155,6 +1186,20 @@ test "a bad run doesn't erase a name from the list in --out that's kept" with Pe
     copied = run_command(keeping)
     expect copied.exit_code == 0 and copied.stderr == not_kept("/store/a.root")
     expect read_file("lists/files.txt") == "/store/ar.root\n"
+  })
+}
+
+test "early retries don't erase a kept name, and the highest-numbered gives the reason"
+    with Peers = empty_grid() {
+  with_thirty_blocks(() => {
+    add_success("1", [("a", 1, 10)], minute: 60)
+    expect run_command(command).exit_code == 0
+    before = saved_lists()
+    Peers.add_record("zpeak", Record { ..record("1", 59, :failed, stored("a")), attempt: 1 })
+    Peers.add_record("zpeak", Record { ..record("1", 58, :queued, stored("a")), attempt: 2 })
+    expect run_command(keeping_saved)
+      == refusal_to_drop(["/store/a.root: its attempt's state is queued"])
+    expect saved_lists() == before
   })
 }
 
@@ -1271,6 +1316,8 @@ test "a repeated --approved or --out is refused, ahead of any file or setting" {
     (right, "--out lists --approved a.json --out=lists zpeak", "--out"),
     (wrong, "--out lists --out other --approved=a.json --approved a.json zpeak", "--approved"),
     (right, "--out lists --out lists --kind --approved --approved a.json zpeak", "--out"),
+    (right, "--kind 'Ntuple=*.root' --approved a.json --out lists --out other zpeak", "--out"),
+    (right, "--out other --approved a.json --out lists -- --approved", "--out"),
     (
       right,
       "--approved a.json --out lists --allow-unapproved --allow-unapproved --keep k.txt --keep k.txt"
@@ -1282,6 +1329,20 @@ test "a repeated --approved or --out is refused, ahead of any file or setting" {
     write_file("b.json", `{"8": [[1, 50]]}`)
     write_list("k.txt", ["t1"])
     run = run_command(given)
+    expect run.exit_code == 2 and run.stdout == ""
+    expect run.stderr.contains(shown) and run.stderr.lines().size == 1
+  })
+}
+
+test "a wrong --kind is reported first, then the approved list, then a setting, and then --out" {
+  (list, given, shown): (Str, Str, Str) = each(
+    (`{"380115": [[9, 3]]}`, "--kind 'Ntuple=*.root' --keep missing.txt zpeak", "Ntuple"),
+    (`{"7": [[1, 30]`, "zpeak", "soon"),
+    (`{}`, "zpeak", "JOBS_URL"),
+  )
+  scenarios.run(main, autostart: false, files: [("approved.json", list)], () => {
+    write_file("lists/thesis.tex", "draft\n")
+    run = run_command("--approved approved.json --out lists {given}")
     expect run.exit_code == 2 and run.stdout == ""
     expect run.stderr.contains(shown) and run.stderr.lines().size == 1
   })
