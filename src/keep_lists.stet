@@ -1,7 +1,8 @@
 // The lists of files that are already analysed, which are selected ahead of newer ones.
-import ./attempts { Entry }
+import ./attempts { Attempts, Entry }
 import ./outputs { Output }
 import ./report
+import ./owners
 
 // Reads a name from each line that isn't blank. `lines` won't do, since it drops a byte-order mark,
 // and a file's name may begin with one.
@@ -49,21 +50,24 @@ pub table Doubt | wording: LogLine {
 pub data Warning { name: Text, doubt: Doubt }
 
 // Returns the warnings about listed names, in the order of the names.
-pub fn warnings(listed: Set<Text>, selected: [Output], entries: [Entry]) -> List<Warning> {
+pub fn warnings(listed: Set<Text>, selected: [Output], attempts: Attempts) -> List<Warning> {
   claim every warning: Warning {
-    result.has(warning) == (listed.has(warning.name) and is_called_for(warning, selected, entries))
+    result.has(warning)
+      == (listed.has(warning.name) and is_called_for(warning, selected, attempts.entries))
   }
 
-  rewritten = attempts.rewritten(listed, entries)
+  rewritten = owners.rewritten(listed, attempts)
   changed = selected.filter(file => rewritten.has(file.name))
   prove every file in changed {
-    selected.has(file) and listed.has(file.name) and attempts.is_rewritten(file.name, entries)
+    selected.has(file)
+      and listed.has(file.name)
+      and owners.is_rewritten(file.name, attempts.entries)
   }
 
   unsorted = not_selected(listed, selected).map(name => Warning { name, doubt: :not_selected })
     + changed.map(file => Warning { name: file.name, doubt: :written_over })
   prove every warning in unsorted {
-    listed.has(warning.name) and is_called_for(warning, selected, entries)
+    listed.has(warning.name) and is_called_for(warning, selected, attempts.entries)
   }
 
   unsorted.sorted_by(warning => warning.name[..])
@@ -75,7 +79,7 @@ spec fn is_called_for(warning: Warning, selected: [Output], entries: [Entry]) ->
   match warning.doubt {
     :not_selected => not any file in selected { file.name == warning.name }
     :written_over => any file in selected {
-      file.name == warning.name and attempts.is_rewritten(file.name, entries)
+      file.name == warning.name and owners.is_rewritten(file.name, entries)
     }
   }
 }

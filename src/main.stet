@@ -10,7 +10,7 @@ import json
 import settings
 import system
 import web
-import ./attempts { Entry }
+import ./attempts { Attempts, Entry }
 import ./block_lists
 import ./catalog { Catalog }
 import ./history { History }
@@ -21,6 +21,7 @@ import ./outputs { Name, Output }
 import ./report
 import ./selection { Approval, Selection }
 import ./sets
+import ./owners
 
 // There's no way to change a file but the one save that `run` makes its claims about.
 claim never uses files except [files.read, out_folder.save]
@@ -202,14 +203,14 @@ fn check_none_dropped(at_stake: Set<Text>, chosen: Selection) {
   }
 }
 
-fn read_history(jobs: History, tasks: [Task]) -> List<Entry> {
+fn read_history(jobs: History, tasks: [Task]) -> Attempts {
   claim if succeeds {
-    history.were_read_to_the_end(tasks) and history.are_all_listed(result)
+    history.were_read_to_the_end(tasks) and history.are_all_listed(result.entries)
   }
 
-  tasks.flat_map(task => jobs.entries(task) catch e {
+  Attempts.of(tasks.flat_map(task => jobs.entries(task) catch e {
     fail Failure { problem: :server, message: "can't read the job history of {task}: {e}" }
-  })
+  }))
 }
 
 fn check_kinds(wanted: [Kind], entries: [Entry]) {
@@ -222,20 +223,20 @@ fn check_kinds(wanted: [Kind], entries: [Entry]) {
   }
 }
 
-fn look_up_outputs(files: Catalog, entries: [Entry]) -> List<Output> {
-  claim if succeeds { is_join_of(result, entries) }
+fn look_up_outputs(files: Catalog, attempts: Attempts) -> List<Output> {
+  claim if succeeds { is_join_of(result, attempts.entries) }
 
-  writers = attempts.writers(entries)
-  answers = files.look_up(writers.keys()) catch e {
+  by_file = owners.of_files(attempts)
+  answers = files.look_up(by_file.keys()) catch e {
     fail Failure { problem: :server, message: "can't read the file catalog: {e}" }
   }
 
   answers.map(answer => {
-    writer = writers[answer.name]
+    owner = by_file[answer.name]
     Output {
       name: answer.name,
-      attempt: writer.attempt,
-      was_left_out: writer.was_left_out,
+      attempt: owner.attempt,
+      was_left_out: owner.was_left_out,
       listing: answer.listing,
     }
   })
@@ -253,7 +254,7 @@ spec fn is_join_of(files: [Output], entries: [Entry]) -> Bool {
       every j in 0..i { files[i].name != files[j].name }
     })
     and every file in files {
-      attempts.is_writer(file.attempt, file.was_left_out, file.name, entries)
+      owners.is_owner(file.attempt, file.was_left_out, file.name, entries)
         and catalog.was_given(file.name, file.listing)
     }
 }
@@ -288,10 +289,10 @@ spec fn is_wanted(file: Output, wanted: [Kind]) -> Bool {
   wanted.is_empty() or sets.has_a_kind(file, wanted)
 }
 
-fn warn_of_listed_names(listed: Set<Text>, selected: [Output], entries: [Entry]) {
-  claim warns_of_rewritten(listed, selected, entries)
+fn warn_of_listed_names(listed: Set<Text>, selected: [Output], attempts: Attempts) {
+  claim warns_of_rewritten(listed, selected, attempts.entries)
 
-  warnings = keep_lists.warnings(listed, selected, entries)
+  warnings = keep_lists.warnings(listed, selected, attempts)
   for at, warning in warnings {
     invariant every done in warnings[..at] {
       any warn(given) returned _ { given == done }
@@ -301,7 +302,7 @@ fn warn_of_listed_names(listed: Set<Text>, selected: [Output], entries: [Entry])
   }
 
   prove every file in selected {
-    if listed.has(file.name) and attempts.is_rewritten(file.name, entries) {
+    if listed.has(file.name) and owners.is_rewritten(file.name, attempts.entries) {
       warnings.has(Warning { name: file.name, doubt: :written_over })
     }
   }
@@ -309,7 +310,7 @@ fn warn_of_listed_names(listed: Set<Text>, selected: [Output], entries: [Entry])
 
 spec fn warns_of_rewritten(listed: Set<Text>, selected: [Output], entries: [Entry]) -> Bool {
   every file in selected {
-    if listed.has(file.name) and attempts.is_rewritten(file.name, entries) {
+    if listed.has(file.name) and owners.is_rewritten(file.name, entries) {
       any warn(given) returned _ { given.name == file.name and given.doubt is :written_over }
     }
   }
@@ -336,16 +337,16 @@ fn run(options: Options) {
         and used_kinds.size == options.kinds.size
         and used.allows_others == options.allow_unapproved
         and history.were_read_to_the_end(options.tasks)
-        and any read_history(_, _) returned listed {
-          history.are_all_listed(listed) and is_join_of(outputs, listed)
+        and any read_history(_, _) returned tried {
+          history.are_all_listed(tried.entries) and is_join_of(outputs, tried.entries)
         }
     }
   }
 
   // Each file that a job names is selected once or skipped once, and never both.
   claim before report.of(made, _) {
-    any read_history(_, _) returned listed {
-      every entry in listed {
+    any read_history(_, _) returned tried {
+      every entry in tried.entries {
         every name in entry.outputs {
           made.selected.count(file => file.name == name)
               + made.skipped.count(skip => skip.output.name == name)
@@ -357,8 +358,8 @@ fn run(options: Options) {
 
   // Nothing is saved if a job names a file of two kinds, and each selected file is in one list.
   claim before report.of(made, used_kinds) {
-    (any read_history(_, _) returned listed {
-      every entry in listed {
+    (any read_history(_, _) returned tried {
+      every entry in tried.entries {
         every name in entry.outputs { used_kinds.count(kind => kind.matches(name)) <= 1 }
       }
     })
@@ -370,11 +371,11 @@ fn run(options: Options) {
   // A skipped file's attempt is reported in the state that the whole history gives it. It's said to
   // have succeeded without listing the file just if it did, unless the file is of no kind.
   claim before report.of(made, used_kinds) {
-    any read_history(_, _) returned listed {
+    any read_history(_, _) returned tried {
       every skip in made.skipped {
-        attempts.has_true_state(skip.output.attempt, listed)
+        attempts.has_true_state(skip.output.attempt, tried.entries)
           and (skip.reason is :left_out)
-            == (attempts.succeeded_without(skip.output.attempt, skip.output.name, listed)
+            == (attempts.succeeded_without(skip.output.attempt, skip.output.name, tried.entries)
               and is_wanted(skip.output, used_kinds))
       }
     }
@@ -397,7 +398,9 @@ fn run(options: Options) {
   // A listed file that two attempts succeeded with is never selected without a warning.
   claim if succeeds {
     any select(_, _, _, keep) returned made {
-      any read_history(_, _) returned listed { warns_of_rewritten(keep, made.selected, listed) }
+      any read_history(_, _) returned tried {
+        warns_of_rewritten(keep, made.selected, tried.entries)
+      }
     }
   }
 
@@ -429,12 +432,12 @@ fn run(options: Options) {
   }
 
   to_keep = names_in(keep_files)
-  entries = read_history(jobs, options.tasks)
-  check_kinds(wanted, entries) catch e {
+  attempts = read_history(jobs, options.tasks)
+  check_kinds(wanted, attempts.entries) catch e {
     fail Failure { problem: :bad_input, message: "can't use --kind: {e}" }
   }
 
-  chosen = select(look_up_outputs(files, entries), approval, wanted, to_keep)
+  chosen = select(look_up_outputs(files, attempts), approval, wanted, to_keep)
   check_none_dropped(at_stake, chosen)
   out_folder.save(options.out.path(), report.of(chosen, wanted)) catch e {
     fail Failure { problem: :not_saved, message: "can't save the lists: {e}" }
@@ -451,16 +454,16 @@ fn run(options: Options) {
   }
 
   for kind in wanted {
-    if not entries.any(entry => entry.outputs.any(name => kind.matches(name))) {
+    if not attempts.entries.any(entry => entry.outputs.any(name => kind.matches(name))) {
       Log.line("collisions: the kind {kind.name} matches no file")
     }
   }
 
-  if not chosen.rerun.is_empty() and attempts.is_any_unfinished(entries) {
+  if not chosen.rerun.is_empty() and attempts.is_any_unfinished() {
     Log.line("collisions: some jobs haven't finished, so the rerun list may have their blocks too")
   }
 
-  warn_of_listed_names(to_keep, chosen.selected, entries)
+  warn_of_listed_names(to_keep, chosen.selected, attempts)
 }
 
 fn main() -> u8 {

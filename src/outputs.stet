@@ -18,6 +18,7 @@ pub proof fn name_is_one_field(name: Name) {
   }
 }
 
+// Where an attempt's entries disagree, the state that comes later here decides.
 pub type State = queued | running | succeeded | failed | killed
 
 // One try at a job. A retry has a higher `number`, and each part of a split job is a new job.

@@ -1,13 +1,18 @@
+// How an attempt ended shows in the owners of its files, so these test attempts.stet too.
 import ./outputs { State }
 
 fn entry(job: Str, number: Int, state: State, outputs: List<Name>, task: Str = "zpeak") -> Entry {
   Entry { attempt: Attempt { task, job, number, submitted: Moment.epoch(), state }, outputs }
 }
 
-// Each file's writer's state, with the entries read both forward and backward.
+fn owners_in(take entries: List<Entry>) -> Map<Name, Owner> { of_files(Attempts.of(entries)) }
+
+fn is_any_unfinished(take entries: List<Entry>) -> Bool { Attempts.of(entries).is_any_unfinished() }
+
+// Each file's owner's state, with the entries read both forward and backward.
 fn states(take entries: List<Entry>) -> Map<Name, State> {
   if each(false, true) { entries.reverse() }
-  Map.of_pairs(writers(entries).map((name, writer) => (name, writer.attempt.state)))
+  Map.of_pairs(owners_in(entries).map((name, owner) => (name, owner.attempt.state)))
 }
 
 test "a file belongs to the newest attempt that names it, and a tie goes to a failure" {
@@ -64,8 +69,8 @@ test "a file that a retry only named while it ran doesn't go back to the older a
     entry("1", 1, :running, ["a"]),
     entry("1", 1, ending, []),
   ]
-  expect writers(each(entries, entries.reversed()))["a"]
-    == Writer { attempt: entries[2].attempt, was_left_out }
+  expect owners_in(each(entries, entries.reversed()))["a"]
+    == Owner { attempt: entries[2].attempt, was_left_out }
 }
 
 test "in a tie, a success that left the file out ranks by the state in which it named it" {
@@ -75,10 +80,10 @@ test "in a tie, a success that left the file out ranks by the state in which it 
     entry("1", 0, :failed, ["a"]),
     entry("2", 0, :queued, ["a"], task: "zz"),
   )
-  expect writers([early, success, loser])["a"]
-    == Writer { attempt: success.attempt, was_left_out: true }
+  expect owners_in([early, success, loser])["a"]
+    == Owner { attempt: success.attempt, was_left_out: true }
   winner = each(entry("3", 0, :queued, ["a"]), entry("2", 0, :running, ["a"], task: "zz"))
-  expect writers([early, success, winner])["a"] == Writer { attempt: winner.attempt }
+  expect owners_in([early, success, winner])["a"] == Owner { attempt: winner.attempt }
 }
 
 test "a file is rewritten just if a second attempt succeeded with it" {
@@ -92,7 +97,7 @@ test "a file is rewritten just if a second attempt succeeded with it" {
     ([entry("1", 1, :running, ["a"]), entry("1", 1, :succeeded, [])], false),
     ([entry("1", 1, :succeeded, ["a"]), entry("1", 1, :killed, [])], false),
   )
-  expect rewritten(Set.of<Text>(["a"]), others + [first]).keys()
+  expect rewritten(Set.of<Text>(["a"]), Attempts.of(others + [first])).keys()
     == if is_rewritten { ["a"] } else { [] }
 }
 
@@ -116,7 +121,7 @@ test "an early retry that hasn't succeeded with a file gets it as if it were new
     entry("1", 3, :succeeded, ["a"]),
     entry("1", 4, :failed, ["b"]),
   ]
-  expect writers(each(others + retry, (others + retry).reversed()))["a"] == writers(retry)["a"]
+  expect owners_in(each(others + retry, (others + retry).reversed()))["a"] == owners_in(retry)["a"]
 }
 
 test "an early attempt spoils nothing unless it's an unsuccessful retry of the newest" {
@@ -126,5 +131,5 @@ test "an early attempt spoils nothing unless it's an unsuccessful retry of the n
     [entry("2", 0, :succeeded, ["a"]), entry("2", 1, :failed, ["a"])],
     [entry("1", 1, :running, ["a"]), entry("1", 1, :succeeded, ["a"])],
   )
-  expect writers(early + [late_success("1")])["a"] == Writer { attempt: late_success("1").attempt }
+  expect owners_in(early + [late_success("1")])["a"] == Owner { attempt: late_success("1").attempt }
 }
