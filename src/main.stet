@@ -16,6 +16,7 @@ import ./catalog { Catalog }
 import ./history { History }
 import ./keep_lists { Warning }
 import ./kinds { Kind }
+import ./options { Options, Task }
 import ./out_folder
 import ./outputs { Name, Output }
 import ./report
@@ -44,29 +45,6 @@ claim before web.Client.request(_, _, call) { call.max_body <= json.max_size }
 
 claim never uses network except [web.Client.request]
 
-// Selects job outputs that cover the approved blocks once each, and lists the blocks to run again.
-// Set JOBS_URL and CATALOG_URL to the addresses of the job history and the file catalog, and
-// JOBS_TOKEN and CATALOG_TOKEN to their bearer tokens if they need any.
-data Options {
-  approved: cli.File,        // the blocks approved for analysis, as JSON ranges
-  out: cli.File,             // the folder for the file lists, rerun.json and skipped.txt
-  allow_unapproved: Bool,    // also use files that mix approved and unapproved blocks
-  kinds: List<cli.AnyText>,  // list these files in files-NAME.txt, where * is any characters
-  keep: List<cli.File>,      // prefer the files named here, one to a line, to newer ones
-  tasks: Tasks,
-}
-
-type Tasks = List<Task> where it.size > 0
-type Task = Text where history.can_ask_for(it), "isn't a task's name"
-
-Options is cli.Cli {
-  approved as "--approved FILE",
-  out as "--out FOLDER",
-  kinds as "--kind NAME=PATTERN",
-  keep as "--keep FILE",
-  tasks as "TASK"
-}
-
 table Problem | exit_code: u8 {
   server      | 1
   bad_input   | 2
@@ -77,29 +55,6 @@ table Problem | exit_code: u8 {
 data KeepList { file: cli.File, names: List<Text> }
 
 data Failure { problem: Problem, message: LogLine }
-
-fn read_options() -> Options {
-  cli.read<Options>("collisions", reject_repeats: true) catch e {
-    // The parser stops at the first repeat, but one of --approved is named ahead of one of --out.
-    if e.reason is :repeated and count_uses("--approved") > 1 {
-      fail cli.invalid("collisions", "--approved was given twice")
-    }
-
-    fail e
-  }
-}
-
-// Only --kind takes a separate value that may look like an option.
-fn count_uses(option: Str) -> Int {
-  var count = 0, is_value = false
-  for word in Env.args() {
-    if not is_value and word == "--" { break }
-    if not is_value and word.cut('=').0 == option { count += 1 }
-    is_value = not is_value and word == "--kind"
-  }
-
-  count
-}
 
 fn connect() -> (History, Catalog) {
   jobs_url = settings.url("JOBS_URL") else fail error.other("JOBS_URL isn't set")
@@ -469,7 +424,7 @@ fn run(options: Options) {
 fn main() -> u8 {
   claim if run called { (result == 0) == (out_folder.save returned _) }
 
-  options = read_options() catch e { return cli.report(e) }
+  options = options.read() catch e { return cli.report(e) }
   run(options) catch failure {
     return io.report(failure.problem.exit_code, "collisions: {failure.message}")
   }
