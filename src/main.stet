@@ -13,7 +13,9 @@ import web
 import ./attempts { Attempts, Entry }
 import ./block_lists
 import ./catalog { Catalog }
+import ./failures { Failure }
 import ./history { History }
+import ./join
 import ./keep_lists { Warning }
 import ./kinds { Kind }
 import ./options { Options, Task }
@@ -45,16 +47,8 @@ claim before web.Client.request(_, _, call) { call.max_body <= json.max_size }
 
 claim never uses network except [web.Client.request]
 
-table Problem | exit_code: u8 {
-  server      | 1
-  bad_input   | 2
-  not_saved   | 3
-}
-
 // A FILE of --keep, with the names that were read from it.
 data KeepList { file: cli.File, names: List<Text> }
-
-data Failure { problem: Problem, message: LogLine }
 
 fn connect() -> (History, Catalog) {
   jobs_url = settings.url("JOBS_URL") else fail error.other("JOBS_URL isn't set")
@@ -158,16 +152,6 @@ fn check_none_dropped(at_stake: Set<Text>, chosen: Selection) {
   }
 }
 
-fn read_history(jobs: History, tasks: [Task]) -> Attempts {
-  claim if succeeds {
-    history.were_read_to_the_end(tasks) and history.are_all_listed(result.entries)
-  }
-
-  Attempts.of(tasks.flat_map(task => jobs.entries(task) catch e {
-    fail Failure { problem: :server, message: "can't read the job history of {task}: {e}" }
-  }))
-}
-
 fn check_kinds(wanted: [Kind], entries: [Entry]) {
   claim succeeds == every entry in entries {
     every name in entry.outputs { wanted.count(kind => kind.matches(name)) <= 1 }
@@ -176,42 +160,6 @@ fn check_kinds(wanted: [Kind], entries: [Entry]) {
   for entry in entries {
     for name in entry.outputs { kinds.check_unambiguous(wanted, name) }
   }
-}
-
-fn look_up_outputs(files: Catalog, attempts: Attempts) -> List<Output> {
-  claim if succeeds { is_join_of(result, attempts.entries) }
-
-  by_file = owners.of_files(attempts)
-  answers = files.look_up(by_file.keys()) catch e {
-    fail Failure { problem: :server, message: "can't read the file catalog: {e}" }
-  }
-
-  answers.map(answer => {
-    owner = by_file[answer.name]
-    Output {
-      name: answer.name,
-      attempt: owner.attempt,
-      was_left_out: owner.was_left_out,
-      listing: answer.listing,
-    }
-  })
-}
-
-// True if there's one output for each file that the history names, with the attempt that the file
-// belongs to and what the catalog said of that name.
-spec fn is_join_of(files: [Output], entries: [Entry]) -> Bool {
-  (every entry in entries {
-    every name in entry.outputs {
-      any file in files { file.name == name }
-    }
-  })
-    and (every i in 0..files.size {
-      every j in 0..i { files[i].name != files[j].name }
-    })
-    and every file in files {
-      owners.is_owner(file.attempt, file.was_left_out, file.name, entries)
-        and catalog.was_given(file.name, file.listing)
-    }
 }
 
 fn select(found: [Output], approval: Approval, wanted: [Kind], keep: Set<Text>) -> Selection {
@@ -292,15 +240,15 @@ fn run(options: Options) {
         and used_kinds.size == options.kinds.size
         and used.allows_others == options.allow_unapproved
         and history.were_read_to_the_end(options.tasks)
-        and any read_history(_, _) returned tried {
-          history.are_all_listed(tried.entries) and is_join_of(outputs, tried.entries)
+        and any join.read_history(_, _) returned tried {
+          history.are_all_listed(tried.entries) and join.is_join_of(outputs, tried.entries)
         }
     }
   }
 
   // Each file that a job names is selected once or skipped once, and never both.
   claim before report.of(made, _) {
-    any read_history(_, _) returned tried {
+    any join.read_history(_, _) returned tried {
       every entry in tried.entries {
         every name in entry.outputs {
           made.selected.count(file => file.name == name)
@@ -313,7 +261,7 @@ fn run(options: Options) {
 
   // Nothing is saved if a job names a file of two kinds, and each selected file is in one list.
   claim before report.of(made, used_kinds) {
-    (any read_history(_, _) returned tried {
+    (any join.read_history(_, _) returned tried {
       every entry in tried.entries {
         every name in entry.outputs { used_kinds.count(kind => kind.matches(name)) <= 1 }
       }
@@ -326,7 +274,7 @@ fn run(options: Options) {
   // A skipped file's attempt is reported in the state that the whole history gives it. It's said to
   // have succeeded without listing the file just if it did, unless the file is of no kind.
   claim before report.of(made, used_kinds) {
-    any read_history(_, _) returned tried {
+    any join.read_history(_, _) returned tried {
       every skip in made.skipped {
         attempts.has_true_state(skip.output.attempt, tried.entries)
           and (skip.reason is :left_out)
@@ -353,7 +301,7 @@ fn run(options: Options) {
   // A listed file that two attempts succeeded with is never selected without a warning.
   claim if succeeds {
     any select(_, _, _, keep) returned made {
-      any read_history(_, _) returned tried {
+      any join.read_history(_, _) returned tried {
         warns_of_rewritten(keep, made.selected, tried.entries)
       }
     }
@@ -377,7 +325,7 @@ fn run(options: Options) {
     fail Failure { problem: :bad_input, message: "can't read a list of files to keep: {e}" }
   }
 
-  (jobs, files) = connect() catch e { fail Failure { problem: :bad_input, message: "{e}" } }
+  (jobs, catalog) = connect() catch e { fail Failure { problem: :bad_input, message: "{e}" } }
   check_out_folder(options, wanted) catch e {
     fail Failure { problem: :bad_input, message: "can't use --out: {e}" }
   }
@@ -387,12 +335,12 @@ fn run(options: Options) {
   }
 
   to_keep = names_in(keep_files)
-  attempts = read_history(jobs, options.tasks)
+  attempts = join.read_history(jobs, options.tasks)
   check_kinds(wanted, attempts.entries) catch e {
     fail Failure { problem: :bad_input, message: "can't use --kind: {e}" }
   }
 
-  chosen = select(look_up_outputs(files, attempts), approval, wanted, to_keep)
+  chosen = select(join.look_up_outputs(catalog, attempts), approval, wanted, to_keep)
   check_none_dropped(at_stake, chosen)
   out_folder.save(options.out.path(), report.of(chosen, wanted)) catch e {
     fail Failure { problem: :not_saved, message: "can't save the lists: {e}" }

@@ -1,0 +1,9 @@
+// Why the command stopped. Each of its steps fails with one of these, which main reports.
+
+pub table Problem | exit_code: u8 {
+  server          | 1
+  bad_input       | 2
+  not_saved       | 3
+}
+
+pub data Failure { problem: Problem, message: LogLine }
