@@ -8,7 +8,6 @@ import error
 import io
 import json
 import settings
-import system
 import web
 import ./attempts { Attempts, Entry }
 import ./block_lists
@@ -16,15 +15,14 @@ import ./catalog { Catalog }
 import ./failures { Failure }
 import ./history { History }
 import ./join
-import ./keep_lists { Warning }
-import ./kinds { Kind }
-import ./options { Options, Task }
+import ./keep_lists
+import ./kinds { Kind, KindName }
+import ./options { Options }
 import ./out_folder
 import ./outputs { Name, Output }
 import ./report
 import ./selection { Approval, Selection }
 import ./sets
-import ./owners
 
 // There's no way to change a file but the one save that `run` makes its claims about.
 claim never uses files except [files.read, out_folder.save]
@@ -39,16 +37,13 @@ claim before out_folder.save(_, _) {
 claim before settings.url(_) { read_approval returned _ }
 
 // The lists of files to keep are read after the approved list, and ahead of the settings.
-claim before read_keep_lists(_) { read_approval returned _ }
-claim before settings.url(_) { read_keep_lists returned _ }
+claim before keep_lists.read(_) { read_approval returned _ }
+claim before settings.url(_) { keep_lists.read returned _ }
 
 // No call takes in more than could be parsed.
 claim before web.Client.request(_, _, call) { call.max_body <= json.max_size }
 
 claim never uses network except [web.Client.request]
-
-// A FILE of --keep, with the names that were read from it.
-data KeepList { file: cli.File, names: List<Text> }
 
 fn connect() -> (History, Catalog) {
   jobs_url = settings.url("JOBS_URL") else fail error.other("JOBS_URL isn't set")
@@ -69,86 +64,10 @@ fn read_approval(options: Options) -> Approval {
   Approval { blocks: block_lists.parse(source), allows_others: options.allow_unapproved }
 }
 
-fn read_keep_lists(files: [cli.File]) -> List<KeepList> {
-  claim if succeeds {
-    result.map(list => list.file) == files and every list in result {
-      any read_keep_list(read) returned names { read == list.file and names == list.names }
-    }
-  }
-
-  files.map(file => KeepList { file, names: read_keep_list(file) })
-}
-
-fn names_in(lists: [KeepList]) -> Set<Text> {
-  claim are_names_in(result, lists)
-
-  var names = Set<Text>()
-  for list in lists { names.extend(list.names) }
-  names
-}
-
-spec fn are_names_in(names: Set<Text>, lists: [KeepList]) -> Bool {
-  every name: Text {
-    names.has(name) == any list in lists { list.names.has(name) }
-  }
-}
-
-fn read_keep_list(list: cli.File) -> List<Text> {
-  claim if succeeds {
-    any io.read_text(_, _) returned text { result == keep_lists.parse(text) }
-  }
-
-  keep_lists.parse(io.read_text(list.path()))
-}
-
-fn check_out_folder(options: Options, wanted: [Kind]) {
-  out_folder.check_replaceable(options.out.path(), wanted.map(kind => kind.name))
-  if is_replaced(options.approved, options, wanted) {
+fn check_out_folder(options: Options, kinds: [KindName]) {
+  out_folder.check_replaceable(options.out.path(), kinds)
+  if out_folder.would_replace(options.out.path(), kinds, options.approved) {
     fail error.other("the folder would be replaced, and it holds the approved list")
-  }
-}
-
-fn is_replaced(file: cli.File, options: Options, wanted: [Kind]) -> Bool {
-  out_folder.is_own_list(options.out.path(), wanted.map(kind => kind.name), file.path())
-}
-
-// The names in the lists that a save would replace or remove.
-fn names_at_stake(lists: [KeepList], options: Options, wanted: [Kind]) -> Set<Text> {
-  claim if succeeds {
-    every list in lists {
-      is_left_alone(list.file) or every name in list.names { result.has(name) }
-    }
-  }
-
-  var names = Set<Text>()
-  for list in lists {
-    if is_replaced(list.file, options, wanted) { names.extend(list.names) }
-  }
-
-  names
-}
-
-spec fn is_left_alone(file: cli.File) -> Bool {
-  any is_replaced(asked, _, _) returned answer { asked == file and not answer }
-}
-
-// A list in --out may be the only record of what was analysed, so a save mustn't drop its names.
-fn check_none_dropped(at_stake: Set<Text>, chosen: Selection) {
-  claim succeeds == every name in at_stake {
-    any file in chosen.selected { file.name == name }
-  }
-
-  dropped = keep_lists.not_selected(at_stake, chosen.selected)
-  if dropped.is_empty() { return }
-  reasons = Map.of(chosen.skipped, skip => (skip.output.name, report.why(skip)))
-  for name in dropped {
-    why = system.unquoted_line(reasons.get(name) else "no job names it")
-    Log.line("collisions: can't keep {system.unquoted_line(name)}: {why}")
-  }
-
-  fail Failure {
-    problem: :bad_input,
-    message: "nothing was saved, so take those names out of the list, or keep a copy outside --out",
   }
 }
 
@@ -192,38 +111,6 @@ spec fn is_wanted(file: Output, wanted: [Kind]) -> Bool {
   wanted.is_empty() or sets.has_a_kind(file, wanted)
 }
 
-fn warn_of_listed_names(listed: Set<Text>, selected: [Output], attempts: Attempts) {
-  claim warns_of_rewritten(listed, selected, attempts.entries)
-
-  warnings = keep_lists.warnings(listed, selected, attempts)
-  for at, warning in warnings {
-    invariant every done in warnings[..at] {
-      any warn(given) returned _ { given == done }
-    }
-
-    warn(warning)
-  }
-
-  prove every file in selected {
-    if listed.has(file.name) and owners.is_rewritten(file.name, attempts.entries) {
-      warnings.has(Warning { name: file.name, doubt: :written_over })
-    }
-  }
-}
-
-spec fn warns_of_rewritten(listed: Set<Text>, selected: [Output], entries: [Entry]) -> Bool {
-  every file in selected {
-    if listed.has(file.name) and owners.is_rewritten(file.name, entries) {
-      any warn(given) returned _ { given.name == file.name and given.doubt is :written_over }
-    }
-  }
-}
-
-fn warn(warning: Warning) {
-  name = system.unquoted_line(warning.name)
-  Log.line("collisions: listed to keep, but {warning.doubt.wording}: {name}")
-}
-
 fn run(options: Options) {
   // Nothing is saved until the whole history has been read and each of its files looked up. What's
   // saved is the report on a selection from those files, for the approved list that was read.
@@ -234,8 +121,8 @@ fn run(options: Options) {
       })
         and (any read_approval(_) returned given { given == used })
         and (any kinds.parse(_) returned given { given == used_kinds })
-        and (any read_keep_lists(paths) returned given {
-          paths == options.keep and are_names_in(keep, given)
+        and (any keep_lists.read(paths) returned given {
+          paths == options.keep and keep_lists.are_names_in(keep, given)
         })
         and used_kinds.size == options.kinds.size
         and used.allows_others == options.allow_unapproved
@@ -288,9 +175,9 @@ fn run(options: Options) {
   // saved.
   claim before out_folder.save(_, _) {
     every select(_, _, _, _) returned made {
-      every read_keep_lists(_) returned given {
+      every keep_lists.read(_) returned given {
         every list in given {
-          is_left_alone(list.file) or every name in list.names {
+          keep_lists.is_left_alone(list.file) or every name in list.names {
             any file in made.selected { file.name == name }
           }
         }
@@ -302,7 +189,7 @@ fn run(options: Options) {
   claim if succeeds {
     any select(_, _, _, keep) returned made {
       any join.read_history(_, _) returned tried {
-        warns_of_rewritten(keep, made.selected, tried.entries)
+        keep_lists.warns_of_rewritten(keep, made.selected, tried.entries)
       }
     }
   }
@@ -321,27 +208,28 @@ fn run(options: Options) {
     fail Failure { problem: :bad_input, message: "can't read the approved list: {e}" }
   }
 
-  keep_files = read_keep_lists(options.keep) catch e {
+  keep_files = keep_lists.read(options.keep) catch e {
     fail Failure { problem: :bad_input, message: "can't read a list of files to keep: {e}" }
   }
 
   (jobs, catalog) = connect() catch e { fail Failure { problem: :bad_input, message: "{e}" } }
-  check_out_folder(options, wanted) catch e {
+  kind_names = wanted.map(kind => kind.name)
+  check_out_folder(options, kind_names) catch e {
     fail Failure { problem: :bad_input, message: "can't use --out: {e}" }
   }
 
-  at_stake = names_at_stake(keep_files, options, wanted) catch e {
+  at_stake = keep_lists.names_at_stake(keep_files, options.out.path(), kind_names) catch e {
     fail Failure { problem: :bad_input, message: "can't use --keep: {e}" }
   }
 
-  to_keep = names_in(keep_files)
+  to_keep = keep_lists.names_in(keep_files)
   attempts = join.read_history(jobs, options.tasks)
   check_kinds(wanted, attempts.entries) catch e {
     fail Failure { problem: :bad_input, message: "can't use --kind: {e}" }
   }
 
   chosen = select(join.look_up_outputs(catalog, attempts), approval, wanted, to_keep)
-  check_none_dropped(at_stake, chosen)
+  keep_lists.check_none_dropped(at_stake, chosen)
   out_folder.save(options.out.path(), report.of(chosen, wanted)) catch e {
     fail Failure { problem: :not_saved, message: "can't save the lists: {e}" }
   }
@@ -366,7 +254,7 @@ fn run(options: Options) {
     Log.line("collisions: some jobs haven't finished, so the rerun list may have their blocks too")
   }
 
-  warn_of_listed_names(to_keep, chosen.selected, attempts)
+  keep_lists.warn_of_listed_names(to_keep, chosen.selected, attempts)
 }
 
 fn main() -> u8 {

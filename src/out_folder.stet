@@ -1,5 +1,6 @@
 // The folder that the lists are saved in. It's replaced as a whole, since a new file list beside an
 // old rerun list would count blocks twice or lose them.
+import cli
 import error
 import file_trees
 import io
@@ -31,9 +32,12 @@ pub fn check_replaceable(folder: Path, kinds: [KindName]) {
   }
 }
 
-// True if a save would replace or remove the file. Comparing files isn't enough, since another
-// command may save between the looks at the two paths.
-pub fn is_own_list(folder: Path, kinds: [KindName], path: Path) -> Bool {
+// True if the file is anywhere in the folder, all of which a save replaces, or is a hard link to
+// one of its lists. Comparing files isn't enough, since another command may save between the looks
+// at the two paths.
+pub fn would_replace(folder: Path, kinds: [KindName], file: cli.File) -> Bool {
+  path = file.path()
+
   // The program may reach all of the folder, so a path that it can't follow, as to a pipe, isn't
   // there.
   is_inside = io.is_within(path, folder) catch io.Error { reason: :denied, .. } { false }
