@@ -7,3 +7,5 @@ pub table Problem | exit_code: u8 {
 }
 
 pub data Failure { problem: Problem, message: LogLine }
+
+pub fn bad_input(take message: LogLine) -> Failure { Failure { problem: :bad_input, message } }

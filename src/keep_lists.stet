@@ -3,7 +3,7 @@ import cli
 import io
 import system
 import ./attempts { Attempts, Entry }
-import ./failures { Failure }
+import ./failures { bad_input }
 import ./kinds { KindName }
 import ./out_folder
 import ./outputs { Output }
@@ -32,7 +32,9 @@ fn read_names(file: cli.File) -> List<Text> {
     any io.read_text(_, _) returned text { result == parse(text) }
   }
 
-  parse(io.read_text(file.path()))
+  parse(io.read_text(file.path())) catch e {
+    fail bad_input("can't read a list of files to keep: {e}")
+  }
 }
 
 // Reads a name from each line that isn't blank. `lines` won't do, since it drops a byte-order mark,
@@ -81,7 +83,11 @@ pub fn names_at_stake(lists: [KeepList], folder: Path, kinds: [KindName]) -> Set
 
   var names = Set<Text>()
   for list in lists {
-    if out_folder.would_replace(folder, kinds, list.file) { names.extend(list.names) }
+    is_at_stake = out_folder.would_replace(folder, kinds, list.file) catch e {
+      fail bad_input("can't use --keep: {e}")
+    }
+
+    if is_at_stake { names.extend(list.names) }
   }
 
   names
@@ -101,10 +107,9 @@ pub fn check_none_dropped(at_stake: Set<Text>, chosen: Selection) {
     Log.line("collisions: can't keep {system.unquoted_line(name)}: {why}")
   }
 
-  fail Failure {
-    problem: :bad_input,
-    message: "nothing was saved, so take those names out of the list, or keep a copy outside --out",
-  }
+  fail bad_input(
+    "nothing was saved, so take those names out of the list, or keep a copy outside --out"
+  )
 }
 
 // The listed names that no selected file has.

@@ -12,11 +12,12 @@ import web
 import ./attempts { Attempts, Entry }
 import ./block_lists
 import ./catalog { Catalog }
-import ./failures { Failure }
+import ./failures { Failure, bad_input }
 import ./history { History }
 import ./join
 import ./keep_lists
 import ./kinds { Kind, KindName }
+import ./notices
 import ./options { Options }
 import ./out_folder
 import ./outputs { Name, Output }
@@ -45,70 +46,15 @@ claim before web.Client.request(_, _, call) { call.max_body <= json.max_size }
 
 claim never uses network except [web.Client.request]
 
-fn connect() -> (History, Catalog) {
-  jobs_url = settings.url("JOBS_URL") else fail error.other("JOBS_URL isn't set")
-  catalog_url = settings.url("CATALOG_URL") else fail error.other("CATALOG_URL isn't set")
-  var jobs_auth: web.Auth? = none, catalog_auth: web.Auth? = none
-  if settings.has("JOBS_TOKEN") { jobs_auth = web.bearer_from_env("JOBS_TOKEN", jobs_url) }
-  if settings.has("CATALOG_TOKEN") {
-    catalog_auth = web.bearer_from_env("CATALOG_TOKEN", catalog_url)
+fn main() -> u8 {
+  claim if run called { (result == 0) == (out_folder.save returned _) }
+
+  options = options.read() catch e { return cli.report(e) }
+  run(options) catch failure {
+    return io.report(failure.problem.exit_code, "collisions: {failure.message}")
   }
 
-  (history.at(jobs_url, jobs_auth), catalog.at(catalog_url, catalog_auth))
-}
-
-fn read_approval(options: Options) -> Approval {
-  claim if succeeds { result.allows_others == options.allow_unapproved }
-
-  source = io.read(options.approved.path())
-  Approval { blocks: block_lists.parse(source), allows_others: options.allow_unapproved }
-}
-
-fn check_out_folder(options: Options, kinds: [KindName]) {
-  out_folder.check_replaceable(options.out.path(), kinds)
-  if out_folder.would_replace(options.out.path(), kinds, options.approved) {
-    fail error.other("the folder would be replaced, and it holds the approved list")
-  }
-}
-
-fn check_kinds(wanted: [Kind], entries: [Entry]) {
-  claim succeeds == every entry in entries {
-    every name in entry.outputs { wanted.count(kind => kind.matches(name)) <= 1 }
-  }
-
-  for entry in entries {
-    for name in entry.outputs { kinds.check_unambiguous(wanted, name) }
-  }
-}
-
-fn select(found: [Output], approval: Approval, wanted: [Kind], keep: Set<Text>) -> Selection {
-  claim if wanted.is_empty() { result == selection.select(found, approval, keep) }
-  claim if not wanted.is_empty() { result == sets.select(found, approval, wanted, keep) }
-
-  // These hold with kinds and without.
-  claim is_permutation(result.selected + selection.skipped_outputs(result.skipped), found)
-  claim every name: Name {
-    result.selected.count(file => file.name == name)
-        + result.skipped.count(skip => skip.output.name == name)
-      == found.count(file => file.name == name)
-  }
-
-  claim every file in result.selected { is_wanted(file, wanted) }
-  claim every skip in result.skipped {
-    (skip.reason is :left_out)
-      == (is_wanted(skip.output, wanted)
-        and selection.is_unusable_for(:left_out, skip.output, approval))
-  }
-
-  if wanted.is_empty() {
-    selection.select(found, approval, keep)
-  } else {
-    sets.select(found, approval, wanted, keep)
-  }
-}
-
-spec fn is_wanted(file: Output, wanted: [Kind]) -> Bool {
-  wanted.is_empty() or sets.has_a_kind(file, wanted)
+  0
 }
 
 fn run(options: Options) {
@@ -116,8 +62,8 @@ fn run(options: Options) {
   // saved is the report on a selection from those files, for the approved list that was read.
   claim before out_folder.save(_, lists) {
     any select(outputs, used, used_kinds, keep) returned made {
-      (any report.of(reported, listed_kinds) returned written {
-        reported == made and listed_kinds == used_kinds and written == lists
+      (any report.of(reported, reported_kinds) returned written {
+        reported == made and reported_kinds == used_kinds and written == lists
       })
         and (any read_approval(_) returned given { given == used })
         and (any kinds.parse(_) returned given { given == used_kinds })
@@ -200,70 +146,121 @@ fn run(options: Options) {
   claim succeeds == (out_folder.save returned _)
   claim never uses Console except [io.write_stdout]
 
-  wanted = kinds.parse(options.kinds.map(option => option.text())) catch e {
-    fail Failure { problem: :bad_input, message: "can't use --kind: {e}" }
-  }
-
-  approval = read_approval(options) catch e {
-    fail Failure { problem: :bad_input, message: "can't read the approved list: {e}" }
-  }
-
-  keep_files = keep_lists.read(options.keep) catch e {
-    fail Failure { problem: :bad_input, message: "can't read a list of files to keep: {e}" }
-  }
-
-  (jobs, catalog) = connect() catch e { fail Failure { problem: :bad_input, message: "{e}" } }
+  // A mistake in what the user gave is reported in this order, before either server is asked.
+  wanted = read_kinds(options)
+  approval = read_approval(options)
+  keep_files = keep_lists.read(options.keep)
+  (jobs, catalog) = connect()
   kind_names = wanted.map(kind => kind.name)
-  check_out_folder(options, kind_names) catch e {
-    fail Failure { problem: :bad_input, message: "can't use --out: {e}" }
-  }
+  check_out_folder(options, kind_names)
+  at_stake = keep_lists.names_at_stake(keep_files, options.out.path(), kind_names)
+  listed = keep_lists.names_in(keep_files)
 
-  at_stake = keep_lists.names_at_stake(keep_files, options.out.path(), kind_names) catch e {
-    fail Failure { problem: :bad_input, message: "can't use --keep: {e}" }
-  }
-
-  to_keep = keep_lists.names_in(keep_files)
   attempts = join.read_history(jobs, options.tasks)
-  check_kinds(wanted, attempts.entries) catch e {
-    fail Failure { problem: :bad_input, message: "can't use --kind: {e}" }
-  }
+  check_kinds(wanted, attempts.entries)
+  chosen = select(join.look_up_outputs(catalog, attempts), approval, wanted, listed)
 
-  chosen = select(join.look_up_outputs(catalog, attempts), approval, wanted, to_keep)
   keep_lists.check_none_dropped(at_stake, chosen)
   out_folder.save(options.out.path(), report.of(chosen, wanted)) catch e {
     fail Failure { problem: :not_saved, message: "can't save the lists: {e}" }
   }
 
-  summary = report.summary(
+  notices.print_summary(
     chosen,
     approval.blocks,
     wanted,
-    if options.keep.is_empty() { none } else { to_keep },
+    if options.keep.is_empty() { none } else { listed },
   )
-  io.write_stdout("{summary}\n") catch e {
-    Log.line("collisions: saved the lists, but can't print the summary: {e}")
-  }
-
-  for kind in wanted {
-    if not attempts.entries.any(entry => entry.outputs.any(name => kind.matches(name))) {
-      Log.line("collisions: the kind {kind.name} matches no file")
-    }
-  }
-
-  if not chosen.rerun.is_empty() and attempts.is_any_unfinished() {
-    Log.line("collisions: some jobs haven't finished, so the rerun list may have their blocks too")
-  }
-
-  keep_lists.warn_of_listed_names(to_keep, chosen.selected, attempts)
+  notices.warn_of_unmatched_kinds(wanted, attempts.entries)
+  notices.warn_of_unfinished_jobs(chosen.rerun, attempts)
+  keep_lists.warn_of_listed_names(listed, chosen.selected, attempts)
 }
 
-fn main() -> u8 {
-  claim if run called { (result == 0) == (out_folder.save returned _) }
+// ## Reading and checking what the user gave
 
-  options = options.read() catch e { return cli.report(e) }
-  run(options) catch failure {
-    return io.report(failure.problem.exit_code, "collisions: {failure.message}")
+fn read_kinds(options: Options) -> List<Kind> {
+  kinds.parse(options.kinds.map(option => option.text())) catch e {
+    fail bad_input("can't use --kind: {e}")
+  }
+}
+
+fn read_approval(options: Options) -> Approval {
+  claim if succeeds { result.allows_others == options.allow_unapproved }
+
+  blocks = block_lists.parse(io.read(options.approved.path())) catch e {
+    fail bad_input("can't read the approved list: {e}")
   }
 
-  0
+  Approval { blocks, allows_others: options.allow_unapproved }
+}
+
+fn connect() -> (History, Catalog) {
+  {
+    jobs_url = settings.url("JOBS_URL") else fail error.other("JOBS_URL isn't set")
+    catalog_url = settings.url("CATALOG_URL") else fail error.other("CATALOG_URL isn't set")
+    var jobs_auth: web.Auth? = none, catalog_auth: web.Auth? = none
+    if settings.has("JOBS_TOKEN") { jobs_auth = web.bearer_from_env("JOBS_TOKEN", jobs_url) }
+    if settings.has("CATALOG_TOKEN") {
+      catalog_auth = web.bearer_from_env("CATALOG_TOKEN", catalog_url)
+    }
+
+    (history.at(jobs_url, jobs_auth), catalog.at(catalog_url, catalog_auth))
+  } catch e {
+    fail bad_input("{e}")
+  }
+}
+
+fn check_out_folder(options: Options, kinds: [KindName]) {
+  {
+    out_folder.check_replaceable(options.out.path(), kinds)
+    if out_folder.would_replace(options.out.path(), kinds, options.approved) {
+      fail error.other("the folder would be replaced, and it holds the approved list")
+    }
+  } catch e {
+    fail bad_input("can't use --out: {e}")
+  }
+}
+
+// ## Selecting, with kinds or without
+
+fn check_kinds(wanted: [Kind], entries: [Entry]) {
+  claim succeeds == every entry in entries {
+    every name in entry.outputs { wanted.count(kind => kind.matches(name)) <= 1 }
+  }
+
+  for entry in entries {
+    for name in entry.outputs {
+      kinds.check_unambiguous(wanted, name) catch e { fail bad_input("can't use --kind: {e}") }
+    }
+  }
+}
+
+fn select(found: [Output], approval: Approval, wanted: [Kind], keep: Set<Text>) -> Selection {
+  claim if wanted.is_empty() { result == selection.select(found, approval, keep) }
+  claim if not wanted.is_empty() { result == sets.select(found, approval, wanted, keep) }
+
+  // These hold with kinds and without.
+  claim is_permutation(result.selected + selection.skipped_outputs(result.skipped), found)
+  claim every name: Name {
+    result.selected.count(file => file.name == name)
+        + result.skipped.count(skip => skip.output.name == name)
+      == found.count(file => file.name == name)
+  }
+
+  claim every file in result.selected { is_wanted(file, wanted) }
+  claim every skip in result.skipped {
+    (skip.reason is :left_out)
+      == (is_wanted(skip.output, wanted)
+        and selection.is_unusable_for(:left_out, skip.output, approval))
+  }
+
+  if wanted.is_empty() {
+    selection.select(found, approval, keep)
+  } else {
+    sets.select(found, approval, wanted, keep)
+  }
+}
+
+spec fn is_wanted(file: Output, wanted: [Kind]) -> Bool {
+  wanted.is_empty() or sets.has_a_kind(file, wanted)
 }
