@@ -5,7 +5,7 @@ import tasks
 import web
 import ./block_lists
 import ./outputs { Listing, Name }
-import ./rate_limits { Contact, Server }
+import ./rate_limits { ActivityTracker, ServerActivity }
 import ./services
 
 const names_per_call = 100
@@ -31,7 +31,7 @@ pub fn Catalog.look_up(self, names: [Name]) -> List<Answer> {
   }
 
   batches = names.chunks(names_per_call).list()
-  replies = with Server = Contact.new() {
+  replies = with ServerActivity = ActivityTracker.new() {
     tasks.map(batches, max_tasks: calls_at_once, batch => @look_up_batch(batch))
   }
 

@@ -1,4 +1,5 @@
-// Small sets of blocks for tests, and a plain form of them to compare with.
+// What the modules' tests share: small sets of blocks, a plain form of them to compare with, and
+// wrong lists of blocks, which each have one mistake.
 import ./blocks { Block, BlockSet, Span }
 
 // The blocks of run 1 in these ranges.

@@ -4,7 +4,7 @@ import json { Json }
 import web
 import ./attempts { Entry }
 import ./outputs { Attempt, Name, State }
-import ./rate_limits { Contact, Server }
+import ./rate_limits { ActivityTracker, ServerActivity }
 import ./services
 
 pub type History { api: web.Client }
@@ -38,11 +38,11 @@ pub fn can_ask_for(task: Str) -> Bool {
 // Returns an entry for each of a task's records, or fails. A page may be empty without being the
 // last.
 pub fn History.entries(self, task: Str) -> List<Entry> {
-  claim if succeeds { were_read_to_the_end([task]) and are_all_listed(result) }
+  claim if succeeds { were_read_to_the_end([task]) and matches_pages_read(result) }
 
   var entries = List<Entry>(), cursors = Set<Text>(), cursor: Text? = none
   loop {
-    invariant are_all_listed(entries)
+    invariant matches_pages_read(entries)
     invariant cursor is none or was_read(task, none)
     invariant every History.page(_, asked, _) returned read {
       asked == task
@@ -67,7 +67,7 @@ fn History.page(self, task: Str, cursor: Text?) -> Page {
   }
 
   // Pages are read one at a time, so no other call can be answered while this one waits.
-  with Server = Contact.new() { services.fetch(@api, path).parse_json<Page>() }
+  with ServerActivity = ActivityTracker.new() { services.fetch(@api, path).parse_json<Page>() }
 }
 
 fn Record.as_entry(self, task: Str) -> Entry {
@@ -97,7 +97,7 @@ spec fn was_last_page_read(task: Str) -> Bool {
 }
 
 // True if there's an entry for each record of each page that was read, and no other entry.
-pub spec fn are_all_listed(entries: [Entry]) -> Bool {
+pub spec fn matches_pages_read(entries: [Entry]) -> Bool {
   (every History.page(_, task, _) returned page {
     every record in page.jobs {
       any entry in entries { is_entry_for(entry, record, task) }

@@ -151,9 +151,9 @@ test "a name is read just as it was sent, or refused" (drawn: List<CodeUnit>) {
 }
 
 test "a name needn't be ASCII" {
-  listed = record("1", 0, :succeeded, ["Z → 𝜇𝜇.root"])
-  with Http = web.FakeHttp { replies: [page([listed])] } {
-    expect read_task() == [listed.as_entry("z peak")]
+  success = record("1", 0, :succeeded, ["Z → 𝜇𝜇.root"])
+  with Http = web.FakeHttp { replies: [page([success])] } {
+    expect read_task() == [success.as_entry("z peak")]
   }
 }
 

@@ -8,7 +8,7 @@ import ./owners
 
 pub fn read_history(jobs: History, tasks: [Text]) -> Attempts {
   claim if succeeds {
-    history.were_read_to_the_end(tasks) and history.are_all_listed(result.entries)
+    history.were_read_to_the_end(tasks) and history.matches_pages_read(result.entries)
   }
 
   Attempts.of(tasks.flat_map(task => jobs.entries(task) catch e {

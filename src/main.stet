@@ -74,7 +74,7 @@ fn run(options: Options) {
         and used.allows_others == options.allow_unapproved
         and history.were_read_to_the_end(options.tasks)
         and any join.read_history(_, _) returned tried {
-          history.are_all_listed(tried.entries) and join.is_join_of(outputs, tried.entries)
+          history.matches_pages_read(tried.entries) and join.is_join_of(outputs, tried.entries)
         }
     }
   }

@@ -247,8 +247,8 @@ test "an unfinished job's output isn't used, and there's a warning if anything i
 
 test "a job that finishes while the history is paged is used, and there's no warning" {
   with_grid(() => {
-    listed: [State] = each([State.running, :succeeded], [State.succeeded, :running])
-    for state in listed {
+    states: [State] = each([State.running, :succeeded], [State.succeeded, :running])
+    for state in states {
       Peers.add_record("zpeak", record("6", 30, state, "recovered"))
     }
 
@@ -262,11 +262,11 @@ test "a job that finishes while the history is paged is used, and there's no war
   })
 }
 
-test "an attempt that's listed as failed has failed, even if that record names no file" {
+test "an attempt that's recorded as failed has failed, even if that record names no file" {
   with_grid(() => {
-    listed = record("6", 30, each(State.succeeded, State.running), "recovered")
-    Peers.add_record("zpeak", listed)
-    Peers.add_record("zpeak", Record { ..listed, state: :failed, outputs: none })
+    earlier = record("6", 30, each(State.succeeded, State.running), "recovered")
+    Peers.add_record("zpeak", earlier)
+    Peers.add_record("zpeak", Record { ..earlier, state: :failed, outputs: none })
     expect run_command(command).exit_code == 0
     expect read_file("lists/files.txt") == "first-half\nplain\n"
     expect rerun_ranges() == `{"7":[[21,80]],"8":[[11,20]]}`
@@ -536,7 +536,7 @@ fn add_success_without_b() {
   write_file("approved.json", `{"7": [[1, 20]]}`)
   success = record("1", 0, :succeeded, "a")
   early = Record { ..success, state: each(State.running, State.queued), outputs: ["a", "b"] }
-  for listed in each([early, success], [success, early]) { Peers.add_record("zpeak", listed) }
+  for one in each([early, success], [success, early]) { Peers.add_record("zpeak", one) }
 }
 
 test "a file that a success left out isn't put down to an unfinished job"
@@ -552,7 +552,7 @@ test "a file that a success left out isn't put down to an unfinished job"
   })
 }
 
-test "a success that's also listed as killed gives that state for a file that it left out"
+test "a success that's also recorded as killed gives that state for a file that it left out"
     with Peers = grid_with_two_files() {
   with_grid(() => {
     add_success_without_b()

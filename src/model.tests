@@ -47,7 +47,7 @@ pub fn kind_of(file: Int) -> FileKind {
 
 pub fn file_name(file: Int) -> Text { "f{file}.{kind_of(file)}" }
 
-pub type Stored = kept(Bits) | unavailable | unknown
+pub type Stored = available(Bits) | unavailable | unknown
 pub data World { jobs: List<Job>, files: [Stored; 6], approved: Bits, allows_unapproved: Bool }
 
 // `skipped` has each skipped file's line, up to the number of any file that it overlaps.
@@ -66,7 +66,7 @@ pub fn World.expected(self, listed: [Int]) -> Expected {
           owner = @owner(file, since)
           if @objection(file, owner, covered) is some(why) {
             skipped[file] = skipped_line(file, owner, why)
-          } else if @files[file] is :kept(contents) {
+          } else if @files[file] is :available(contents) {
             selected.push(file)
             covered = covered | contents
           }
@@ -91,7 +91,7 @@ pub fn World.expected_with(self, kinds: [FileKind], listed: [Int]) -> Expected {
       skipped[file] = skipped_line(file, owner, "it matches no kind")
     } else if @objection(file, owner, 0) is some(why) {
       skipped[file] = skipped_line(file, owner, why)
-    } else if @files[file] is :kept(bits) {
+    } else if @files[file] is :available(bits) {
       waiting.push(Member { file, owner, bits })
     }
   }
@@ -213,10 +213,11 @@ fn World.objection(self, file: Int, owner: Job, covered: Bits) -> Text? {
   match @files[file] {
     :unknown => "the catalog doesn't know it"
     :unavailable => "the catalog says it's unavailable"
-    :kept(bits) if (bits & @approved) == 0 => "it has no approved blocks"
-    :kept(bits) if (bits & ~@approved) != 0 and not @allows_unapproved => "it has unapproved blocks"
-    :kept(bits) if (bits & covered) != 0 => "it overlaps f"
-    :kept(_) => none
+    :available(bits) if (bits & @approved) == 0 => "it has no approved blocks"
+    :available(bits) if (bits & ~@approved) != 0 and not @allows_unapproved =>
+      "it has unapproved blocks"
+    :available(bits) if (bits & covered) != 0 => "it overlaps f"
+    :available(_) => none
   }
 }
 
@@ -255,8 +256,8 @@ pub fn contest(rivals: [Rival; 3]) -> World {
   for at, rival in rivals {
     // The history has them in the opposite order to their first names.
     (file, other_file) = (2 - at, 3 + at)
-    world.files[file] = :kept(~rival.bits)
-    world.files[other_file] = :kept(~rival.bits ^ if rival.flaw == 2 { 0x80 } else { 0 })
+    world.files[file] = :available(~rival.bits)
+    world.files[other_file] = :available(~rival.bits ^ if rival.flaw == 2 { 0x80 } else { 0 })
     world.jobs.push(Job {
       task: rival.task,
       name: rival.name,
@@ -277,7 +278,7 @@ pub data Reuse { task: Task, name: JobName, minute: Small, attempt: Small, flaw:
 // A generated World seldom has several attempts with one usable file, and this one always does.
 pub fn reuse_of_names(reuses: [Reuse; 4]) -> World {
   var files = [Stored.unknown; 6]
-  for file in 0..2 { files[file] = :kept(0x0f) }
+  for file in 0..2 { files[file] = :available(0x0f) }
   jobs = reuses.map(reuse => Job {
     task: reuse.task,
     name: reuse.name,
@@ -309,7 +310,7 @@ pub fn World.grid(self) -> Grid {
   var files = Map<Text, Text?>()
   for file, stored in @files {
     match stored {
-      :kept(contents) => files[file_name(file)] = ranges(contents)
+      :available(contents) => files[file_name(file)] = ranges(contents)
       :unavailable => files[file_name(file)] = none
       :unknown => {}
     }

@@ -32,7 +32,7 @@ test "a file belongs to the newest attempt that names it, and a tie goes to a fa
   ])
 }
 
-test "an attempt that's listed as unfinished and as finished has finished" {
+test "an attempt that's recorded as unfinished and as finished has finished" {
   ending = each(State.succeeded, State.failed, State.killed)
   entries: List<Entry> = [
     entry("1", 0, each(State.queued, State.running), ["a"]),
@@ -42,7 +42,7 @@ test "an attempt that's listed as unfinished and as finished has finished" {
   expect not is_any_unfinished(entries) and not is_any_unfinished(entries.reversed())
 }
 
-test "an attempt that's listed as a success and as a failure hasn't succeeded" {
+test "an attempt that's recorded as a success and as a failure hasn't succeeded" {
   ending = each(State.failed, State.killed)
   expect states([entry("1", 0, :succeeded, ["a"]), entry("1", 0, ending, ["a"])])["a"] == ending
   expect states([entry("1", 0, :succeeded, ["a", "b"]), entry("1", 0, ending, ["a"])])["b"]

@@ -7,36 +7,39 @@ import web
 const patience = 2m
 const call_ended = tasks.Notify.new()
 
-// The calls that are made to one server at once share this, since an answer to any of them shows
-// that it's still working.
-pub shared port Server = Contact { begin_call, end_call, is_silent, is_idle }
+// When a server last answered, and how many calls to it are open. The calls that are made to one
+// server at once share this, since an answer to any of them shows that it's still working.
+pub shared port ServerActivity = ActivityTracker { begin_call, end_call, is_silent, is_idle }
 
-pub type Contact { last_answer: MonotonicTime, open_calls: Int = 0 }
+pub type ActivityTracker { last_answer: MonotonicTime, open_calls: Int = 0 }
 
 // The first two minutes are counted from now.
-pub fn Contact.new() -> Contact { Contact { last_answer: Clock.monotonic() } }
+pub fn ActivityTracker.new() -> ActivityTracker {
+  ActivityTracker { last_answer: Clock.monotonic() }
+}
 
-fn Contact.begin_call(edit self) { @open_calls += 1 }
+fn ActivityTracker.begin_call(edit self) { @open_calls += 1 }
 
-fn Contact.end_call(edit self, was_answered: Bool) {
+fn ActivityTracker.end_call(edit self, was_answered: Bool) {
   @open_calls -= 1
   if was_answered { @last_answer = Clock.monotonic() }
   call_ended.wake_all()
 }
 
-fn Contact.is_silent(self) -> Bool { Clock.monotonic() - @last_answer >= patience }
+fn ActivityTracker.is_silent(self) -> Bool { Clock.monotonic() - @last_answer >= patience }
 
-fn Contact.is_idle(self) -> Bool { @open_calls == 0 }
+fn ActivityTracker.is_idle(self) -> Bool { @open_calls == 0 }
 
-pub data Patient {}
+// Sends a call again after each 429, for as long as `ServerActivity` shows that its server works.
+pub data RateLimitWaiter {}
 
-pub Patient is Http {
+pub RateLimitWaiter is Http {
   fn send(self, url: Url, via: web.Route, request: web.Request) -> Http.send {
     var refusals = 0
     loop {
-      Server.begin_call()
+      ServerActivity.begin_call()
       sent = Http.send(url, via, request)
-      Server.end_call(sent is :ok(reply) and reply.status() == 200)
+      ServerActivity.end_call(sent is :ok(reply) and reply.status() == 200)
       :ok(refusal) = sent else return sent
       if refusal.status() != 429 { return sent }
 
@@ -75,6 +78,9 @@ fn wait_after(refusal: web.SendResult, refusals: Int) -> Duration {
 
 // A 429 can overtake the answer to a call that was sent with it, so this waits for any that's open.
 fn has_stopped_answering() -> Bool {
-  _ = call_ended.wait_until(forever, () => Server.is_idle() or not Server.is_silent())
-  Server.is_silent()
+  _ = call_ended.wait_until(
+    forever,
+    () => ServerActivity.is_idle() or not ServerActivity.is_silent(),
+  )
+  ServerActivity.is_silent()
 }

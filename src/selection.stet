@@ -1,5 +1,5 @@
 // Chooses outputs that don't overlap, and works out which approved blocks are left to run again.
-import ./blocks { Block, BlockSet, Span }
+import ./blocks { Block, BlockSet }
 import ./coverage { Coverage }
 import ./kinds { KindName }
 import ./outputs { Name, Output }
