@@ -1,10 +1,26 @@
-// What the modules' tests share: small sets of blocks, a plain form of them to compare with, and
-// wrong lists of blocks, which each have one mistake.
+// What the modules' tests share: outputs, small sets of blocks, a plain form of those to compare
+// with, and wrong lists of blocks, which each have one mistake.
 import ./blocks { Block, BlockSet, Span }
+import ./outputs { Attempt, Listing, Output, State }
 
 // The blocks of run 1 in these ranges.
 pub fn in_run_1(ranges: [(Int, Int)]) -> BlockSet {
   BlockSet.of(ranges.map(((first, last)) => Span { run: 1, first, last }))
+}
+
+pub fn holding(first: Int, last: Int) -> Listing { :available(in_run_1([(first, last)])) }
+
+// The arguments after `listing` describe the file's attempt.
+pub fn output(
+  name: Str,
+  take listing: Listing = :unknown,
+  job: Str = "1",
+  number: Int = 0,
+  minute: Int = 0,
+  state: State = :succeeded,
+) -> Output {
+  submitted = Moment.epoch() + 1m * minute
+  Output { name, attempt: Attempt { task: "t", job, number, submitted, state }, listing }
 }
 
 type SmallRun = Int where 1 <= it <= 2

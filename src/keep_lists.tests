@@ -1,4 +1,5 @@
-import ./outputs { Attempt, Name }
+import ./helpers { output }
+import ./outputs { Name }
 
 test "blank lines are ignored, and so is a carriage return at a line's end" {
   expect parse(each("", "\n", "\r\n", "\r", " \t\r\n\n")).is_empty()
@@ -14,12 +15,7 @@ test "any names that are written one to a line read back" (names: List<Name>) {
   expect parse(names.map(name => "{name}\n").join("")) == names.map(name => "{name}")
 }
 
-fn file(name: Str) -> Output {
-  attempt = Attempt { task: "t", job: "1", number: 0, submitted: Moment.epoch(), state: :succeeded }
-  Output { name, attempt, listing: :unknown }
-}
-
 test "the names that weren't selected are sorted, and each comes once" {
   listed = Set.of(parse("z\nb\na\nB\nz\n"))
-  expect not_selected(listed, [file("c"), file("b")]) == ["B", "a", "z"]
+  expect not_selected(listed, [output("c"), output("b")]) == ["B", "a", "z"]
 }

@@ -1,17 +1,13 @@
-import ./helpers { in_run_1 }
-import ./outputs { Attempt, Output }
+import ./helpers { in_run_1, output }
 import ./selection { Reason }
 
-fn file(name: Str) -> Output {
-  attempt = Attempt { task: "t", job: "7", number: 2, submitted: Moment.epoch(), state: :killed }
-  Output { name, attempt, listing: :unknown }
+fn skip(name: Str, take reason: Reason) -> Skipped {
+  Skipped { output: output(name, job: "7", number: 2, state: :killed), reason }
 }
-
-fn skip(name: Str, take reason: Reason) -> Skipped { Skipped { output: file(name), reason } }
 
 test "files are listed by name, and each skipped one has its reason" {
   selection = Selection {
-    selected: [file("z"), file("y")],
+    selected: [output("z"), output("y")],
     skipped: [
       skip("f", :overlaps("z")),
       skip("a", :job_not_successful),
@@ -62,7 +58,7 @@ test "each reason that comes with kinds has its wording" {
 test "each kind has a list and a line of the summary, in the order given, even if it has no file" {
   given = kinds.parse(["tree=t*", "log=*.log", "hist=h*"])
   selection = Selection {
-    selected: [file("t2"), file("h"), file("t1")],
+    selected: [output("t2"), output("h"), output("t1")],
     skipped: [],
     rerun: in_run_1([]),
   }

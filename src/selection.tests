@@ -1,18 +1,4 @@
-import ./helpers { SmallSpan, as_block_set, in_run_1 }
-import ./outputs { Attempt, Listing, State }
-
-fn output(
-  name: Str,
-  minute: Int,
-  listing: Listing,
-  state: State = :succeeded,
-  number: Int = 0,
-) -> Output {
-  submitted = Moment.epoch() + 1m * minute
-  Output { name, attempt: Attempt { task: "t", job: "job", number, submitted, state }, listing }
-}
-
-fn holding(first: Int, last: Int) -> Listing { :available(in_run_1([(first, last)])) }
+import ./helpers { SmallSpan, as_block_set, holding, in_run_1, output }
 
 fn first_hundred() -> Approval { Approval { blocks: in_run_1([(1, 100)]) } }
 
@@ -26,7 +12,7 @@ test "with no outputs, every approved block is run again" {
 
 test "half of a split job displaces the older whole, and the other half is run again" {
   selection = select(
-    [output("whole", 0, holding(1, 100)), output("half", 5, holding(1, 50))],
+    [output("whole", holding(1, 100)), output("half", holding(1, 50), minute: 5)],
     first_hundred(),
   )
   expect selection.names() == ["half"]
@@ -37,12 +23,12 @@ test "half of a split job displaces the older whole, and the other half is run a
 test "a newer file that can't be used doesn't displace an older one" {
   selection = select(
     [
-      output("old", 0, holding(1, 100)),
-      output("failed", 5, holding(1, 100), state: :failed),
-      output("never stored", 4, :unknown),
-      output("lost", 3, :unavailable),
-      output("bad data", 2, holding(101, 110)),
-      output("mixed", 1, holding(100, 101)),
+      output("old", holding(1, 100)),
+      output("failed", holding(1, 100), minute: 5, state: :failed),
+      output("never stored", :unknown, minute: 4),
+      output("lost", :unavailable, minute: 3),
+      output("bad data", holding(101, 110), minute: 2),
+      output("mixed", holding(100, 101), minute: 1),
     ],
     first_hundred(),
   )
@@ -54,23 +40,23 @@ test "a newer file that can't be used doesn't displace an older one" {
 
 test "a file that was passed over doesn't stand in an older one's way" {
   files = [
-    output("a", 0, holding(1, 10)),
-    output("b", 1, holding(10, 20)),
-    output("c", 2, holding(20, 30)),
+    output("a", holding(1, 10)),
+    output("b", holding(10, 20), minute: 1),
+    output("c", holding(20, 30), minute: 2),
   ]
   expect select(files, first_hundred()).names() == ["c", "a"]
 }
 
 test "a tie in time goes to the higher attempt number, and then to the first name" {
-  retried = [output("a", 0, holding(1, 9)), output("b", 0, holding(1, 9), number: 1)]
+  retried = [output("a", holding(1, 9)), output("b", holding(1, 9), number: 1)]
   expect select(retried, first_hundred()).names() == ["b"]
-  tied = [output("b", 0, holding(1, 9)), output("a", 0, holding(1, 9))]
+  tied = [output("b", holding(1, 9)), output("a", holding(1, 9))]
   expect select(tied, first_hundred()).names() == ["a"]
 }
 
 test "where unapproved blocks are allowed, two files still can't share one" {
   approval = Approval { blocks: in_run_1([(1, 4), (6, 9)]), allows_others: true }
-  selection = select([output("a", 1, holding(1, 5)), output("b", 0, holding(5, 9))], approval)
+  selection = select([output("a", holding(1, 5), minute: 1), output("b", holding(5, 9))], approval)
   expect selection.names() == ["a"]
   expect selection.rerun == in_run_1([(6, 9)])
 }
@@ -81,9 +67,9 @@ fn select_keeping(files: [Output], names: [Text]) -> Selection {
 
 test "a listed file displaces a newer one, which then doesn't stand in another's way" {
   files = [
-    output("a", 0, holding(1, 10)),
-    output("b", 1, holding(11, 20)),
-    output("wide", 2, holding(1, 30)),
+    output("a", holding(1, 10)),
+    output("b", holding(11, 20), minute: 1),
+    output("wide", holding(1, 30), minute: 2),
   ]
   selection = select_keeping(files, ["a"])
   expect selection.names() == ["a", "b"] and selection.reasons() == [:overlaps("a")]
@@ -92,9 +78,9 @@ test "a listed file displaces a newer one, which then doesn't stand in another's
 
 test "of two listed files that overlap, only the newer or the first by name is selected" {
   files = [
-    output("b", 1, holding(10, 20)),
-    output("c", each(0, 1), holding(1, 10)),
-    output("retry", 2, holding(1, 20)),
+    output("b", holding(10, 20), minute: 1),
+    output("c", holding(1, 10), minute: each(0, 1)),
+    output("retry", holding(1, 20), minute: 2),
   ]
   selection = select_keeping(files, ["c", "b"])
   expect selection.names() == ["b"] and selection.reasons() == [:overlaps("b"), :overlaps("b")]
@@ -102,15 +88,15 @@ test "of two listed files that overlap, only the newer or the first by name is s
 
 test "listing a file that can't be used changes nothing" {
   unusable = each(
-    output("listed", 0, holding(1, 9), state: :failed),
-    output("listed", 0, holding(1, 9), state: :running),
-    Output { ..output("listed", 0, holding(1, 9)), was_left_out: true },
-    output("listed", 0, :unknown),
-    output("listed", 0, :unavailable),
-    output("listed", 0, holding(101, 110)),
-    output("listed", 0, holding(1, 101)),
+    output("listed", holding(1, 9), state: :failed),
+    output("listed", holding(1, 9), state: :running),
+    Output { ..output("listed", holding(1, 9)), was_left_out: true },
+    output("listed", :unknown),
+    output("listed", :unavailable),
+    output("listed", holding(101, 110)),
+    output("listed", holding(1, 101)),
   )
-  files = [unusable, output("retry", 5, holding(1, 9))]
+  files = [unusable, output("retry", holding(1, 9), minute: 5)]
   expect select_keeping(files, ["listed"]) == select(files, first_hundred())
 }
 
@@ -122,7 +108,7 @@ fn history_of(files: [SmallFile]) -> List<Output> {
   for at, file in files {
     var spans: List<SmallSpan> = [file.span]
     if file.extra is some(extra) { spans.push(extra) }
-    history.push(output("file {at}", file.minute, :available(as_block_set(spans))))
+    history.push(output("file {at}", :available(as_block_set(spans)), minute: file.minute))
   }
 
   history
@@ -139,7 +125,7 @@ test "one rerun of the listed blocks finishes the work, and displaces nothing" (
   expect first.selected.size + first.skipped.size == history.size
   expect select(history.reversed(), approval) == first
 
-  history.push(output("rerun", 9, :available(first.rerun)))
+  history.push(output("rerun", :available(first.rerun), minute: 9))
   second = select(history, approval)
   expect second.rerun.is_empty()
   expect second.names().filter(name => name != "rerun") == first.names()

@@ -1,16 +1,10 @@
-import ./helpers { in_run_1 }
+import ./helpers { holding, in_run_1, output }
 
 fn tree_and_hist() -> List<Kind> { kinds.parse(["tree=t*", "hist=h*"]) }
 
 // The available files of a job that succeeded, each with its first and last block.
 fn written_by(job: Str, minute: Int, files: [(Str, Int, Int)]) -> List<Output> {
-  submitted = Moment.epoch() + 1m * minute
-  attempt = Attempt { task: "t", job, number: 0, submitted, state: :succeeded }
-  files.map(((name, first, last)) => Output {
-    name,
-    attempt,
-    listing: :available(in_run_1([(first, last)])),
-  })
+  files.map(((name, first, last)) => output(name, holding(first, last), job, minute: minute))
 }
 
 fn flaw_of(files: [(Str, Int, Int)]) -> Reason? {
