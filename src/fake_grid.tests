@@ -2,7 +2,7 @@
 import json
 import server/scenarios { FakeResponse, PeerRequest, Peers }
 import ./history { Record }
-import ./outputs { State }
+import ./outputs { Name, State }
 
 const page_size = 2
 
@@ -23,8 +23,14 @@ pub shared data Grid {
   due: Map<Text, Moment> = Map(),  // when each call that got a 429 may be made again
 }
 
-pub fn record(job: Str, minute: Int, state: State, output: Str) -> Record {
-  Record { job, attempt: 0, submitted: Moment.epoch() + 1m * minute, state, outputs: [output] }
+pub fn record(
+  job: Str,
+  state: State,
+  take outputs: List<Name>?,
+  attempt: Int = 0,
+  minute: Int = 0,
+) -> Record {
+  Record { job, attempt, submitted: Moment.epoch() + 1m * minute, state, outputs }
 }
 
 pub fn Grid.add_record(edit self, task: Str, take record: Record) {

@@ -1,8 +1,5 @@
 import time
-
-fn record(job: Str, attempt: Int, state: State, outputs: List<Name>) -> Record {
-  Record { job, attempt, submitted: Moment.epoch(), state, outputs }
-}
+import ./fake_grid { record }
 
 fn page(records: List<Record>, next: Text? = none) -> web.SendResult {
   web.reply(200, json.encode(Page { jobs: records, next: some(next) }))
@@ -11,7 +8,7 @@ fn page(records: List<Record>, next: Text? = none) -> web.SendResult {
 fn read_task() -> List<Entry> { at("https://jobs.example").entries("z peak") }
 
 test "pages are followed to the last, past an empty one and a passing failure" {
-  (first, second) = (record("1", 0, :failed, []), record("1", 1, :succeeded, ["a"]))
+  (first, second) = (record("1", :failed, []), record("1", :succeeded, ["a"], attempt: 1))
   var http = web.FakeHttp {
     replies: [page([first], "a&b"), page([], "c"), web.reply(500), page([second])],
   }
@@ -65,11 +62,7 @@ test "a history is read just if its pages lead to one that says it's the last" (
 ) {
   var http = web.FakeHttp {}
   for number, drawn in pages {
-    jobs: List<Record> = if drawn.is_empty {
-      []
-    } else {
-      [record("{number}", 0, :succeeded, ["a"])]
-    }
+    jobs: List<Record> = if drawn.is_empty { [] } else { [record("{number}", :succeeded, ["a"])] }
 
     link = drawn.link.text.replace("CURSOR", "{number}")
     http.replies.push(web.reply(200, "\{\"jobs\":{json.encode(jobs)}{link}}"))
@@ -139,7 +132,7 @@ test "a name is read just as it was sent, or refused" (drawn: List<CodeUnit>) {
   })
 
   name = units.map(unit => "\\u{unit.hex(4)}").join("")
-  body = json.encode(Page { jobs: [record("1", 0, :succeeded, ["NAME"])], next: some(none) })
+  body = json.encode(Page { jobs: [record("1", :succeeded, ["NAME"])], next: some(none) })
   with Http = web.FakeHttp { replies: [web.reply(200, body.replace("NAME", name))] } {
     entries = read_task() catch e {
       expect "{e}".contains("outputs[0]")
@@ -151,7 +144,7 @@ test "a name is read just as it was sent, or refused" (drawn: List<CodeUnit>) {
 }
 
 test "a name needn't be ASCII" {
-  success = record("1", 0, :succeeded, ["Z → 𝜇𝜇.root"])
+  success = record("1", :succeeded, ["Z → 𝜇𝜇.root"])
   with Http = web.FakeHttp { replies: [page([success])] } {
     expect read_task() == [success.as_entry("z peak")]
   }

@@ -8,7 +8,7 @@ import tasks
 import ./fake_grid { Grid, RateLimit, Trouble, record }
 import ./history { Record }
 import ./model { FileKind, World }
-import ./outputs { State }
+import ./outputs { Name, State }
 
 with scenarios
 with Peers = example_grid()
@@ -18,13 +18,13 @@ const command = "--approved approved.json --out lists zpeak"
 
 fn example_grid() -> Grid {
   zpeak: List<Record> = [
-    record("1", 0, :succeeded, "whole"),
-    record("2", 0, :succeeded, "lost"),
-    record("3", 0, :succeeded, "never-stored"),
-    record("4", 0, :succeeded, "mixed"),
-    record("1a", 5, :succeeded, "first-half"),
-    record("1b", 5, :failed, "second-half"),
-    record("5", 0, :succeeded, "plain"),
+    record("1", :succeeded, ["whole"]),
+    record("2", :succeeded, ["lost"]),
+    record("3", :succeeded, ["never-stored"]),
+    record("4", :succeeded, ["mixed"]),
+    record("1a", :succeeded, ["first-half"], minute: 5),
+    record("1b", :failed, ["second-half"], minute: 5),
+    record("5", :succeeded, ["plain"]),
   ]
   files: [(Text, Text?)] = [
     ("whole", `{"7": [[1, 40]]}`),
@@ -35,7 +35,7 @@ fn example_grid() -> Grid {
     ("plain", `{"7": [[81, 100]], "8": [[1, 10]]}`),
     ("recovered", `{"7": [[21, 80]], "8": [[11, 20]]}`),
   ]
-  recovery: List<Record> = [record("1", 60, :succeeded, "recovered")]
+  recovery: List<Record> = [record("1", :succeeded, ["recovered"], minute: 60)]
   Grid {
     tasks: Map.of_pairs([("zpeak", zpeak), ("recovery", recovery)]),
     files: Map.of_pairs(files),
@@ -237,7 +237,10 @@ test "each token goes to its own server, and is never printed" {
 
 test "an unfinished job's output isn't used, and there's a warning if anything is left to run" {
   with_grid(() => {
-    Peers.add_record("zpeak", record("6", 30, each(State.queued, State.running), "recovered"))
+    Peers.add_record(
+      "zpeak",
+      record("6", each(State.queued, State.running), ["recovered"], minute: 30),
+    )
     expect run_command(command).stderr
       == "collisions: some jobs haven't finished, so the rerun list may have their blocks too\n"
     expect rerun_ranges() == `{"7":[[21,80]],"8":[[11,20]]}`
@@ -249,10 +252,10 @@ test "a job that finishes while the history is paged is used, and there's no war
   with_grid(() => {
     states: [State] = each([State.running, :succeeded], [State.succeeded, :running])
     for state in states {
-      Peers.add_record("zpeak", record("6", 30, state, "recovered"))
+      Peers.add_record("zpeak", record("6", state, ["recovered"], minute: 30))
     }
 
-    Peers.add_record("zpeak", record("7", 40, :failed, "plain"))
+    Peers.add_record("zpeak", record("7", :failed, ["plain"], minute: 40))
     expect run_command(command) == CommandResult {
       stdout: "Files: 8 named by jobs, 2 selected\nBlocks: 120 approved, 90 covered, 30 to run again\n",
     }
@@ -264,7 +267,7 @@ test "a job that finishes while the history is paged is used, and there's no war
 
 test "an attempt that's recorded as failed has failed, even if that record names no file" {
   with_grid(() => {
-    earlier = record("6", 30, each(State.succeeded, State.running), "recovered")
+    earlier = record("6", each(State.succeeded, State.running), ["recovered"], minute: 30)
     Peers.add_record("zpeak", earlier)
     Peers.add_record("zpeak", Record { ..earlier, state: :failed, outputs: none })
     expect run_command(command).exit_code == 0
@@ -516,9 +519,9 @@ test "a history ends only at a page that says so" with Peers = grid_with_two_fil
     before = saved_lists()
 
     // A page has two records, so b is on the second.
-    Peers.add_record("zpeak", record("1", 0, :failed, "a"))
-    Peers.add_record("zpeak", record("1", 5, :succeeded, "a"))
-    Peers.add_record("zpeak", record("2", 5, :succeeded, "b"))
+    Peers.add_record("zpeak", record("1", :failed, ["a"]))
+    Peers.add_record("zpeak", record("1", :succeeded, ["a"], minute: 5))
+    Peers.add_record("zpeak", record("2", :succeeded, ["b"], minute: 5))
     Peers.set_end_mark(each("", `, "next_cursor": "p3"`))
     run = run_command(command)
     expect run.exit_code == 1 and run.stdout == ""
@@ -534,7 +537,7 @@ test "a history ends only at a page that says so" with Peers = grid_with_two_fil
 // Lists one attempt as unfinished with a and b, and as a success with just a, in either order.
 fn add_success_without_b() {
   write_file("approved.json", `{"7": [[1, 20]]}`)
-  success = record("1", 0, :succeeded, "a")
+  success = record("1", :succeeded, ["a"])
   early = Record { ..success, state: each(State.running, State.queued), outputs: ["a", "b"] }
   for one in each([early, success], [success, early]) { Peers.add_record("zpeak", one) }
 }
@@ -556,7 +559,7 @@ test "a success that's also recorded as killed gives that state for a file that 
     with Peers = grid_with_two_files() {
   with_grid(() => {
     add_success_without_b()
-    Peers.add_record("zpeak", Record { ..record("1", 0, :killed, "a"), outputs: none })
+    Peers.add_record("zpeak", record("1", :killed, none))
     expect run_command(command).exit_code == 0
     expect read_file("lists/files.txt") == ""
     expect read_file("lists/skipped.txt") == """
@@ -569,7 +572,7 @@ test "a success that's also recorded as killed gives that state for a file that 
 
 test "a mistake in a catalog entry names its file and its run" with Peers = grid_with_two_files() {
   with_grid(() => {
-    Peers.add_record("zpeak", record("1", 0, :succeeded, "a"))
+    Peers.add_record("zpeak", record("1", :succeeded, ["a"]))
     Peers.set_blocks(
       "a",
       each(
@@ -596,7 +599,7 @@ fn grid_with_many_files() -> Grid {
     if n % 3 == 2 { files["f{n}"] = none }
   }
 
-  job = Record { ..record("1", 0, :succeeded, "f0"), outputs: List.filled_by(many, n => "f{n}") }
+  job = record("1", :succeeded, List.filled_by(many, n => "f{n}"))
   Grid { tasks: Map.of_pairs([("zpeak", [job]), ("empty", [])]), files }
 }
 
@@ -676,16 +679,13 @@ fn add_success(job: Str, files: [(Str, Int, Int)], attempt: Int = 0, minute: Int
     Peers.set_blocks(stored(name), "\{\"7\": [[{first}, {last}]]}")
   }
 
-  Peers.add_record("zpeak", Record {
-    ..record(job, minute, :succeeded, "replaced"),
-    attempt,
-    outputs: files.map(file => stored(file.0)),
-  })
+  outputs: List<Name> = files.map(file => stored(file.0))
+  Peers.add_record("zpeak", record(job, :succeeded, outputs, attempt, minute))
 }
 
 fn add_two_jobs_and_a_log() {
   add_success("1", [("h1", 1, 10), ("t1", 1, 10)])
-  Peers.add_record("zpeak", record("1", 0, :succeeded, "/store/t1.root.log"))
+  Peers.add_record("zpeak", record("1", :succeeded, ["/store/t1.root.log"]))
   add_success("2", [("h2", 11, 20), ("t2a", 11, 15), ("t2b", 16, 20)])
 }
 
@@ -815,7 +815,7 @@ test "a set whose files overlap or whose kinds differ is skipped" with Peers = e
 
 test "a failed job's file counts as a match, for one kind or for two" with Peers = empty_grid() {
   with_twenty_blocks(() => {
-    Peers.add_record("zpeak", record("1", 0, :failed, "/store/tmp/h1.root"))
+    Peers.add_record("zpeak", record("1", :failed, ["/store/tmp/h1.root"]))
     expect run_command(both_kinds)
       == refusal(2, "can't use --kind: the file /store/tmp/h1.root matches both tree and hist")
     run = run_command(tree_only)
@@ -827,7 +827,7 @@ test "a file that a retry may have written over leaves the older set incomplete"
     with Peers = empty_grid() {
   with_twenty_blocks(() => {
     add_success("1", [("h1", 1, 20), ("t1", 1, 20)])
-    Peers.add_record("zpeak", record("1", 5, each(State.all), stored("t1")))
+    Peers.add_record("zpeak", record("1", each(State.all), [stored("t1")], minute: 5))
     expect run_command(both_kinds).exit_code == 0 and kind_lists() == ["", ""]
     expect reasons()[0] == "h1: its attempt has no usable tree file"
   })
@@ -1023,7 +1023,7 @@ test "a listed file is judged by a retry that may have written over it" with Pee
   with_thirty_blocks(() => {
     add_success("1", [("a", 1, 30)])
     state = each(State.queued, State.running, State.failed, State.killed)
-    Peers.add_record("zpeak", record("1", 60, state, stored("a")))
+    Peers.add_record("zpeak", record("1", state, [stored("a")], minute: 60))
     write_list("analysed.txt", ["a"])
     run = run_command(keeping)
     expect run.exit_code == 0 and run.stderr.ends_with(not_kept("/store/a.root"))
@@ -1077,7 +1077,7 @@ test "a kept name that two attempts succeeded with gets a warning" with Peers = 
   with_thirty_blocks(() => {
     add_success("1", [("a", 1, 5)])
     add_success("1", [("a", 1, 5)], attempt: 1, minute: 60)
-    Peers.add_record("zpeak", record("2", 120, :failed, stored("b")))
+    Peers.add_record("zpeak", record("2", :failed, [stored("b")], minute: 120))
     for _ in 0..2 { add_success("2", [("b", 11, 20)], attempt: 1, minute: 180) }
     write_list("analysed.txt", ["typo", "b", "a"])
     expect run_command(keeping) == CommandResult {
@@ -1120,7 +1120,7 @@ test "the warnings are of kinds, then of unfinished jobs, and then of listed nam
     with Peers = empty_grid() {
   with_thirty_blocks(() => {
     add_success("1", [("t1", 1, 10)])
-    Peers.add_record("zpeak", Record { ..record("2", 0, :running, "a"), outputs: none })
+    Peers.add_record("zpeak", record("2", :running, none))
     write_list("analysed.txt", ["t1"])
     run = run_command("{both_kinds} --keep analysed.txt")
     expect run.exit_code == 0 and kind_lists() == ["", ""] and rerun_ranges() == `{"7":[[1,30]]}`
@@ -1195,8 +1195,8 @@ test "early retries don't erase a kept name, and the highest-numbered gives the 
     add_success("1", [("a", 1, 10)], minute: 60)
     expect run_command(command).exit_code == 0
     before = saved_lists()
-    Peers.add_record("zpeak", Record { ..record("1", 59, :failed, stored("a")), attempt: 1 })
-    Peers.add_record("zpeak", Record { ..record("1", 58, :queued, stored("a")), attempt: 2 })
+    Peers.add_record("zpeak", record("1", :failed, [stored("a")], attempt: 1, minute: 59))
+    Peers.add_record("zpeak", record("1", :queued, [stored("a")], attempt: 2, minute: 58))
     expect run_command(keeping_saved)
       == refusal_to_drop(["/store/a.root: its attempt's state is queued"])
     expect saved_lists() == before
@@ -1296,7 +1296,7 @@ test "a list in --out is known for one even while another command replaces it"
     with Peers = empty_grid() {
   with_thirty_blocks(() => {
     add_success("1", [("a", 1, 10)])
-    Peers.add_record("recovery", record("1", 60, :succeeded, stored("ar")))
+    Peers.add_record("recovery", record("1", :succeeded, [stored("ar")], minute: 60))
     Peers.set_blocks(stored("ar"), `{"7": [[1, 10]]}`)
     recover = "{command} recovery"
     expect run_command(recover).exit_code == 0
@@ -1384,7 +1384,7 @@ test "no value on a command line is silently replaced by another" (extra: [Words
 // ## A retry whose time is earlier than its job's success
 
 fn add_early_retry(job: Str, state: State, name: Str) {
-  Peers.add_record("zpeak", Record { ..record(job, 59, state, stored(name)), attempt: 1 })
+  Peers.add_record("zpeak", record(job, state, [stored(name)], attempt: 1, minute: 59))
 }
 
 test "a failed retry spoils its job's file, even if its time is earlier" with Peers = empty_grid() {
@@ -1427,11 +1427,7 @@ test "a failed retry with an earlier time leaves its job's set incomplete"
 fn grid_with_5000_files() -> Grid {
   var files = Map<Text, Text?>()
   for n in 1..=5000 { files["f{n}"] = "\{\"7\": [[{n}, {n}]]}" }
-  job = Record {
-    ..record("1", 0, :succeeded, "f1"),
-    outputs: List.filled_by(5000, n => "f{n + 1}"),
-  }
-
+  job = record("1", :succeeded, List.filled_by(5000, n => "f{n + 1}"))
   Grid { tasks: Map.of_pairs([("zpeak", [job])]), files }
 }
 

@@ -341,6 +341,5 @@ fn Job.records(self) -> List<Record> {
 }
 
 fn Job.record(self, state: State, outputs: List<Name>?) -> Record {
-  submitted = Moment.epoch() + 1m * @minute
-  Record { job: @name.name, attempt: @attempt, submitted, state, outputs }
+  fake_grid.record(@name.name, state, outputs, @attempt, @minute)
 }
