@@ -13,7 +13,7 @@ import ./outputs { Name, State }
 with scenarios
 with Peers = example_grid()
 
-const approved = `{"7": [[1, 100]], "8": [[1, 20]]}`
+const example_approved = `{"7": [[1, 100]], "8": [[1, 20]]}`
 const command = "--approved approved.json --out lists zpeak"
 
 fn example_grid() -> Grid {
@@ -42,16 +42,25 @@ fn example_grid() -> Grid {
   }
 }
 
-fn with_grid(tokens: [Str] = [], story: fn()) {
-  variables: [Str] = ["JOBS_URL={peer_address("jobs")}", "CATALOG_URL={peer_address("catalog")}"]
+// Plays the story on a machine that has just these environment variables, and approved.json.
+fn with_settings(variables: [Str], approved: Str = example_approved, story: fn()) {
   scenarios.run(
     main,
     autostart: false,
-    settings: variables + tokens,
+    settings: variables,
     files: [("approved.json", approved)],
     story,
   )
 }
+
+// The same, with the addresses of the servers that the test's `Peers` stands in for.
+fn with_grid(approved: Str = example_approved, tokens: [Str] = [], story: fn()) {
+  addresses: [Str] = ["JOBS_URL={peer_address("jobs")}", "CATALOG_URL={peer_address("catalog")}"]
+  with_settings(addresses + tokens, approved, story)
+}
+
+// These blocks of run 7, as JSON.
+fn in_run_7(first: Int, last: Int) -> Text { "\{\"7\": [[{first}, {last}]]}" }
 
 fn rerun_ranges() -> Text? {
   read_file("lists/rerun.json").map(text => text.words().list().join(""))
@@ -106,7 +115,8 @@ test "nothing but older lists is ever replaced" {
     write_file("lists/thesis.tex", "draft")
     expect run_command(command) == refusal(2, "{holds} thesis.tex")
     expect run_command("--approved approved.json --out approved.json zpeak").exit_code == 2
-    expect read_file("lists/thesis.tex") == "draft" and read_file("approved.json") == approved
+    expect read_file("lists/thesis.tex") == "draft"
+      and read_file("approved.json") == example_approved
   })
 }
 
@@ -178,15 +188,9 @@ test "any task's name is either refused as an option or sent to the server" (
 test "a server's address that isn't set is refused" {
   (given, missing): (Str, Str) = each(("JOBS_URL", "CATALOG_URL"), ("CATALOG_URL", "JOBS_URL"))
   variables: [Str] = ["{given}={peer_address("jobs")}"]
-  scenarios.run(
-    main,
-    autostart: false,
-    settings: variables,
-    files: [("approved.json", approved)],
-    () => {
-      expect run_command(command) == refusal(2, "{missing} isn't set")
-    },
-  )
+  with_settings(variables, () => {
+    expect run_command(command) == refusal(2, "{missing} isn't set")
+  })
 }
 
 test "a mistake in the approved list names its run, even before the servers are set up" {
@@ -206,21 +210,15 @@ test "a mistake in the approved list names its run, even before the servers are 
       "JOBS_TOKEN=placeholder",
     ],
   )
-  scenarios.run(
-    main,
-    autostart: false,
-    settings: variables,
-    files: [("approved.json", list)],
-    () => {
-      run = run_command(command)
-      expect run.exit_code == 2 and run.stdout == ""
-      expect run.stderr.contains(wrong) and run.stderr.lines().size == 1
-    },
-  )
+  with_settings(variables, list, () => {
+    run = run_command(command)
+    expect run.exit_code == 2 and run.stdout == ""
+    expect run.stderr.contains(wrong) and run.stderr.lines().size == 1
+  })
 }
 
 test "each token goes to its own server, and is never printed" {
-  with_grid(["JOBS_TOKEN=placeholder-jobs", "CATALOG_TOKEN=placeholder-catalog"], () => {
+  with_grid(tokens: ["JOBS_TOKEN=placeholder-jobs", "CATALOG_TOKEN=placeholder-catalog"], () => {
     since = checkpoint()
     expect run_command(command).exit_code == 0
     (pages, lookups) = (since.outgoing_calls("GET /tasks"), since.outgoing_calls("POST /files"))
@@ -513,8 +511,7 @@ fn grid_with_two_files() -> Grid {
 }
 
 test "a history ends only at a page that says so" with Peers = grid_with_two_files() {
-  with_grid(() => {
-    write_file("approved.json", `{"7": [[1, 20]]}`)
+  with_grid(in_run_7(1, 20), () => {
     expect run_command(command).exit_code == 0
     before = saved_lists()
 
@@ -536,7 +533,6 @@ test "a history ends only at a page that says so" with Peers = grid_with_two_fil
 
 // Lists one attempt as unfinished with a and b, and as a success with just a, in either order.
 fn add_success_without_b() {
-  write_file("approved.json", `{"7": [[1, 20]]}`)
   success = record("1", :succeeded, ["a"])
   early = Record { ..success, state: each(State.running, State.queued), outputs: ["a", "b"] }
   for one in each([early, success], [success, early]) { Peers.add_record("zpeak", one) }
@@ -544,7 +540,7 @@ fn add_success_without_b() {
 
 test "a file that a success left out isn't put down to an unfinished job"
     with Peers = grid_with_two_files() {
-  with_grid(() => {
+  with_grid(in_run_7(1, 20), () => {
     add_success_without_b()
     run = run_command(command)
     expect run.exit_code == 0 and run.stderr == ""
@@ -557,7 +553,7 @@ test "a file that a success left out isn't put down to an unfinished job"
 
 test "a success that's also recorded as killed gives that state for a file that it left out"
     with Peers = grid_with_two_files() {
-  with_grid(() => {
+  with_grid(in_run_7(1, 20), () => {
     add_success_without_b()
     Peers.add_record("zpeak", record("1", :killed, none))
     expect run_command(command).exit_code == 0
@@ -664,20 +660,11 @@ const both_kinds = "{tree_only} --kind 'hist=*/h*.root'"
 
 fn empty_grid() -> Grid { Grid { tasks: Map.of_pairs([("zpeak", [])]) } }
 
-fn with_twenty_blocks(story: fn()) {
-  with_grid(() => {
-    write_file("approved.json", `{"7": [[1, 20]]}`)
-    story()
-  })
-}
-
 fn stored(short_name: Str) -> Text { "/store/{short_name}.root" }
 
 // Each file has its first and last block of run 7.
 fn add_success(job: Str, files: [(Str, Int, Int)], attempt: Int = 0, minute: Int = 0) {
-  for (name, first, last) in files {
-    Peers.set_blocks(stored(name), "\{\"7\": [[{first}, {last}]]}")
-  }
+  for (name, first, last) in files { Peers.set_blocks(stored(name), in_run_7(first, last)) }
 
   outputs: List<Name> = files.map(file => stored(file.0))
   Peers.add_record("zpeak", record(job, :succeeded, outputs, attempt, minute))
@@ -713,7 +700,7 @@ test "a wrong kind is refused by its name, ahead of a missing setting" {
     ("--kind '=*'", `""`),
     ("--kind 'two\nlines=*'", "lines"),
   )
-  scenarios.run(main, autostart: false, files: [("approved.json", `{"7": [[1, 20]]}`)], () => {
+  with_settings([], `{"7": [[1, 20]]}`, () => {
     run = run_command("--approved approved.json --out lists {given} zpeak")
     expect run.exit_code == 2 and run.stdout == ""
     expect run.stderr.contains(shown) and run.stderr.lines().size == 1
@@ -721,7 +708,7 @@ test "a wrong kind is refused by its name, ahead of a missing setting" {
 }
 
 test "the kinds' lists take the place of files.txt" with Peers = empty_grid() {
-  with_twenty_blocks(() => {
+  with_grid(in_run_7(1, 20), () => {
     add_two_jobs_and_a_log()
     expect run_command(command).exit_code == 0
     expect run_command(both_kinds) == CommandResult {
@@ -742,7 +729,7 @@ test "the kinds' lists take the place of files.txt" with Peers = empty_grid() {
 }
 
 test "another kind's list and a file of two kinds are refused" with Peers = empty_grid() {
-  with_twenty_blocks(() => {
+  with_grid(in_run_7(1, 20), () => {
     add_two_jobs_and_a_log()
     expect run_command(both_kinds).exit_code == 0
     before = saved_lists() + kind_lists()
@@ -755,7 +742,7 @@ test "another kind's list and a file of two kinds are refused" with Peers = empt
 }
 
 test "two attempts don't make up for each other's lost files" with Peers = empty_grid() {
-  with_twenty_blocks(() => {
+  with_grid(in_run_7(1, 20), () => {
     add_success("1", [("h1", 1, 10), ("t1", 1, 10)])
     add_success("1", [("h1r", 1, 10), ("t1r", 1, 10)], attempt: 1)
     add_success("2", [("h2", 11, 20), ("t2", 11, 20)])
@@ -777,7 +764,7 @@ test "two attempts don't make up for each other's lost files" with Peers = empty
 
 test "a newer set displaces all of an older one, and a kind with no file leaves none complete"
     with Peers = empty_grid() {
-  with_twenty_blocks(() => {
+  with_grid(in_run_7(1, 20), () => {
     add_success("1", [("h1", 1, 20), ("t1a", 1, 10), ("t1b", 11, 20)])
     add_success("2", [("h2", 1, 5), ("t2", 1, 5)], minute: 60)
     expect run_command(both_kinds).exit_code == 0
@@ -797,7 +784,7 @@ test "a newer set displaces all of an older one, and a kind with no file leaves 
 }
 
 test "a set whose files overlap or whose kinds differ is skipped" with Peers = empty_grid() {
-  with_twenty_blocks(() => {
+  with_grid(in_run_7(1, 20), () => {
     add_success("1", [("h1", 1, 9), ("t1a", 1, 6), ("t1b", 6, 10)])
     add_success("2", [("h2", 11, 20), ("t2", 11, 21)])
     (overlap, differ) =
@@ -814,7 +801,7 @@ test "a set whose files overlap or whose kinds differ is skipped" with Peers = e
 }
 
 test "a failed job's file counts as a match, for one kind or for two" with Peers = empty_grid() {
-  with_twenty_blocks(() => {
+  with_grid(in_run_7(1, 20), () => {
     Peers.add_record("zpeak", record("1", :failed, ["/store/tmp/h1.root"]))
     expect run_command(both_kinds)
       == refusal(2, "can't use --kind: the file /store/tmp/h1.root matches both tree and hist")
@@ -825,7 +812,7 @@ test "a failed job's file counts as a match, for one kind or for two" with Peers
 
 test "a file that a retry may have written over leaves the older set incomplete"
     with Peers = empty_grid() {
-  with_twenty_blocks(() => {
+  with_grid(in_run_7(1, 20), () => {
     add_success("1", [("h1", 1, 20), ("t1", 1, 20)])
     Peers.add_record("zpeak", record("1", each(State.all), [stored("t1")], minute: 5))
     expect run_command(both_kinds).exit_code == 0 and kind_lists() == ["", ""]
@@ -836,10 +823,10 @@ test "a file that a retry may have written over leaves the older set incomplete"
 test "an approved list that a save with kinds would replace or remove is refused" {
   with_grid(() => {
     name: Str = each("files.txt", "files-tree.txt", "files-hist.txt", "rerun.json", "skipped.txt")
-    write_file("lists/{name}", approved)
+    write_file("lists/{name}", example_approved)
     expect run_command(both_kinds.replace("approved.json", "lists/{name}"))
       == refusal(2, "can't use --out: the folder would be replaced, and it holds the approved list")
-    expect read_file("lists/{name}") == approved
+    expect read_file("lists/{name}") == example_approved
   })
 }
 
@@ -860,7 +847,7 @@ test "another kind's list that's saved while the servers are read isn't lost" {
 
 test "a kill, a power cut or a failing disk leaves the kinds' lists all old or all new"
     with Peers = empty_grid() {
-  with_twenty_blocks(() => {
+  with_grid(in_run_7(1, 20), () => {
     expect run_command(each(command, both_kinds)).exit_code == 0
     add_two_jobs_and_a_log()
     check_all_or_nothing(both_kinds)
@@ -869,7 +856,7 @@ test "a kill, a power cut or a failing disk leaves the kinds' lists all old or a
 
 test "two commands with different kinds act as if one ran after the other"
     with Peers = empty_grid() {
-  with_twenty_blocks(() => {
+  with_grid(in_run_7(1, 20), () => {
     add_two_jobs_and_a_log()
 
     // A list that only turns up after the first look at the folder is refused at the save.
@@ -881,13 +868,6 @@ test "two commands with different kinds act as if one ran after the other"
 // ## Keeping files
 
 const keeping = "{command} --keep analysed.txt"
-
-fn with_thirty_blocks(story: fn()) {
-  with_grid(() => {
-    write_file("approved.json", `{"7": [[1, 30]]}`)
-    story()
-  })
-}
 
 fn write_list(path: Str, short_names: [Str]) {
   write_file(path, short_names.map(name => "{stored(name)}\n").join(""))
@@ -923,7 +903,7 @@ test "the first list that can't be read is named, after the approved list and be
     (right, "--keep latin1.txt --keep wednesday.txt", "latin1.txt"),
     (right, "--keep lists --keep wednesday.txt", `"lists"`),
   )
-  scenarios.run(main, autostart: false, files: [("approved.json", list)], () => {
+  with_settings([], list, () => {
     write_list("monday.txt", ["a"])
     write_file("lists/files.txt", "/store/a.root\r\n\n/store/b c.root\n/store/a.root")
     write_file("empty.txt", "")
@@ -935,7 +915,7 @@ test "the first list that can't be read is named, after the approved list and be
 }
 
 test "a listed file is selected ahead of its retry" with Peers = empty_grid() {
-  with_thirty_blocks(() => {
+  with_grid(in_run_7(1, 30), () => {
     add_two_retried_jobs()
     write_list("analysed.txt", ["a"])
     expect run_command(keeping)
@@ -950,7 +930,7 @@ test "a listed file is selected ahead of its retry" with Peers = empty_grid() {
 }
 
 test "a name counts once, and one that no job names gets a warning" with Peers = empty_grid() {
-  with_thirty_blocks(() => {
+  with_grid(in_run_7(1, 30), () => {
     add_two_retried_jobs()
     write_file("analysed.txt", "/store/a.root\n\n/store/typo.root\n/store/a.root\r\n")
     expect run_command(each(keeping, "{keeping} --keep analysed.txt")) == CommandResult {
@@ -963,7 +943,7 @@ test "a name counts once, and one that no job names gets a warning" with Peers =
 }
 
 test "the list in --out is read before the save replaces it" with Peers = empty_grid() {
-  with_thirty_blocks(() => {
+  with_grid(in_run_7(1, 30), () => {
     add_success("1", [("a", 1, 10)])
     expect run_command(command).exit_code == 0
     add_success("2", [("w", 1, 20)], minute: 60)
@@ -979,7 +959,7 @@ test "the list in --out is read before the save replaces it" with Peers = empty_
 }
 
 test "a listed set is selected ahead of its retry" with Peers = empty_grid() {
-  with_thirty_blocks(() => {
+  with_grid(in_run_7(1, 30), () => {
     add_success("1", [("h1", 1, 30), ("t1", 1, 30)])
     add_success("1", [("h1r", 1, 30), ("t1r", 1, 30)], attempt: 1, minute: 60)
     write_list("trees.txt", ["t1"])
@@ -1020,7 +1000,7 @@ test "there's no warning about a listed name unless the lists are saved" {
 }
 
 test "a listed file is judged by a retry that may have written over it" with Peers = empty_grid() {
-  with_thirty_blocks(() => {
+  with_grid(in_run_7(1, 30), () => {
     add_success("1", [("a", 1, 30)])
     state = each(State.queued, State.running, State.failed, State.killed)
     Peers.add_record("zpeak", record("1", state, [stored("a")], minute: 60))
@@ -1033,7 +1013,7 @@ test "a listed file is judged by a retry that may have written over it" with Pee
 
 test "a listed tree isn't paired with a histogram that a retry wrote over"
     with Peers = empty_grid() {
-  with_thirty_blocks(() => {
+  with_grid(in_run_7(1, 30), () => {
     add_success("1", [("h1", 1, 30), ("t1", 1, 30)])
     add_success("1", [("h1", 1, 30), ("t1r", 1, 30)], attempt: 1, minute: 60)
     write_list("analysed.txt", ["t1"])
@@ -1055,7 +1035,7 @@ fn save_a_before_its_retry() {
 
 test "a kill, a power cut or a failing disk doesn't lose the list in --out that's kept"
     with Peers = empty_grid() {
-  with_thirty_blocks(() => {
+  with_grid(in_run_7(1, 30), () => {
     save_a_before_its_retry()
     check_all_or_nothing(keeping_saved)
   })
@@ -1063,7 +1043,7 @@ test "a kill, a power cut or a failing disk doesn't lose the list in --out that'
 
 test "two commands that keep the list in --out act as if one ran after the other"
     with Peers = empty_grid() {
-  with_thirty_blocks(() => {
+  with_grid(in_run_7(1, 30), () => {
     save_a_before_its_retry()
     check_concurrent(keeping_saved, keeping_saved, busy: ["busy"])
   })
@@ -1074,7 +1054,7 @@ fn written_over(name: Str) -> Text {
 }
 
 test "a kept name that two attempts succeeded with gets a warning" with Peers = empty_grid() {
-  with_thirty_blocks(() => {
+  with_grid(in_run_7(1, 30), () => {
     add_success("1", [("a", 1, 5)])
     add_success("1", [("a", 1, 5)], attempt: 1, minute: 60)
     Peers.add_record("zpeak", record("2", :failed, [stored("b")], minute: 120))
@@ -1098,7 +1078,7 @@ test "a kept name that two attempts succeeded with gets a warning" with Peers = 
 
 test "the two warnings about listed names are sorted together, and every run gives them"
     with Peers = empty_grid() {
-  with_thirty_blocks(() => {
+  with_grid(in_run_7(1, 30), () => {
     for attempt in 0..2 {
       add_success("1", [("b", 1, 10), ("d", 11, 20), ("e", 11, 20)], attempt)
     }
@@ -1118,7 +1098,7 @@ test "the two warnings about listed names are sorted together, and every run giv
 
 test "the warnings are of kinds, then of unfinished jobs, and then of listed names"
     with Peers = empty_grid() {
-  with_thirty_blocks(() => {
+  with_grid(in_run_7(1, 30), () => {
     add_success("1", [("t1", 1, 10)])
     Peers.add_record("zpeak", record("2", :running, none))
     write_list("analysed.txt", ["t1"])
@@ -1135,7 +1115,7 @@ test "the warnings are of kinds, then of unfinished jobs, and then of listed nam
 
 test "a kept set's file that was written over only gets a warning if it's listed itself"
     with Peers = empty_grid() {
-  with_thirty_blocks(() => {
+  with_grid(in_run_7(1, 30), () => {
     add_success("1", [("t1", 1, 30), ("h1", 1, 30)])
     add_success("1", [("t1r", 1, 30), ("h1", 1, 30)], attempt: 1, minute: 60)
     (name, warning): (Str, Text) = each(("t1r", ""), ("h1", written_over("/store/h1.root")))
@@ -1156,7 +1136,7 @@ fn refusal_to_drop(lost: [Text]) -> CommandResult {
 }
 
 test "a bad run doesn't erase a name from the list in --out that's kept" with Peers = empty_grid() {
-  with_thirty_blocks(() => {
+  with_grid(in_run_7(1, 30), () => {
     add_success("1", [("a", 1, 10)])
     expect run_command(command).exit_code == 0
     before = saved_lists()
@@ -1191,7 +1171,7 @@ test "a bad run doesn't erase a name from the list in --out that's kept" with Pe
 
 test "early retries don't erase a kept name, and the highest-numbered gives the reason"
     with Peers = empty_grid() {
-  with_thirty_blocks(() => {
+  with_grid(in_run_7(1, 30), () => {
     add_success("1", [("a", 1, 10)], minute: 60)
     expect run_command(command).exit_code == 0
     before = saved_lists()
@@ -1204,7 +1184,7 @@ test "early retries don't erase a kept name, and the highest-numbered gives the 
 }
 
 test "a mistyped pattern doesn't empty the kinds' lists that are kept" with Peers = empty_grid() {
-  with_thirty_blocks(() => {
+  with_grid(in_run_7(1, 30), () => {
     add_success("1", [("h1", 1, 30), ("t1", 1, 30)])
     expect run_command(both_kinds).exit_code == 0
     before = saved_lists() + kind_lists()
@@ -1279,7 +1259,7 @@ test "each name in a list in --out is selected where kept files compete, or noth
 
 test "a refusal has a sorted line for each name in --out, and none for another list's"
     with Peers = empty_grid() {
-  with_thirty_blocks(() => {
+  with_grid(in_run_7(1, 30), () => {
     add_success("1", [("a", 1, 10), ("b", 1, 10)])
     write_file("lists/files.txt", "z\n/store/b.root\na\rb\u{1b}[0m\n/store/a.root\nz\n")
     write_list("analysed.txt", ["typo"])
@@ -1294,7 +1274,7 @@ test "a refusal has a sorted line for each name in --out, and none for another l
 
 test "a list in --out is known for one even while another command replaces it"
     with Peers = empty_grid() {
-  with_thirty_blocks(() => {
+  with_grid(in_run_7(1, 30), () => {
     add_success("1", [("a", 1, 10)])
     Peers.add_record("recovery", record("1", :succeeded, [stored("ar")], minute: 60))
     Peers.set_blocks(stored("ar"), `{"7": [[1, 10]]}`)
@@ -1325,7 +1305,8 @@ test "a repeated --approved or --out is refused, ahead of any file or setting" {
       "JOBS_URL",
     ),
   )
-  scenarios.run(main, autostart: false, files: [("a.json", list)], () => {
+  with_settings([], () => {
+    write_file("a.json", list)
     write_file("b.json", `{"8": [[1, 50]]}`)
     write_list("k.txt", ["t1"])
     run = run_command(given)
@@ -1340,7 +1321,7 @@ test "a wrong --kind is reported first, then the approved list, then a setting, 
     (`{"7": [[1, 30]`, "zpeak", "soon"),
     (`{}`, "zpeak", "JOBS_URL"),
   )
-  scenarios.run(main, autostart: false, files: [("approved.json", list)], () => {
+  with_settings([], list, () => {
     write_file("lists/thesis.tex", "draft\n")
     run = run_command("--approved approved.json --out lists {given}")
     expect run.exit_code == 2 and run.stdout == ""
@@ -1362,23 +1343,19 @@ test "no value on a command line is silently replaced by another" (extra: [Words
   given = extra.filter_map(words => words)
   (before, after) = (given.first_items(2), given[min(2, given.size)..])
   line = before.map(words => words.text) + [command[..]] + after.map(words => words.text)
-  scenarios.run(
-    main,
-    autostart: false,
-    files: [("approved.json", approved), ("--approved", "")],
-    () => {
-      expect run_command("{line.join(" ")} -- --out --approved") == refusal(
-        2,
-        if given.any(words => words is :approved | :joined_approved) {
-          "--approved was given twice (see --help)"
-        } else if given.any(words => words is :out | :joined_out) {
-          "--out was given twice (see --help)"
-        } else {
-          "JOBS_URL isn't set"
-        },
-      )
-    },
-  )
+  with_settings([], () => {
+    write_file("--approved", "")
+    expect run_command("{line.join(" ")} -- --out --approved") == refusal(
+      2,
+      if given.any(words => words is :approved | :joined_approved) {
+        "--approved was given twice (see --help)"
+      } else if given.any(words => words is :out | :joined_out) {
+        "--out was given twice (see --help)"
+      } else {
+        "JOBS_URL isn't set"
+      },
+    )
+  })
 }
 
 // ## A retry whose time is earlier than its job's success
@@ -1388,7 +1365,7 @@ fn add_early_retry(job: Str, state: State, name: Str) {
 }
 
 test "a failed retry spoils its job's file, even if its time is earlier" with Peers = empty_grid() {
-  with_thirty_blocks(() => {
+  with_grid(in_run_7(1, 30), () => {
     add_success("1", [("a", 1, 10)], minute: 60)
     add_early_retry("1", :failed, "a")
     write_list("analysed.txt", ["a"])
@@ -1401,7 +1378,7 @@ test "a failed retry spoils its job's file, even if its time is earlier" with Pe
 
 test "an early attempt that succeeded, or is another job's, spoils nothing"
     with Peers = empty_grid() {
-  with_thirty_blocks(() => {
+  with_grid(in_run_7(1, 30), () => {
     add_success("1", [("a", 1, 10)], minute: 60)
     (job, state): (Str, State) = each(("1", State.succeeded), ("2", State.failed))
     add_early_retry(job, state, "a")
@@ -1412,7 +1389,7 @@ test "an early attempt that succeeded, or is another job's, spoils nothing"
 
 test "a failed retry with an earlier time leaves its job's set incomplete"
     with Peers = empty_grid() {
-  with_thirty_blocks(() => {
+  with_grid(in_run_7(1, 30), () => {
     add_success("1", [("h1", 1, 10), ("t1", 1, 10)], minute: 60)
     add_early_retry("1", :failed, "t1")
     expect run_command(both_kinds).exit_code == 0 and kind_lists() == ["", ""]
