@@ -41,6 +41,8 @@ pub fn Grid.set_blocks(edit self, file: Str, blocks: Str) { @files[file] = block
 
 pub fn Grid.set_unavailable(edit self, file: Str) { @files[file] = none }
 
+pub fn Grid.set_unknown(edit self, file: Str) { _ = @files.swap_remove(file) }
+
 pub fn Grid.set_trouble(edit self, file: Str, trouble: Trouble) { @troubles[file] = trouble }
 
 pub fn Grid.set_end_mark(edit self, mark: Str) { @end_mark = mark }

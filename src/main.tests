@@ -328,20 +328,22 @@ test "the lists match a plain model's where a job's times and numbers disagree" 
 
 fn file_lines(files: [Int]) -> Text { files.map(file => "{model.file_name(file)}\n").join("") }
 
-fn expect_as_modeled(world: World, wanted: [FileKind], keep: List<Int>? = none) {
-  with_grid(() => {
-    write_file("approved.json", model.ranges(world.approved))
-    flag = if world.allows_unapproved { " --allow-unapproved" } else { "" }
-    given = wanted.map(kind => " --kind '{kind}=*.{kind}'").join("")
-    listed = keep else []
-    write_file("analysed.txt", file_lines(listed))
-    run = run_command("{if keep is none { command } else { keeping }} recovery{flag}{given}")
-    expected = if wanted.is_empty() {
-      world.expected(listed)
-    } else {
-      world.expected_with(wanted, listed)
-    }
+// Plays the story with the world's approved list, and with these files in analysed.txt. It's given
+// the command for that world and those kinds, with no --keep.
+fn with_world(world: World, wanted: [FileKind], analysed: [Int], story: fn(Str)) {
+  flag = if world.allows_unapproved { " --allow-unapproved" } else { "" }
+  given = wanted.map(kind => " --kind '{kind}=*.{kind}'").join("")
+  with_grid(model.ranges(world.approved), () => {
+    write_file("analysed.txt", file_lines(analysed))
+    story("{command} recovery{flag}{given}")
+  })
+}
 
+fn expect_as_modeled(world: World, wanted: [FileKind], keep: List<Int>? = none) {
+  listed = keep else []
+  expected = world.expected(wanted, listed)
+  with_world(world, wanted, listed, plain_command => {
+    run = run_command(plain_command + if keep is none { "" } else { " --keep analysed.txt" })
     named = (expected.selected + expected.skipped.keys()).map(file => model.kind_of(file))
     warnings = wanted.count(kind => not named.has(kind)) + if expected.has_warning { 1 } else { 0 }
     lost = listed.filter(file => not expected.selected.has(file))
@@ -382,9 +384,7 @@ fn expect_as_modeled(world: World, wanted: [FileKind], keep: List<Int>? = none) 
       "Blocks: {approved_count} approved, {approved_count - left} covered, {left} to run again",
     ]
     expect run.stdout.lines()[2..] == last_lines.map(line => line[..])
-    if keep is not none {
-      expect_same_when_kept("{command} recovery{flag}{given}", wanted)
-    }
+    if keep is not none { expect_same_when_kept(plain_command, wanted) }
   })
 }
 
@@ -587,16 +587,27 @@ test "a mistake in a catalog entry names its file and its run" with Peers = grid
 // The catalog's calls take 100 names each, and four run at once, so the last file has to wait.
 const many = 401
 
-// File n has just block n. Of every three, one is available, one unavailable and one unknown.
-fn grid_with_many_files() -> Grid {
-  var files = Map<Text, Text?>()
-  for n in 0..many {
-    if n % 3 == 1 { files["f{n}"] = "\{\"7\": [[{n}, {n}]]}" }
-    if n % 3 == 2 { files["f{n}"] = none }
+// One job names all of these files, which are available. File n has just block n.
+fn grid_with_numbered_files(first: Int, last: Int) -> Grid {
+  var grid = Grid { tasks: Map.of_pairs([("empty", [])]) }, names = List<Name>()
+  for n in first..=last {
+    grid.set_blocks("f{n}", in_run_7(n, n))
+    names.push("f{n}")
   }
 
-  job = record("1", :succeeded, List.filled_by(many, n => "f{n}"))
-  Grid { tasks: Map.of_pairs([("zpeak", [job]), ("empty", [])]), files }
+  grid.add_record("zpeak", record("1", :succeeded, names))
+  grid
+}
+
+// Of every three files, one is unknown, one available and one unavailable.
+fn grid_with_many_files() -> Grid {
+  var grid = grid_with_numbered_files(0, many - 1)
+  for n in 0..many {
+    if n % 3 == 0 { grid.set_unknown("f{n}") }
+    if n % 3 == 2 { grid.set_unavailable("f{n}") }
+  }
+
+  grid
 }
 
 // Saves lists that differ from those for the many files, and returns them.
@@ -1208,24 +1219,15 @@ fn expect_no_name_dropped(world: World, places: [Listed; 6]) {
   in_out = files.filter(file => places[file] is :in_out | :in_both)
   elsewhere = files.filter(file => places[file] is :elsewhere | :in_both)
   listed = files.filter(file => places[file] is not :nowhere)
-  expected = if wanted.is_empty() {
-    world.expected(listed)
-  } else {
-    world.expected_with(wanted, listed)
-  }
-
+  expected = world.expected(wanted, listed)
   lost = in_out.filter(file => not expected.selected.has(file))
 
   // A save with kinds removes files.txt, and replaces a kind's list.
   path: Str = if wanted.size == 2 { "lists/files-hist.txt" } else { "lists/files.txt" }
-  with_grid(() => {
-    write_file("approved.json", model.ranges(world.approved))
+  with_world(world, wanted, elsewhere, plain_command => {
     write_file(path, file_lines(in_out))
-    write_file("analysed.txt", file_lines(elsewhere))
     before = saved_lists() + kind_lists()
-    flag = if world.allows_unapproved { " --allow-unapproved" } else { "" }
-    given = wanted.map(kind => " --kind '{kind}=*.{kind}'").join("")
-    run = run_command("{keeping} recovery --keep {path}{flag}{given}")
+    run = run_command("{plain_command} --keep analysed.txt --keep {path}")
     if lost.is_empty() {
       saved = ([read_file("lists/files.txt")] + kind_lists()).map(text => text else "").join("")
       expect run.exit_code == 0 and in_out.all(file => saved.lines().has(model.file_name(file)))
@@ -1400,17 +1402,10 @@ test "a failed retry with an earlier time leaves its job's set incomplete"
 
 // ## Rate limits
 
-// File n has just block n. test/rate_limit.py gives each file a job of its own.
-fn grid_with_5000_files() -> Grid {
-  var files = Map<Text, Text?>()
-  for n in 1..=5000 { files["f{n}"] = "\{\"7\": [[{n}, {n}]]}" }
-  job = record("1", :succeeded, List.filled_by(5000, n => "f{n + 1}"))
-  Grid { tasks: Map.of_pairs([("zpeak", [job])]), files }
-}
-
-test "a catalog that allows two calls a second is waited for" with Peers = grid_with_5000_files() {
-  with_grid(() => {
-    write_file("approved.json", `{"7": [[1, 5000]]}`)
+// test/rate_limit.py does the same with a job for each file.
+test "a catalog that allows two calls a second is waited for"
+    with Peers = grid_with_numbered_files(1, 5000) {
+  with_grid(in_run_7(1, 5000), () => {
     Peers.set_rate_limit("catalog", RateLimit { calls: 2 })
     run = run_command(command)
     expect run.exit_code == 0 and run.stdout.starts_with("Files: 5000 named by jobs, 5000 selected")

@@ -54,7 +54,11 @@ pub data World { jobs: List<Job>, files: [Stored; 6], approved: Bits, allows_una
 pub data Expected { selected: List<Int>, skipped: Map<Int, Text>, rerun: Bits, has_warning: Bool }
 
 // `listed` has the files to keep, in order.
-pub fn World.expected(self, listed: [Int]) -> Expected {
+pub fn World.expected(self, kinds: [FileKind], listed: [Int]) -> Expected {
+  if kinds.is_empty() { @expected_by_file(listed) } else { @expected_by_set(kinds, listed) }
+}
+
+fn World.expected_by_file(self, listed: [Int]) -> Expected {
   var selected = List<Int>(), skipped = Map<Int, Text>(), covered: Bits = 0
   for files in [listed, [0, 1, 2, 3, 4, 5]] {
     for minute in reverse 0..3 {
@@ -78,7 +82,7 @@ pub fn World.expected(self, listed: [Int]) -> Expected {
   @outcome(selected, skipped, covered)
 }
 
-pub fn World.expected_with(self, kinds: [FileKind], listed: [Int]) -> Expected {
+fn World.expected_by_set(self, kinds: [FileKind], listed: [Int]) -> Expected {
   var selected = List<Int>()
   var skipped = Map<Int, Text>()
   var covered: Bits = 0
