@@ -46,7 +46,7 @@ claim before web.Client.request(_, _, call) { call.max_body <= json.max_size }
 
 claim never uses network except [web.Client.request]
 
-fn main() -> u8 {
+pub fn main() -> u8 {
   claim if run called { (result == 0) == (out_folder.save returned _) }
 
   options = options.read() catch e { return cli.report(e) }

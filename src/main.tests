@@ -1,70 +1,24 @@
-// These tests run the real main on a simulated machine, against a fake grid.
-import server/scenarios {
-  Behavior, CommandResult, Peers, check_all_or_nothing, check_concurrent, set_peer,
-  set_peer_behavior, checkpoint, main_host, peer_address, read_file, run_command, write_file,
-}
+// The command's main job, from its options to its lists. Its other tests are in command/, by
+// subject.
 import file_details
 import tasks
+import server/scenarios {
+  Behavior, CommandResult, Peers, check_all_or_nothing, check_concurrent, checkpoint, main_host,
+  peer_address, read_file, run_command, set_peer, set_peer_behavior, write_file,
+}
 import ./fake_grid { Grid, RateLimit, Trouble, record }
 import ./history { Record }
 import ./model { FileKind, World }
 import ./outputs { Name, State }
+import ./command/harness {
+  add_success, add_two_jobs_and_a_log, both_kinds, command, empty_grid, example_approved,
+  example_grid, grid_with_two_files, in_run_7, keeping, keeping_saved, kind_lists, not_kept,
+  reasons, refusal, rerun_ranges, saved_lists, stored, tree_only, with_grid, with_settings,
+  write_list, written_over,
+}
 
 with scenarios
 with Peers = example_grid()
-
-const example_approved = `{"7": [[1, 100]], "8": [[1, 20]]}`
-const command = "--approved approved.json --out lists zpeak"
-
-fn example_grid() -> Grid {
-  zpeak: List<Record> = [
-    record("1", :succeeded, ["whole"]),
-    record("2", :succeeded, ["lost"]),
-    record("3", :succeeded, ["never-stored"]),
-    record("4", :succeeded, ["mixed"]),
-    record("1a", :succeeded, ["first-half"], minute: 5),
-    record("1b", :failed, ["second-half"], minute: 5),
-    record("5", :succeeded, ["plain"]),
-  ]
-  files: [(Text, Text?)] = [
-    ("whole", `{"7": [[1, 40]]}`),
-    ("first-half", `{"7": [[1, 20]]}`),
-    ("second-half", `{"7": [[21, 40]]}`),
-    ("lost", none),
-    ("mixed", `{"8": [[11, 25]]}`),
-    ("plain", `{"7": [[81, 100]], "8": [[1, 10]]}`),
-    ("recovered", `{"7": [[21, 80]], "8": [[11, 20]]}`),
-  ]
-  recovery: List<Record> = [record("1", :succeeded, ["recovered"], minute: 60)]
-  Grid {
-    tasks: Map.of_pairs([("zpeak", zpeak), ("recovery", recovery)]),
-    files: Map.of_pairs(files),
-  }
-}
-
-// Plays the story on a machine that has just these environment variables, and approved.json.
-fn with_settings(variables: [Str], approved: Str = example_approved, story: fn()) {
-  scenarios.run(
-    main,
-    autostart: false,
-    settings: variables,
-    files: [("approved.json", approved)],
-    story,
-  )
-}
-
-// The same, with the addresses of the servers that the test's `Peers` stands in for.
-fn with_grid(approved: Str = example_approved, tokens: [Str] = [], story: fn()) {
-  addresses: [Str] = ["JOBS_URL={peer_address("jobs")}", "CATALOG_URL={peer_address("catalog")}"]
-  with_settings(addresses + tokens, approved, story)
-}
-
-// These blocks of run 7, as JSON.
-fn in_run_7(first: Int, last: Int) -> Text { "\{\"7\": [[{first}, {last}]]}" }
-
-fn rerun_ranges() -> Text? {
-  read_file("lists/rerun.json").map(text => text.words().list().join(""))
-}
 
 test "a task with split, lost and mixed outputs" {
   with_grid(() => {
@@ -100,10 +54,6 @@ test "a second task that ran the rerun list completes the first, even if it's na
     expect read_file("lists/files.txt") == "first-half\nplain\nrecovered\n"
     expect rerun_ranges() == `{}`
   })
-}
-
-fn refusal(exit_code: u8, message: Str) -> CommandResult {
-  CommandResult { exit_code, stderr: "collisions: {message}\n" }
 }
 
 test "nothing but older lists is ever replaced" {
@@ -401,12 +351,6 @@ fn expect_same_when_kept(first_command: Str, wanted: [FileKind]) {
   expect paths.map(path => read_file(path)) == before
 }
 
-// ## Failures
-
-fn saved_lists() -> List<Text?> {
-  [read_file("lists/files.txt"), read_file("lists/rerun.json"), read_file("lists/skipped.txt")]
-}
-
 test "a server that fails is an error, and the old lists stay" {
   with_grid(() => {
     expect run_command(command).exit_code == 0
@@ -503,13 +447,6 @@ test "two commands at once act as if one ran after the other" {
   with_grid(() => check_concurrent(command, "{command} recovery", busy: ["busy"]))
 }
 
-// ## A task with two files
-
-fn grid_with_two_files() -> Grid {
-  files: [(Text, Text?)] = [("a", `{"7": [[1, 10]]}`), ("b", `{"7": [[11, 20]]}`)]
-  Grid { tasks: Map.of_pairs([("zpeak", [])]), files: Map.of_pairs(files) }
-}
-
 test "a history ends only at a page that says so" with Peers = grid_with_two_files() {
   with_grid(in_run_7(1, 20), () => {
     expect run_command(command).exit_code == 0
@@ -581,8 +518,6 @@ test "a mistake in a catalog entry names its file and its run" with Peers = grid
     expect run.stderr.contains("entry for a ") and run.stderr.contains("380115")
   })
 }
-
-// ## More than one call to the catalog
 
 // The catalog's calls take 100 names each, and four run at once, so the last file has to wait.
 const many = 401
@@ -661,42 +596,6 @@ test "whichever calls fail or come late, the lists are right or are the old ones
     run = simulate(only: [], () => run_command(command))
     if run.exit_code == 0 { return expect_lists_of_many_files() }
     expect run.exit_code == 1 and saved_lists() == older
-  })
-}
-
-// ## Kinds of output
-
-const tree_only = "{command} --kind 'tree=*/t*.root'"
-const both_kinds = "{tree_only} --kind 'hist=*/h*.root'"
-
-fn empty_grid() -> Grid { Grid { tasks: Map.of_pairs([("zpeak", [])]) } }
-
-fn stored(short_name: Str) -> Text { "/store/{short_name}.root" }
-
-// Each file has its first and last block of run 7.
-fn add_success(job: Str, files: [(Str, Int, Int)], attempt: Int = 0, minute: Int = 0) {
-  for (name, first, last) in files { Peers.set_blocks(stored(name), in_run_7(first, last)) }
-
-  outputs: List<Name> = files.map(file => stored(file.0))
-  Peers.add_record("zpeak", record(job, :succeeded, outputs, attempt, minute))
-}
-
-fn add_two_jobs_and_a_log() {
-  add_success("1", [("h1", 1, 10), ("t1", 1, 10)])
-  Peers.add_record("zpeak", record("1", :succeeded, ["/store/t1.root.log"]))
-  add_success("2", [("h2", 11, 20), ("t2a", 11, 15), ("t2b", 16, 20)])
-}
-
-fn kind_lists() -> List<Text?> {
-  [read_file("lists/files-tree.txt"), read_file("lists/files-hist.txt")]
-}
-
-// Each line of skipped.txt, as the file's short name and the reason.
-fn reasons() -> List<Text> {
-  skipped_list = read_file("lists/skipped.txt") else panic("it was saved")
-  skipped_list.lines().map(line => {
-    fields = line.split('\t').list()
-    "{fields[0].trim_prefix("/store/").trim_suffix(".root")}: {fields[2]}"
   })
 }
 
@@ -876,16 +775,6 @@ test "two commands with different kinds act as if one ran after the other"
   })
 }
 
-// ## Keeping files
-
-const keeping = "{command} --keep analysed.txt"
-
-fn write_list(path: Str, short_names: [Str]) {
-  write_file(path, short_names.map(name => "{stored(name)}\n").join(""))
-}
-
-fn not_kept(name: Str) -> Text { "collisions: listed to keep, but not selected: {name}\n" }
-
 fn add_two_retried_jobs() {
   add_success("1", [("a", 1, 10)])
   add_success("1", [("ar", 1, 10)], attempt: 1, minute: 60)
@@ -1035,8 +924,6 @@ test "a listed tree isn't paired with a histogram that a retry wrote over"
   })
 }
 
-const keeping_saved = "{command} --keep lists/files.txt"
-
 fn save_a_before_its_retry() {
   add_success("1", [("a", 1, 10)])
   expect run_command(command).exit_code == 0
@@ -1058,10 +945,6 @@ test "two commands that keep the list in --out act as if one ran after the other
     save_a_before_its_retry()
     check_concurrent(keeping_saved, keeping_saved, busy: ["busy"])
   })
-}
-
-fn written_over(name: Str) -> Text {
-  "collisions: listed to keep, but may have been written over: {name}\n"
 }
 
 test "a kept name that two attempts succeeded with gets a warning" with Peers = empty_grid() {
@@ -1137,8 +1020,6 @@ test "a kept set's file that was written over only gets a warning if it's listed
     expect kind_lists() == ["/store/t1r.root\n", "/store/h1.root\n"]
   })
 }
-
-// ## Keeping a list that the save replaces
 
 fn refusal_to_drop(lost: [Text]) -> CommandResult {
   advice = "nothing was saved, so take those names out of the list, or keep a copy outside --out"
@@ -1289,8 +1170,6 @@ test "a list in --out is known for one even while another command replaces it"
   })
 }
 
-// ## Options that may only be given once
-
 test "a repeated --approved or --out is refused, ahead of any file or setting" {
   (right, wrong) = (`{"7": [[1, 30]]}`, `{"380115": [[9, 3]]}`)
   (list, given, shown): (Str, Str, Str) = each(
@@ -1360,8 +1239,6 @@ test "no value on a command line is silently replaced by another" (extra: [Words
   })
 }
 
-// ## A retry whose time is earlier than its job's success
-
 fn add_early_retry(job: Str, state: State, name: Str) {
   Peers.add_record("zpeak", record(job, state, [stored(name)], attempt: 1, minute: 59))
 }
@@ -1400,8 +1277,6 @@ test "a failed retry with an earlier time leaves its job's set incomplete"
   })
 }
 
-// ## Rate limits
-
 // test/rate_limit.py does the same with a job for each file.
 test "a catalog that allows two calls a second is waited for"
     with Peers = grid_with_numbered_files(1, 5000) {
@@ -1428,8 +1303,11 @@ test "a server that gives every call a 429 is given up on after two minutes" {
 
 // Each of these lets a call through at least every 100 s, and asks for no wait over two minutes.
 data FairLimit { calls: FewCalls, seconds: Period, retry_after: FairWait? }
+
 type FewCalls = Int where 1 <= it <= 3
+
 type Period = Int where 1 <= it <= 100
+
 type FairWait = Int where 0 <= it <= 120
 
 // The fake also expects that no call is made again sooner than it asked.
