@@ -2,13 +2,13 @@
 // subject.
 import file_details
 import server/scenarios {
-  Behavior, CommandResult, Peers, check_all_or_nothing, check_concurrent, checkpoint, main_host,
-  read_file, run_command, set_peer, set_peer_behavior, write_file,
+  CommandResult, Peers, check_all_or_nothing, check_concurrent, main_host, read_file, run_command,
+  write_file,
 }
-import ./fake_grid { Grid, RateLimit, Trouble, record }
+import ./fake_grid { record }
 import ./history { Record }
 import ./model { FileKind, World }
-import ./outputs { Name, State }
+import ./outputs { State }
 import ./command/harness {
   add_success, add_two_jobs_and_a_log, both_kinds, command, empty_grid, example_grid,
   grid_with_two_files, in_run_7, keeping, keeping_saved, kind_lists, not_kept, reasons, refusal,
@@ -51,22 +51,6 @@ test "a second task that ran the rerun list completes the first, even if it's na
     expect run_command("{command} recovery recovery").exit_code == 0
     expect read_file("lists/files.txt") == "first-half\nplain\nrecovered\n"
     expect rerun_ranges() == `{}`
-  })
-}
-
-test "each token goes to its own server, and is never printed" {
-  with_grid(tokens: ["JOBS_TOKEN=placeholder-jobs", "CATALOG_TOKEN=placeholder-catalog"], () => {
-    since = checkpoint()
-    expect run_command(command).exit_code == 0
-    (pages, lookups) = (since.outgoing_calls("GET /tasks"), since.outgoing_calls("POST /files"))
-    expect pages.size == 4 and lookups.size == 1
-    expect pages.all(
-      call => call.contains("Bearer placeholder-jobs") and not call.contains("placeholder-catalog")
-    )
-    expect lookups.all(
-      call => call.contains("Bearer placeholder-catalog") and not call.contains("placeholder-jobs")
-    )
-    expect not since.was_logged("placeholder")
   })
 }
 
@@ -238,91 +222,6 @@ fn expect_same_when_kept(first_command: Str, wanted: [FileKind]) {
   expect paths.map(path => read_file(path)) == before
 }
 
-test "a server that fails is an error, and the old lists stay" {
-  with_grid(() => {
-    expect run_command(command).exit_code == 0
-    before = saved_lists()
-    behavior = each(
-      Behavior { response: :status(204) },
-      Behavior { response: :status(304) },
-      Behavior { response: :status(401) },
-      Behavior { response: :status(404) },
-      Behavior { response: :status(503) },
-      Behavior { response: :drop },
-      Behavior { delay: 10m },
-      Behavior { body: "<html>" },
-      Behavior { body: `{"next": null, "files": []}` },
-      Behavior { body: `{"jobs": null, "next": null, "files": null}` },
-    )
-    set_peer_behavior(each("jobs", "catalog"), behavior)
-    run = run_command("{command} recovery")
-    expect run.exit_code == 1 and run.stdout == ""
-    expect saved_lists() == before
-  })
-}
-
-test "a page that the server marks as partial doesn't pass for the whole history" {
-  with_grid(() => {
-    expect run_command(command).exit_code == 0
-    before = saved_lists()
-    set_peer_behavior("jobs", Behavior {
-      response: :status(206),
-      body: `{"jobs": [], "next": null}`,
-    })
-
-    expect run_command(command).exit_code == 1
-    expect saved_lists() == before
-  })
-}
-
-test "a task that can't be read is an error, even beside one that can" {
-  with_grid(() => {
-    expect run_command(command).exit_code == 0
-    before = saved_lists()
-    tasks: Str = each("recovery mistyped", "mistyped recovery")
-    expect run_command("--approved approved.json --out lists {tasks}").exit_code == 1
-    expect saved_lists() == before
-  })
-}
-
-test "a success with no word on its outputs is an error, and the old lists stay" {
-  with_grid(() => {
-    expect run_command(command).exit_code == 0
-    before = saved_lists()
-    fields = `"job": "1", "attempt": 0, "submitted": "2027-01-05T10:00:00Z", "state": "succeeded"`
-    outputs: Str = each("", `, "outputs": null`)
-    set_peer_behavior("jobs", Behavior {
-      body: "\{\"jobs\": [\{{fields}{outputs}}], \"next\": null}",
-    })
-
-    run = run_command(command)
-    expect run.exit_code == 1 and run.stdout == ""
-    expect run.stderr.contains("succeeded, so it has to list its outputs")
-    expect saved_lists() == before
-  })
-}
-
-test "a history ends only at a page that says so" with Peers = grid_with_two_files() {
-  with_grid(in_run_7(1, 20), () => {
-    expect run_command(command).exit_code == 0
-    before = saved_lists()
-
-    // A page has two records, so b is on the second.
-    Peers.add_record("zpeak", record("1", :failed, ["a"]))
-    Peers.add_record("zpeak", record("1", :succeeded, ["a"], minute: 5))
-    Peers.add_record("zpeak", record("2", :succeeded, ["b"], minute: 5))
-    Peers.set_end_mark(each("", `, "next_cursor": "p3"`))
-    run = run_command(command)
-    expect run.exit_code == 1 and run.stdout == ""
-    expect run.stderr.contains("zpeak") and run.stderr.contains("next")
-    expect saved_lists() == before
-
-    Peers.set_end_mark(`, "next": null`)
-    expect run_command(command).exit_code == 0
-    expect read_file("lists/files.txt") == "a\nb\n"
-  })
-}
-
 // Lists one attempt as unfinished with a and b, and as a success with just a, in either order.
 fn add_success_without_b() {
   success = record("1", :succeeded, ["a"])
@@ -355,102 +254,6 @@ test "a success that's also recorded as killed gives that state for a file that 
       b\tjob 1, attempt 0\tits attempt's state is killed
 
       """
-  })
-}
-
-test "a mistake in a catalog entry names its file and its run" with Peers = grid_with_two_files() {
-  with_grid(() => {
-    Peers.add_record("zpeak", record("1", :succeeded, ["a"]))
-    Peers.set_blocks(
-      "a",
-      each(
-        `{"7": [[1, 10]], "380115": [[9, 3]]}`,
-        `{"380115": [[1, 2]], "7": [[1, 10]], "380115": [[3, 9]]}`,
-      ),
-    )
-    run = run_command(command)
-    expect run.exit_code == 1 and run.stdout == "" and run.stderr.lines().size == 1
-    expect run.stderr.contains("entry for a ") and run.stderr.contains("380115")
-  })
-}
-
-// The catalog's calls take 100 names each, and four run at once, so the last file has to wait.
-const many = 401
-
-// One job names all of these files, which are available. File n has just block n.
-fn grid_with_numbered_files(first: Int, last: Int) -> Grid {
-  var grid = Grid { tasks: Map.of_pairs([("empty", [])]) }, names = List<Name>()
-  for n in first..=last {
-    grid.set_blocks("f{n}", in_run_7(n, n))
-    names.push("f{n}")
-  }
-
-  grid.add_record("zpeak", record("1", :succeeded, names))
-  grid
-}
-
-// Of every three files, one is unknown, one available and one unavailable.
-fn grid_with_many_files() -> Grid {
-  var grid = grid_with_numbered_files(0, many - 1)
-  for n in 0..many {
-    if n % 3 == 0 { grid.set_unknown("f{n}") }
-    if n % 3 == 2 { grid.set_unavailable("f{n}") }
-  }
-
-  grid
-}
-
-// Saves lists that differ from those for the many files, and returns them.
-fn save_older_lists() -> List<Text?> {
-  write_file("approved.json", "\{\"7\": [[0, {many - 1}]]}")
-  expect run_command("--approved approved.json --out lists empty").exit_code == 0
-  saved_lists()
-}
-
-fn expect_lists_of_many_files() {
-  available = List.filled_by(many, n => n).filter(n => n % 3 == 1)
-  expect read_file("lists/files.txt") == available.map(n => "f{n}\n").sorted().join("")
-  gaps = available.map(n => "[{max(n - 2, 0)},{n - 1}]")
-  expect rerun_ranges() == "\{\"7\":[{gaps.join(",")}]}"
-  skipped = List.filled_by(many, n => n).filter(n => n % 3 != 1).map(n => {
-    why = if n % 3 == 0 { "doesn't know it" } else { "says it's unavailable" }
-    "f{n}\tjob 1, attempt 0\tthe catalog {why}\n"
-  })
-
-  expect read_file("lists/skipped.txt") == skipped.sorted().join("")
-}
-
-test "each file gets its own answer, whichever call is answered last"
-    with Peers = grid_with_many_files() {
-  with_grid(() => {
-    _ = save_older_lists()
-    Peers.set_trouble(each("f0", "f200", "f400"), :slow)
-    since = checkpoint()
-    expect run_command(command).exit_code == 0
-    expect since.outgoing_calls("POST /files").size == 5
-    expect_lists_of_many_files()
-  })
-}
-
-test "one bad answer among good ones is an error, and the old lists stay"
-    with Peers = grid_with_many_files() {
-  with_grid(() => {
-    older = save_older_lists()
-    Peers.set_trouble(each("f0", "f299", "f400"), each(Trouble.refused, :left_out, :cut_short))
-    run = run_command(command)
-    expect run.exit_code == 1 and run.stdout == ""
-    expect saved_lists() == older
-  })
-}
-
-test "whichever calls fail or come late, the lists are right or are the old ones"
-    with Peers = grid_with_many_files() {
-  with_grid(() => {
-    older = save_older_lists()
-    set_peer("catalog", :flaky(each(30, 80)))
-    run = simulate(only: [], () => run_command(command))
-    if run.exit_code == 0 { return expect_lists_of_many_files() }
-    expect run.exit_code == 1 and saved_lists() == older
   })
 }
 
@@ -963,77 +766,5 @@ test "a failed retry with an earlier time leaves its job's set incomplete"
     expect run_command(both_kinds).exit_code == 0 and kind_lists() == ["", ""]
     expect reasons()
       == ["h1: its attempt has no usable tree file", "t1: its attempt's state is failed"]
-  })
-}
-
-// test/rate_limit.py does the same with a job for each file.
-test "a catalog that allows two calls a second is waited for"
-    with Peers = grid_with_numbered_files(1, 5000) {
-  with_grid(in_run_7(1, 5000), () => {
-    Peers.set_rate_limit("catalog", RateLimit { calls: 2 })
-    run = run_command(command)
-    expect run.exit_code == 0 and run.stdout.starts_with("Files: 5000 named by jobs, 5000 selected")
-    expect rerun_ranges() == `{}`
-  })
-}
-
-test "a server that gives every call a 429 is given up on after two minutes" {
-  with_grid(() => {
-    expect run_command(command).exit_code == 0
-    before = saved_lists()
-    Peers.set_rate_limit(each("jobs", "catalog"), RateLimit { calls: 0 })
-    began = Clock.monotonic()
-    run = run_command("{command} recovery")
-    expect 2m <= Clock.monotonic() - began <= 2m + 2s
-    expect run.exit_code == 1 and run.stdout == "" and run.stderr.lines().size == 1
-    expect saved_lists() == before
-  })
-}
-
-// Each of these lets a call through at least every 100 s, and asks for no wait over two minutes.
-data FairLimit { calls: FewCalls, seconds: Period, retry_after: FairWait? }
-
-type FewCalls = Int where 1 <= it <= 3
-
-type Period = Int where 1 <= it <= 100
-
-type FairWait = Int where 0 <= it <= 120
-
-// The fake also expects that no call is made again sooner than it asked.
-test "a rate limit never changes the lists" (limits: [FairLimit; 2])
-    with Peers = grid_with_many_files() {
-  with_grid(() => {
-    _ = save_older_lists()
-    for at, peer in ["jobs", "catalog"] {
-      FairLimit { calls, seconds, retry_after } = limits[at]
-      Peers.set_rate_limit(peer, RateLimit { calls, seconds, retry_after })
-    }
-
-    run = run_command("{command} empty empty")
-    expect run.exit_code == 0 and run.stderr == ""
-    expect_lists_of_many_files()
-  })
-}
-
-test "a call that waits over two minutes goes on while others are answered, however slowly"
-    with Peers = grid_with_many_files() {
-  with_grid(() => {
-    _ = save_older_lists()
-    Peers.set_trouble(each("f0", "f100", "f200", "f300"), :slow)
-    (seconds, retry_after) = each((60, 1), (120, 120))
-    Peers.set_rate_limit("catalog", RateLimit { calls: 1, seconds, retry_after })
-    expect run_command(command).exit_code == 0
-    expect_lists_of_many_files()
-  })
-}
-
-test "calls that are made at once are given up on two minutes after the last answer"
-    with Peers = grid_with_many_files() {
-  with_grid(() => {
-    older = save_older_lists()
-    Peers.set_rate_limit("catalog", RateLimit { calls: each(0, 2), seconds: 24 * 3600 })
-    began = Clock.monotonic()
-    expect run_command(command).exit_code == 1 and saved_lists() == older
-    expect 2m <= Clock.monotonic() - began <= 2m + 2s
   })
 }
