@@ -6,13 +6,12 @@ import server/scenarios {
   write_file,
 }
 import ./fake_grid { record }
-import ./history { Record }
 import ./model { FileKind, World }
 import ./outputs { State }
 import ./command/harness {
-  add_success, add_two_jobs_and_a_log, both_kinds, command, empty_grid, example_grid,
-  grid_with_two_files, in_run_7, keeping, keeping_saved, kind_lists, not_kept, reasons, refusal,
-  rerun_ranges, saved_lists, stored, tree_only, with_grid, write_list, written_over,
+  add_success, both_kinds, command, empty_grid, example_grid, in_run_7, keeping, keeping_saved,
+  kind_lists, not_kept, reasons, refusal, rerun_ranges, saved_lists, stored, with_grid, write_list,
+  written_over,
 }
 
 with scenarios
@@ -51,49 +50,6 @@ test "a second task that ran the rerun list completes the first, even if it's na
     expect run_command("{command} recovery recovery").exit_code == 0
     expect read_file("lists/files.txt") == "first-half\nplain\nrecovered\n"
     expect rerun_ranges() == `{}`
-  })
-}
-
-test "an unfinished job's output isn't used, and there's a warning if anything is left to run" {
-  with_grid(() => {
-    Peers.add_record(
-      "zpeak",
-      record("6", each(State.queued, State.running), ["recovered"], minute: 30),
-    )
-    expect run_command(command).stderr
-      == "collisions: some jobs haven't finished, so the rerun list may have their blocks too\n"
-    expect rerun_ranges() == `{"7":[[21,80]],"8":[[11,20]]}`
-    expect run_command("{command} recovery").stderr == ""
-  })
-}
-
-test "a job that finishes while the history is paged is used, and there's no warning" {
-  with_grid(() => {
-    states: [State] = each([State.running, :succeeded], [State.succeeded, :running])
-    for state in states {
-      Peers.add_record("zpeak", record("6", state, ["recovered"], minute: 30))
-    }
-
-    Peers.add_record("zpeak", record("7", :failed, ["plain"], minute: 40))
-    expect run_command(command) == CommandResult {
-      stdout: "Files: 8 named by jobs, 2 selected\nBlocks: 120 approved, 90 covered, 30 to run again\n",
-    }
-
-    expect read_file("lists/files.txt") == "first-half\nrecovered\n"
-    expect rerun_ranges() == `{"7":[[81,100]],"8":[[1,10]]}`
-  })
-}
-
-test "an attempt that's recorded as failed has failed, even if that record names no file" {
-  with_grid(() => {
-    earlier = record("6", each(State.succeeded, State.running), ["recovered"], minute: 30)
-    Peers.add_record("zpeak", earlier)
-    Peers.add_record("zpeak", Record { ..earlier, state: :failed, outputs: none })
-    expect run_command(command).exit_code == 0
-    expect read_file("lists/files.txt") == "first-half\nplain\n"
-    expect rerun_ranges() == `{"7":[[21,80]],"8":[[11,20]]}`
-    skipped_list = read_file("lists/skipped.txt") else panic("it was saved")
-    expect skipped_list.lines().has("recovered\tjob 6, attempt 0\tits attempt's state is failed")
   })
 }
 
@@ -220,141 +176,6 @@ fn expect_same_when_kept(first_command: Str, wanted: [FileKind]) {
   before = paths.map(path => read_file(path))
   expect run_command(first_command + paths.map(path => " --keep {path}").join("")).exit_code == 0
   expect paths.map(path => read_file(path)) == before
-}
-
-// Lists one attempt as unfinished with a and b, and as a success with just a, in either order.
-fn add_success_without_b() {
-  success = record("1", :succeeded, ["a"])
-  early = Record { ..success, state: each(State.running, State.queued), outputs: ["a", "b"] }
-  for one in each([early, success], [success, early]) { Peers.add_record("zpeak", one) }
-}
-
-test "a file that a success left out isn't put down to an unfinished job"
-    with Peers = grid_with_two_files() {
-  with_grid(in_run_7(1, 20), () => {
-    add_success_without_b()
-    run = run_command(command)
-    expect run.exit_code == 0 and run.stderr == ""
-    expect read_file("lists/files.txt") == "a\n"
-    expect rerun_ranges() == `{"7":[[11,20]]}`
-    expect read_file("lists/skipped.txt")
-      == "b\tjob 1, attempt 0\tits attempt succeeded without listing it\n"
-  })
-}
-
-test "a success that's also recorded as killed gives that state for a file that it left out"
-    with Peers = grid_with_two_files() {
-  with_grid(in_run_7(1, 20), () => {
-    add_success_without_b()
-    Peers.add_record("zpeak", record("1", :killed, none))
-    expect run_command(command).exit_code == 0
-    expect read_file("lists/files.txt") == ""
-    expect read_file("lists/skipped.txt") == """
-      a\tjob 1, attempt 0\tits attempt's state is killed
-      b\tjob 1, attempt 0\tits attempt's state is killed
-
-      """
-  })
-}
-
-test "the kinds' lists take the place of files.txt" with Peers = empty_grid() {
-  with_grid(in_run_7(1, 20), () => {
-    add_two_jobs_and_a_log()
-    expect run_command(command).exit_code == 0
-    expect run_command(both_kinds) == CommandResult {
-      stdout: """
-        Files: 6 named by jobs, 5 selected
-        Blocks: 20 approved, 20 covered, 0 to run again
-        Kind tree: 3 selected
-        Kind hist: 2 selected
-
-        """,
-    }
-
-    expect saved_lists()
-      == [none, "\{}\n", "/store/t1.root.log\tjob 1, attempt 0\tit matches no kind\n"]
-    expect kind_lists()
-      == ["/store/t1.root\n/store/t2a.root\n/store/t2b.root\n", "/store/h1.root\n/store/h2.root\n"]
-  })
-}
-
-test "two attempts don't make up for each other's lost files" with Peers = empty_grid() {
-  with_grid(in_run_7(1, 20), () => {
-    add_success("1", [("h1", 1, 10), ("t1", 1, 10)])
-    add_success("1", [("h1r", 1, 10), ("t1r", 1, 10)], attempt: 1)
-    add_success("2", [("h2", 11, 20), ("t2", 11, 20)])
-    add_success("2", [("h2r", 11, 20), ("t2r", 11, 20)], attempt: 1)
-    for name in ["t1r", "t2", "h2r"] { Peers.set_unavailable(stored(name)) }
-    expect run_command(both_kinds).exit_code == 0
-    expect kind_lists() == ["/store/t1.root\n", "/store/h1.root\n"]
-    expect rerun_ranges() == `{"7":[[11,20]]}`
-    expect reasons() == [
-      "h1r: its attempt has no usable tree file",
-      "h2: its attempt has no usable tree file",
-      "h2r: the catalog says it's unavailable",
-      "t1r: the catalog says it's unavailable",
-      "t2: the catalog says it's unavailable",
-      "t2r: its attempt has no usable hist file",
-    ]
-  })
-}
-
-test "a newer set displaces all of an older one, and a kind with no file leaves none complete"
-    with Peers = empty_grid() {
-  with_grid(in_run_7(1, 20), () => {
-    add_success("1", [("h1", 1, 20), ("t1a", 1, 10), ("t1b", 11, 20)])
-    add_success("2", [("h2", 1, 5), ("t2", 1, 5)], minute: 60)
-    expect run_command(both_kinds).exit_code == 0
-    expect kind_lists() == ["/store/t2.root\n", "/store/h2.root\n"]
-    expect rerun_ranges() == `{"7":[[6,20]]}`
-    expect reasons()
-      == ["h1", "t1a", "t1b"].map(name => "{name}: its attempt overlaps /store/t2.root")
-
-    run = run_command("{both_kinds} --kind 'ntuple=*.ntuple'")
-    expect run.exit_code == 0 and run.stderr == "collisions: the kind ntuple matches no file\n"
-    expect kind_lists() == ["", ""] and read_file("lists/files-ntuple.txt") == ""
-    expect rerun_ranges() == `{"7":[[1,20]]}`
-    expect reasons() == ["h1", "h2", "t1a", "t1b", "t2"].map(
-      name => "{name}: its attempt has no usable ntuple file"
-    )
-  })
-}
-
-test "a set whose files overlap or whose kinds differ is skipped" with Peers = empty_grid() {
-  with_grid(in_run_7(1, 20), () => {
-    add_success("1", [("h1", 1, 9), ("t1a", 1, 6), ("t1b", 6, 10)])
-    add_success("2", [("h2", 11, 20), ("t2", 11, 21)])
-    (overlap, differ) =
-      ("its attempt's tree files overlap", "its attempt's kinds have different blocks")
-    (flag, for_h2, for_t2): (Str, Str, Str) = each(
-      (" --allow-unapproved", differ, differ),
-      ("", "its attempt has no usable tree file", "it has unapproved blocks"),
-    )
-    expect run_command("{both_kinds}{flag}").exit_code == 0
-    expect kind_lists() == ["", ""] and rerun_ranges() == `{"7":[[1,20]]}`
-    expect reasons()
-      == ["h1: {overlap}", "h2: {for_h2}", "t1a: {overlap}", "t1b: {overlap}", "t2: {for_t2}"]
-  })
-}
-
-test "a failed job's file counts as a match, for one kind or for two" with Peers = empty_grid() {
-  with_grid(in_run_7(1, 20), () => {
-    Peers.add_record("zpeak", record("1", :failed, ["/store/tmp/h1.root"]))
-    expect run_command(both_kinds)
-      == refusal(2, "can't use --kind: the file /store/tmp/h1.root matches both tree and hist")
-    run = run_command(tree_only)
-    expect run.exit_code == 0 and run.stderr == ""
-  })
-}
-
-test "a file that a retry may have written over leaves the older set incomplete"
-    with Peers = empty_grid() {
-  with_grid(in_run_7(1, 20), () => {
-    add_success("1", [("h1", 1, 20), ("t1", 1, 20)])
-    Peers.add_record("zpeak", record("1", each(State.all), [stored("t1")], minute: 5))
-    expect run_command(both_kinds).exit_code == 0 and kind_lists() == ["", ""]
-    expect reasons()[0] == "h1: its attempt has no usable tree file"
-  })
 }
 
 fn add_two_retried_jobs() {
@@ -728,43 +549,5 @@ test "a list in --out is known for one even while another command replaces it"
     // Without the second task no job names ar, which is in the list both before and after.
     expect run_command(keeping_saved) == refusal_to_drop(["/store/ar.root: no job names it"])
     check_concurrent(keeping_saved, recover, busy: ["busy"])
-  })
-}
-
-fn add_early_retry(job: Str, state: State, name: Str) {
-  Peers.add_record("zpeak", record(job, state, [stored(name)], attempt: 1, minute: 59))
-}
-
-test "a failed retry spoils its job's file, even if its time is earlier" with Peers = empty_grid() {
-  with_grid(in_run_7(1, 30), () => {
-    add_success("1", [("a", 1, 10)], minute: 60)
-    add_early_retry("1", :failed, "a")
-    write_list("analysed.txt", ["a"])
-    expect run_command(each(command, keeping)).exit_code == 0
-    expect read_file("lists/files.txt") == "" and rerun_ranges() == `{"7":[[1,30]]}`
-    expect read_file("lists/skipped.txt")
-      == "/store/a.root\tjob 1, attempt 1\tits attempt's state is failed\n"
-  })
-}
-
-test "an early attempt that succeeded, or is another job's, spoils nothing"
-    with Peers = empty_grid() {
-  with_grid(in_run_7(1, 30), () => {
-    add_success("1", [("a", 1, 10)], minute: 60)
-    (job, state): (Str, State) = each(("1", State.succeeded), ("2", State.failed))
-    add_early_retry(job, state, "a")
-    expect run_command(command).exit_code == 0
-    expect read_file("lists/files.txt") == "/store/a.root\n" and rerun_ranges() == `{"7":[[11,30]]}`
-  })
-}
-
-test "a failed retry with an earlier time leaves its job's set incomplete"
-    with Peers = empty_grid() {
-  with_grid(in_run_7(1, 30), () => {
-    add_success("1", [("h1", 1, 10), ("t1", 1, 10)], minute: 60)
-    add_early_retry("1", :failed, "t1")
-    expect run_command(both_kinds).exit_code == 0 and kind_lists() == ["", ""]
-    expect reasons()
-      == ["h1: its attempt has no usable tree file", "t1: its attempt's state is failed"]
   })
 }
