@@ -1,53 +1,76 @@
 # Which collisions were processed
 
-`collisions` joins a computing grid's job history to its file catalog. It selects outputs that cover
-the approved blocks of detector data without counting any twice, preferring newer attempts, and lists
-the blocks to run again.
+`collisions` is for a physicist who has run thousands of jobs on a computing grid, many of which were
+retried or split. It finds a set of their output files that counts no collision twice, and says which
+data still has to be processed.
 
-## Running it
-Build it with `stet release -o out/collisions`, and keep the files in out/ together. Then, with your
-own servers' addresses:
+- A **run** is a numbered period in which the detector took data.
+- A **block** is a numbered piece of one run, and is the smallest amount of data that's tracked. The
+  **approved list** says which blocks are good enough to analyse.
+- A **job** processes some blocks on the grid and writes output files. If it's split, each part is a new job.
+- An **attempt** is one try at a job. A retry is an attempt with a higher number.
+- A **task** is a named batch of jobs.
 
-    export JOBS_URL=https://jobs.example CATALOG_URL=https://catalog.example
+The command asks the grid's **job history** which files each attempt names, and asks its **file catalog**
+which of those still exist and which blocks they have. It then selects files that don't overlap,
+preferring those of newer attempts. It only considers **usable** files: the file's attempt succeeded with
+it as an output, the catalog has it as available, and it has some blocks, all of which are approved.
+
+## Trying it
+You need Stet and Python 3, but no grid. test/example_grid.py stands in for both servers while the
+command that follows it is working. From the top of this project:
+
+    stet build -o tmp/collisions
+    cd tmp
     echo '{"7": [[1, 40]], "8": [[1, 10], [15, 24]]}' > approved.json
-    out/collisions --approved approved.json --out lists zpeak
+    python3 ../test/example_grid.py ./collisions --approved approved.json --out lists zpeak
 
-The approved list gives each detector run's ranges of blocks, including both ends. `zpeak` is a task,
-which is a batch of jobs on the grid. The command prints a summary, such as
+The approved list gives the ranges of blocks in runs 7 and 8, including both ends, and `zpeak` is the
+task. The command prints
 
     Files: 3 named by jobs, 1 selected
     Blocks: 60 approved, 20 covered, 40 to run again
 
-and creates or replaces the folder lists/:
+and creates or replaces the folder lists/, which has three files:
+- **files.txt** has the selected files, one to a line. Here that's just /store/out_1a.root.
+- **rerun.json** is the rerun list. It has the approved blocks that those files don't cover, in the
+  approved list's format.
+- **skipped.txt** has each other file, its attempt, and why it wasn't selected, separated by tabs.
 
-| File | What's in it |
-|-|-|
-| files.txt | The selected files, one to a line |
-| rerun.json | The approved blocks that they don't cover, in the approved list's format |
-| skipped.txt | Each other file, its attempt, and why it wasn't selected, separated by tabs |
+In this task, job 1 processed blocks 1 to 40 of run 7, and a later job, 1a, did 1 to 20 again. The newer
+file wins even though the older one has more, so 21 to 40 are to be run again. So are the blocks of run 8,
+since the only other file, job 2's, is unavailable.
 
-- If you run rerun.json as a new task, name both tasks next time, as in `zpeak recovery`, and keep the
+## Using it on your grid
+Build it with `stet release -o out/collisions`, and keep the files in out/ together. Set `JOBS_URL` and
+`CATALOG_URL` to your servers' addresses, such as `https://jobs.example`, and call out/collisions directly,
+with the same options. If a server needs a bearer token, set `JOBS_TOKEN` or `CATALOG_TOKEN`.
+
+- If you submit rerun.json as a new task, name both tasks next time, as in `zpeak recovery`, and keep the
   same approved list.
 - A file that has any unapproved block is skipped. If your analysis filters by the approved list
   itself, pass `--allow-unapproved`.
 - `--approved` and `--out` can each be given only once. A repeat is refused ahead of any file or setting.
-- If a server needs a bearer token, set `JOBS_TOKEN` or `CATALOG_TOKEN`.
 - A mistake in the approved list is reported ahead of a missing or wrong setting, so you can check a
   list before you've set the servers up. A message about a run's ranges gives the run's number.
-- It exits with 0 if it saved the lists, even with blocks left to run, 1 if a server failed, 2 for a
-  wrong option, setting, approved list or list to keep, or if a save would drop a name that you keep in
-  `--out`, and 3 if it couldn't save. After 3 the lists are the old ones, or all of them are new if the
-  disk failed at the very end.
+
+| Exit code | What it means |
+|-|-|
+| 0 | The lists were saved, even if blocks are left to run. |
+| 1 | A server failed. |
+| 2 | An option, a setting, the approved list or a list to keep is wrong, or a save would drop a name that you keep in `--out`. |
+| 3 | The save failed. The lists are the old ones, or all of them are new if the disk failed at the very end. |
 
 ### A list for each kind of output
-If each job writes several files with the same blocks, give `--kind NAME=PATTERN` once for each kind:
+If each job writes several files with the same blocks, give `--kind NAME=PATTERN` once for each kind. The
+example's task `dimuon` has a job that writes a tree and a histogram:
 
-    out/collisions --approved approved.json --out lists \
-        --kind 'tree=*/t*.root' --kind 'hist=*/h*.root' zpeak
+    python3 ../test/example_grid.py ./collisions --approved approved.json --out kinds \
+        --kind 'tree=*/t*.root' --kind 'hist=*/h*.root' dimuon
 
 In place of files.txt, that writes files-tree.txt and files-hist.txt, which have exactly the same
 blocks. The summary counts each block once, and gains a line for each kind, such as
-`Kind tree: 3 selected`.
+`Kind tree: 1 selected`.
 
 - NAME is 1 to 32 characters from a–z, 0–9 and `_`. PATTERN has to match a file's whole name, and case
   matters. Only `*` is special. It stands for any characters, including `/`, so `*/t*.root` also matches
@@ -63,12 +86,13 @@ blocks. The summary counts each block once, and gains a line for each kind, such
 
 ### Keeping the files that you've analysed
 So that a late retry doesn't take the place of a file that's already in your sums, list that file with
-`--keep FILE`, which you may give several times. FILE may be a list from the last run:
+`--keep FILE`, which you may give several times. FILE may be a list that the command saved:
 
-    out/collisions --approved approved.json --out lists --keep lists/files.txt zpeak
+    python3 ../test/example_grid.py ./collisions --approved approved.json --out lists \
+        --keep lists/files.txt zpeak
 
 A listed file is selected however old its attempt is, and a file that overlaps it is skipped. The summary
-ends with a line such as `Kept: 3 listed, 2 selected`.
+ends with a line such as `Kept: 1 listed, 1 selected`.
 
 - FILE is UTF-8 text with one exact name to a line. Blank lines are ignored, and so is a carriage return
   at a line's end. A FILE that can't be read is reported after a mistake in the approved list, and ahead
@@ -81,8 +105,8 @@ ends with a line such as `Kept: 3 listed, 2 selected`.
 - Any other listed name that isn't selected gets a warning, and the exit code is still 0. If a job names
   it, skipped.txt says why.
 - A listed name that's selected gets the warning `listed to keep, but may have been written over` if more
-  than one attempt succeeded with it. The command can't tell which contents you analysed, so every run
-  warns. If yours were the older ones, analyse the file again, or its blocks may be counted twice or missed.
+  than one attempt succeeded with it. The command can't tell which contents you analysed, so it warns every
+  time. If yours were the older ones, analyse the file again, or its blocks may be counted twice or missed.
 - With `--kind`, listing any file of a set keeps all of that set, so long as it's complete. It no longer
   is if a retry writes over a file that it needs.
 

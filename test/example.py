@@ -1,29 +1,14 @@
 #!/usr/bin/env python3
-"""Runs the built program, $PROGRAM, on README.md's example, over a real socket."""
+"""Runs the built program, $PROGRAM, on README.md's examples, over a real socket."""
 import os
 import pathlib
 import subprocess
+import sys
 
+import example_grid
 import grid
 
-
-def record(job, submitted, state, output):
-    return {"job": job, "attempt": 0, "submitted": submitted, "state": state, "outputs": [output]}
-
-
-tasks = {
-    "zpeak": [
-        record("1", "2027-01-05T10:00:00Z", "succeeded", "/store/out_1.root"),
-        record("2", "2027-01-05T10:00:00Z", "succeeded", "/store/out_2.root"),
-        record("1a", "2027-01-05T16:00:00+01:00", "succeeded", "/store/out_1a.root"),
-    ]
-}
-files = {
-    "/store/out_1.root": {"7": [[1, 40]]},
-    "/store/out_2.root": None,
-    "/store/out_1a.root": {"7": [[1, 20]]},
-}
-settings = {**os.environ, **grid.serve(int(os.environ["PORT"]), tasks, files)}
+settings = {**os.environ, **grid.serve(int(os.environ["PORT"]), example_grid.TASKS, example_grid.FILES)}
 pathlib.Path("approved.json").write_text('{"7": [[1, 40]], "8": [[1, 10], [15, 24]]}')
 
 
@@ -35,6 +20,11 @@ def run(task, approved="approved.json", stdout=subprocess.PIPE):
     )
 
 
+def run_as_in_readme(*arguments):
+    command = [sys.executable, example_grid.__file__, os.environ["PROGRAM"], "--approved", "approved.json"]
+    return subprocess.check_output([*command, *arguments], text=True, timeout=60)
+
+
 def check_lists():
     assert pathlib.Path("lists/files.txt").read_text() == "/store/out_1a.root\n"
     rerun = pathlib.Path("lists/rerun.json").read_text()
@@ -43,6 +33,11 @@ def check_lists():
 
 
 summary = "Files: 3 named by jobs, 1 selected\nBlocks: 60 approved, 20 covered, 40 to run again\n"
+assert run_as_in_readme("--out", "lists", "zpeak") == summary
+check_lists()
+printed = run_as_in_readme("--out", "lists", "--keep", "lists/files.txt", "zpeak")
+assert printed == summary + "Kept: 1 listed, 1 selected\n", printed
+
 for approved in ["approved.json", "<(cat approved.json)"]:
     result = run("zpeak", approved)
     assert (result.returncode, result.stdout, result.stderr) == (0, summary, ""), result
@@ -79,3 +74,6 @@ for stdout in [closed_pipe, os.open("/dev/full", os.O_WRONLY)]:
     result = run("zpeak", stdout=stdout)
     check_lists()
     assert result.returncode == 0 and "can't print the summary" in result.stderr, result
+
+printed = run_as_in_readme("--out", "kinds", "--kind", "tree=*/t*.root", "--kind", "hist=*/h*.root", "dimuon")
+assert printed.endswith("Kind tree: 1 selected\nKind hist: 1 selected\n"), printed
