@@ -119,8 +119,8 @@ that server has answered no call for two minutes, or asks for a longer wait than
 `next`, until that's null. Every page has to have `next`, even an empty one, and a page without it is
 a failure. The history has a record for each attempt at a job, whose `state` is `queued`, `running`,
 `succeeded`, `failed` or `killed`. One that succeeded has to have `outputs`, even if that's `[]`. In the
-other states it may be null or absent. An attempt that finishes while the pages are read may be listed
-twice, and then counts as finished.
+other states it may be null or absent, which names no file. An attempt that finishes while the pages are
+read may have two records, in either order, and then counts as finished.
 
     {"jobs": [{"job": "1a", "attempt": 0, "submitted": "2027-01-05T15:00:00Z",
                "state": "succeeded", "outputs": ["/store/out_1a.root"]}],
@@ -133,15 +133,19 @@ has to answer for each one, with a `status` of `available`, `unavailable` or `un
                {"name": "/store/out_2.root", "status": "unavailable"}]}
 
 ## What's proved and what's tested
-These are **proved** of the lists that the command saves. The proofs begin with the approved list, the
-history's pages and the catalog's replies once they've been read from JSON, and end with the texts
-that are handed over to be saved.
+SPEC.md's three promises are **proved** of the lists that the command saves:
+1. No block is in two selected files. With `--kind`, no block is in two selected files of one kind.
+2. Every approved block is either in a selected file or on the rerun list, and never both. No other block
+   is on the rerun list.
+3. A job's claim of success counts for nothing unless the catalog has its output as available.
 
-Of the selection:
-- Every approved block is either in a selected file or among those to run again, and never both. No
-  other block is to be run again.
-- A selected file is *usable*: its attempt succeeded with it as an output, the catalog has it as
-  available, and it has an approved block. It has no unapproved one, unless you allowed that.
+The proofs begin with the approved list, the history's pages and the catalog's replies once they've been
+read from JSON, and end with the texts that are handed over to be saved. Calling the servers, reading
+JSON and writing to the disk are only tested.
+
+### What else is proved
+These hold of every selection:
+- Each selected file is usable. With `--allow-unapproved`, just one of its blocks has to be approved.
 - Every file that a job names is either selected or skipped, just once, and no other file is.
 - The reason for skipping a file is true. An attempt is only called queued or running if the history
   never shows it as finished.
@@ -150,13 +154,10 @@ Below, a file is *listed* if `--keep` names it, and a set is listed if any of it
 listed *ranks* above one that isn't. Otherwise the newer ranks higher, which is the one whose attempt was
 submitted later, or at the same time with a higher number.
 
-Without `--kind`:
-- No block is in two selected files.
-- A usable file is only passed over for a selected one that overlaps it and ranks at least as high. So
-  a listed file that's still usable only gives way to another listed file.
+Without `--kind`, a usable file is only passed over for a selected one that overlaps it and ranks at least
+as high. So a listed file that's still usable only gives way to another listed file.
 
-With `--kind`, given which names each kind matches:
-- No block is in two selected files of one kind.
+These hold with `--kind`, given which names each kind matches:
 - Every kind's list has exactly the same blocks, and takes each from the same attempt. An approved block
   is in all of them or on the rerun list, never both.
 - A set is selected whole or not at all, and only if it's complete. A complete set is only passed over
@@ -167,20 +168,20 @@ With `--kind`, given which names each kind matches:
   If several kinds are missing or overlap, the reason names the first.
 - Each selected file is in just one kind's list. Nothing is saved if a job names a file of two kinds.
 
-With `--keep`, given each FILE's text:
+These hold with `--keep`, given each FILE's text:
 - The listed names are exactly its lines that aren't blank, each without a carriage return at its end.
 - A file list that was saved reads back as exactly its files' names.
 - If you list just the files that were selected, and nothing else has changed, the same files are
   selected again. The proof takes the history to be the same, down to its records' states and order.
 - Nothing is saved unless every name that was read from a list in `--out` is selected. Telling which
   FILEs are in `--out` is only tested.
-- If two attempts succeeded with a listed file, a run that selects it and exits with 0 warns of that.
+- If the command selects a listed file that two attempts succeeded with, it warns before it exits with 0.
 
 None of that promises that a file you've analysed stays selected, or stays the same. A retry that reuses a
 name, even one that's only queued, can make a listed file unusable or its set incomplete. If a retry
 succeeds under a listed name, that name may be selected with the new contents.
 
-Of the history and the catalog:
+These hold of the history and the catalog:
 - Nothing is saved until each task's pages have been followed to one that says it's the last, and the
   catalog has answered for every file that they name. No record is lost or made up, and each success
   says what its outputs are.
@@ -193,31 +194,32 @@ Of the history and the catalog:
 - An attempt may have several records. If any says failed or killed, none of its files is usable. A record
   that says queued or running is ignored for a file that the attempt's finished record names too.
 
-Of the texts:
+These hold of the texts that are saved:
 - files.txt has a line for each selected file's name, and no other. So has a kind's list, for the files
   of that kind. skipped.txt has one line for each skipped file, which begins with its name.
 - rerun.json has each range to run again once, under its own run's number.
 - There's at most one save, which gets all of them, and nothing else in the program changes a file.
-- The command exits with 0 if its save succeeded, and only then. That doesn't cover a run that's killed,
+- The command exits with 0 if its save succeeded, and only then. That doesn't cover a command that's killed,
   crashes or stops at its options, as with `--help`.
 
 It's **checked at run time** that each record, catalog entry and range is well formed.
 
-These are **only tested**:
-- Making the HTTP calls, and reading the replies and the approved list from JSON. That includes that a
-  failed call or a reply that's cut short is an error, and isn't read as an empty one, and that a
-  missing `next` isn't read as a null.
-- Waiting out a 429, and that a rate limit doesn't change the lists. Generated limits are tried on both
+### What's only tested
+Tests, and no proofs, check each of these:
+- The HTTP calls are made as described, and the replies and the approved list are read rightly from JSON.
+  A failed call or a reply that's cut short is an error, and isn't read as an empty one. A missing `next`
+  isn't read as a null.
+- A 429 is waited out, and a rate limit doesn't change the lists. Generated limits are tried on both
   servers.
-- Refusing a repeated `--approved` or `--out`.
-- Reading each `--kind`, and which names its pattern matches.
-- Getting each `--keep` FILE's text from the disk, even where it's a list in `--out`.
-- That the command saves anything at all when its servers work, and each failure's code and message.
-- Which of two overlapping files or sets is selected when they rank the same.
-- The order of the lines, the wording of skipped.txt, the summary and the warnings.
-- That rerun.json reads back as an approved list.
-- The save itself: that each text goes to its own file in `--out`, that no other file is replaced, and
-  that the lists are all old or all new, with simulated kills, power cuts and two runs at once.
+- A repeated `--approved` or `--out` is refused.
+- Each `--kind` is read rightly, and its pattern matches the right names.
+- Each `--keep` FILE's text is what was on the disk, even where it's a list in `--out`.
+- The command does save its lists when its servers work, and each failure has its code and message.
+- Of two overlapping files or sets that rank the same, the one whose name sorts first is selected.
+- The lines are in order, and skipped.txt, the summary and the warnings are worded rightly.
+- rerun.json reads back as an approved list.
+- The save puts each text in its own file in `--out`, and replaces no other file. The lists are all old
+  or all new, despite simulated kills, power cuts and two commands at once.
 
 The whole command is compared with a plain model on generated histories, with and without kinds and
 files to keep, and is run against servers that fail, answer late or answer only some of its calls.
@@ -231,3 +233,22 @@ A script checks the built program on 108,000 attempts over 500,000 blocks, which
 gives two kinds, which takes about 9 s and 480 MB. Six times as much took 55 s and 2.8 GB. It runs each
 again with `--keep` and a file from half of the attempts, which takes about the same time and memory. The
 program has only been run against stand-ins for the servers.
+
+## Finding your way in the code
+Start at `run` in src/main.stet, which has the command's steps in order. These modules in src/ do them:
+
+| Modules | What they do |
+|-|-|
+| options, kinds, block_lists | They read the command line, each `--kind`, and lists of blocks. |
+| history, catalog, services, rate_limits | They call the two servers. |
+| attempts | It works out how each attempt ended. |
+| owners | It works out which attempt each file belongs to. |
+| join | It gives each file its attempt and the catalog's answer. |
+| selection, sets | They select files without `--kind`, and whole sets with it. |
+| keep_lists | It reads the lists of `--keep`, protects those in `--out`, and warns of their names. |
+| report, out_folder, notices | They word the lists, save them, and print what follows the save. |
+
+A module's claims are beside its code, with their longer lemmas in src/proofs/, and its tests are in its
+.tests file. The tests of the whole command are in src/command/, by subject, and the plain model is
+src/model.tests. The scripts in test/ run the built program. NOTES.md has the rules that a change has to
+keep, and `stet prove --thorough` and then `stet test --thorough --scripts` check one.
