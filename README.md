@@ -110,6 +110,18 @@ ends with a line such as `Kept: 1 listed, 1 selected`.
 - With `--kind`, listing any file of a set keeps all of that set, so long as it's complete. It no longer
   is if a retry writes over a file that it needs.
 
+## Limits
+The first three of these give lists that look right, with no warning and the exit code 0.
+- **Tasks that are named together have to do the same work.** Files are only compared by their blocks. So
+  if one task picks out muons and another electrons, the file list mixes files of both.
+- **Jobs with several outputs need `--kind`.** Without it, one list mixes their kinds. A job's tree and
+  histogram overlap like any other files, so only one is selected, and their blocks count as covered.
+- **A history with no jobs, or a catalog that knows none of the files, gives an empty file list.** It
+  replaces your old one, unless you `--keep` that, and every block is to be run again. If the summary says
+  `0 selected`, check the task's name and the servers' addresses.
+- **An HTTPS server can't be read if it gives no length for its reply and closes without TLS's closing
+  message,** even if its JSON is whole. The command exits with 1. The same replies work over HTTP.
+
 ## What it asks the servers
 Both have to answer with the status 200. Any other, even 202 or 206, is a failure, except that a 429 is
 waited out. The call is made again, no sooner than its `Retry-After` asks. A 429 only ends the command if
