@@ -67,8 +67,4 @@ spec fn are_two_successes(mentions: [Mention]) -> Bool {
 proof fn two_successes_rewrite(name: Name, mentions: [Mention], entries: [Entry]) {
   require attempts.are_mentions_of(name, mentions, entries)
   claim are_two_successes(mentions) == is_rewritten(name, entries)
-
-  prove every one in mentions {
-    one.is_success() == succeeded_with(one.attempt, name, entries)
-  }
 }
