@@ -11,8 +11,7 @@ import ./owners
 import ./report
 import ./selection { Selection }
 
-// A FILE of --keep, with the names that were read from it. A name is "listed" if one of these has
-// it.
+// A FILE of --keep, with the names that were read from it. Those names are "listed".
 pub data KeepList { file: cli.File, names: List<Text> }
 
 // ## Reading the lists

@@ -9,7 +9,7 @@ import io
 import json
 import settings
 import web
-import ./attempts { Attempts, Entry }
+import ./attempts { Entry }
 import ./block_lists
 import ./catalog { Catalog }
 import ./failures { Failure, bad_input }

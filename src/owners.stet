@@ -59,7 +59,10 @@ fn last_to_write(mentions: [Mention]) -> Mention {
   claim mentions.has(result) and is_last(result, mentions)
 
   newest = mentions.max_by(precedence) else panic("some attempt names the file")
-  if not newest.is_success() or mentions.all(one => one.is_success()) { return newest }
+  if not newest.is_success() { return newest }
+
+  // Most files have only successes, and this spares them the search.
+  if mentions.all(one => one.is_success()) { return newest }
   retries = unsuccessful_retries(newest.attempt, mentions)
   retries.max_by(retry => (retry.attempt.number, precedence(retry))) else newest
 }
