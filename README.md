@@ -157,7 +157,8 @@ JSON and writing to the disk are only tested.
 
 ### What else is proved
 These hold of every selection:
-- Each selected file is usable. With `--allow-unapproved`, just one of its blocks has to be approved.
+- Each selected file is usable. With `--allow-unapproved`, a usable file may have unapproved blocks too, but
+  it still needs an approved one.
 - Every file that a job names is either selected or skipped, just once, and no other file is.
 - The reason for skipping a file is true. An attempt is only called queued or running if the history
   never shows it as finished.
