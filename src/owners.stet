@@ -45,9 +45,23 @@ pub fn of_files(attempts: Attempts) -> Map<Name, Owner> {
 
   var owners = Map<Name, Owner>()
   for name, mentions in attempts.mentions_by_file() {
+    // The prover can find this by itself, but only after a long search.
+    invariant every file, owner in owners {
+      is_owner(owner.attempt, owner.was_left_out, file, entries)
+    }
+
     last = last_to_write(mentions)
     proof last_is_owner(last, name, mentions, entries)
     owners[name] = Owner { attempt: last.attempt, was_left_out: last.was_left_out() }
+  }
+
+  // The last two claims follow from this.
+  prove every name, owner in owners {
+    if owner.attempt.state == :succeeded and not owner.was_left_out {
+      all_later_succeeded(owner.attempt, name, entries)
+    }
+  } by {
+    success_is_undisturbed(owner.attempt, name, entries)
   }
 
   owners

@@ -54,6 +54,27 @@ proof fn last_is_owner(last: Mention, name: Name, mentions: [Mention], entries: 
   }
 }
 
+// True if each attempt that may have written the file after this one succeeded with it.
+spec fn all_later_succeeded(first: Attempt, name: Name, entries: [Entry]) -> Bool {
+  every entry in entries {
+    may_be_later = entry.attempt.is_at_least_as_new(first) or is_retry_of(entry.attempt, first)
+    if may_be_later and entry.outputs.has(name) {
+      succeeded_with(entry.attempt, name, entries) and not has_failed(entry.attempt, entries)
+    }
+  }
+}
+
+proof fn success_is_undisturbed(owner: Attempt, name: Name, entries: [Entry]) {
+  require owner.state == :succeeded and is_owner(owner, false, name, entries)
+  claim all_later_succeeded(owner, name, entries)
+
+  // It didn't leave the file out.
+  prove succeeded_with(owner, name, entries)
+
+  // A retry only owns a file that it hasn't succeeded with.
+  prove owns_as_newest(owner, name, entries)
+}
+
 spec fn are_two_successes(mentions: [Mention]) -> Bool {
   opaque
 
